@@ -1,0 +1,15 @@
+# Notes
+
+## Open questions
+- **What does a circular attribute give when it reaches its limit?** The spec says that it repeats until it settles "or reaches a limit". Here the request fails, since the last value isn't a solution and a caller could mistake it for one.
+- **What does the limit count?** Here it's how often the value at one node may change. A count of rounds would depend on how far a change has to travel, so a limit that suits a small tree would fail on a deep one.
+- **May an ordinary attribute lie on a cycle with circular ones?** Here it may not, since it would have to be completed more than once. That's reported as an undeclared cycle.
+
+## Rules that must always hold
+1. I get the same answer, or the same failure, whatever was requested before.
+2. An answer is what my rule gives from the answers that it asks for.
+3. An ordinary attribute is completed at most once at each node.
+4. Nothing is computed unless my request needs it.
+5. An undeclared cycle is reported with exactly the nodes and attributes on it, in order.
+6. A circular attribute settles or fails at its limit. I never see a value that was still changing.
+7. No tree is too deep.
