@@ -1,0 +1,83 @@
+// An ordered tree whose nodes know their parent, their children and their siblings.
+//
+// The nodes are kept in one list, so building, copying or dropping a deep tree never recurses.
+
+// A node's number in its tree. Nodes are numbered from 0, in the order that they were added.
+pub type Node = index of Tree.entries
+
+// `position` is where the node stands among its parent's children.
+type Entry<Item> { item: Item, parent: Node?, position: Size, children: List<Node> }
+
+// A node without a parent is a root. There may be several, and they aren't siblings.
+pub type Tree<Item> { entries: List<Entry<Item>> }
+
+pub fn Tree.new() -> Tree<Item> { Tree { entries: [] } }
+
+// Builds a tree from a structure of your own. `split` returns the item for one part of it, and the
+// parts below that one. Nodes are numbered in document order, so the root is `Node(0)`.
+pub fn Tree.unfold<Item, Part, E>(
+  take root: Part,
+  split: fn(take Part) -> (Item, List<Part>) fails E,
+) -> Tree<Item> fails E {
+  var tree = Tree<Item>.new(), unvisited = List<(Node?, Part)>()
+  unvisited.push((none, root))
+  while unvisited.pop() is some((parent, part)) {
+    (item, parts) = split(part)
+    node = if parent is some(above) { tree.add_child(above, item) } else { tree.add(item) }
+    var remaining = take parts
+    while remaining.pop() is some(below) { unvisited.push((node, below)) }
+  }
+
+  tree
+}
+
+// Adds a root above `children`, as a parser does when it builds from the leaves up. Each of them
+// has to be a root until now, and to be listed once.
+pub fn Tree.add(edit self, take item: Item, children: [Node] = []) -> Node {
+  require children.all(child => @has(child))
+
+  node = Node(@entries.size)
+  @entries.push(Entry { item, parent: none, position: 0, children: [] })
+  for child in children { @attach(node, child) }
+  node
+}
+
+// Adds a leaf after the other children of `parent`.
+pub fn Tree.add_child(edit self, parent: Node, take item: Item) -> Node {
+  require @has(parent)
+
+  node = @add(item)
+  @attach(parent, node)
+  node
+}
+
+fn Tree.attach(edit self, parent: Node, child: Node) {
+  if @entries[child].parent is not none { panic("a node can have only one parent") }
+  @entries[child].parent = parent
+  @entries[child].position = @entries[parent].children.size
+  @entries[parent].children.push(child)
+}
+
+pub fn Tree.size(self) -> Size { @entries.size }
+
+pub fn Tree.has(self, node: Node) -> Bool { Int(node) < @entries.size }
+
+// Returns every node, in the order that they were added.
+pub fn Tree.nodes(self) -> List<Node> { List.filled_by(@entries.size, number => Node(number)) }
+
+pub fn Tree.item(self, node: Node) -> read Item { @entries[node].item }
+
+pub fn Tree.parent(self, node: Node) -> Node? { @entries[node].parent }
+
+pub fn Tree.children(self, node: Node) -> [Node] { @entries[node].children }
+
+// Returns how many siblings come before the node.
+pub fn Tree.position(self, node: Node) -> Size { @entries[node].position }
+
+pub fn Tree.previous(self, node: Node) -> Node? {
+  @children(try @parent(node)).get(@position(node) - 1)
+}
+
+pub fn Tree.next(self, node: Node) -> Node? {
+  @children(try @parent(node)).get(@position(node) + 1)
+}
