@@ -1,0 +1,56 @@
+type Measure = size | height | careless | hen | egg | omelette
+
+fn measure(edit at: Context<Text, Measure, Int>, attribute: Measure) -> Int {
+  children = at.tree.children(at.node)
+  match attribute {
+    :size => 1 + at.get_all(children.map(node => Slot { node, attribute })).sum()
+    :height => 1 + (children.map(child => at.get(child, :height)).max() else 0)
+    :careless => at.get(at.node, :size) catch _ {
+      at.get(at.node, :height) catch _ { -1 }
+    }
+    :hen | :omelette => at.get(at.node, :egg)
+    :egg => at.get(at.node, :hen)
+  }
+}
+
+const book = Node(0)
+const chapter = Node(1)
+const section = Node(2)
+const appendix = Node(3)
+
+fn outline() -> Tree<Text> {
+  var pages = Tree<Text>.new()
+  _ = pages.add("book")
+  _ = pages.add_child(book, "chapter")
+  _ = pages.add_child(chapter, "section")
+  _ = pages.add_child(book, "appendix")
+  pages
+}
+
+test "an attribute is computed from those that it asks for" {
+  var facts = Evaluator.new(outline(), measure)
+  expect facts.get(book, :size) == 4 and facts.get(book, :height) == 3
+}
+
+test "only what's needed is computed, and it's remembered" {
+  var facts = Evaluator.new(outline(), measure)
+  expect facts.peek(chapter, :size) is none
+  expect facts.get(chapter, :size) == 2
+  expect facts.peek(chapter, :size) == 2 and facts.peek(section, :size) == 1
+  expect facts.peek(appendix, :size) is none and facts.peek(chapter, :height) is none
+}
+
+test "a rule that catches Waiting still gets the real answer, and computes nothing extra" {
+  var facts = Evaluator.new(outline(), measure)
+  expect facts.get(book, :careless) == 4 and facts.peek(book, :height) is none
+}
+
+test "a cycle is reported without the slots that only lead to it" {
+  var facts = Evaluator.new(outline(), measure)
+  chain: List<Slot<Measure>> = [
+    Slot { node: book, attribute: :egg },
+    Slot { node: book, attribute: :hen },
+  ]
+  expect facts.get(book, :omelette) fails :cycle(found) and found.value == chain
+  expect facts.get(book, :size) == 4
+}

@@ -1,0 +1,71 @@
+// What a rule sees of the tree and of the other attributes.
+import ./answers { Answers }
+import ./slot { Slot }
+import ./tree { Node, Tree }
+
+// Ends a rule that asked for something that isn't known yet. The rule is run again from its start
+// once that's known. Catching this gains nothing, since the rule's result is then thrown away.
+pub data Waiting {}
+
+// It's unique so that a rule can't ask through a copy, and learn what has been computed so far.
+pub unique type Context<Item, Attribute: Key + Copy + Owned, Value: Copy + Owned> {
+  pub readonly tree: read Tree<Item>,
+  pub readonly node: Node,
+  answers: read Answers<Attribute, Value>,
+  missing: List<Slot<Attribute>>,
+}
+
+// What came of running a rule once.
+pub type Attempt<Attribute: Key + Owned, Value: Owned> = gave(Value) | asked(List<Slot<Attribute>>)
+
+// Runs the rule once for `slot`.
+pub fn attempt<Item, Attribute: Key + Copy + Owned, Value: Copy + Owned>(
+  tree: Tree<Item>,
+  answers: Answers<Attribute, Value>,
+  slot: Slot<Attribute>,
+  rule: fn(edit Context<Item, Attribute, Value>, Attribute) -> Value fails Waiting,
+) -> Attempt<Attribute, Value> {
+  var context = Context<Item, Attribute, Value> { tree, node: slot.node, answers, missing: [] }
+  value = rule(edit context, slot.attribute) catch _ {
+    if context.missing.is_empty() { panic("a rule may fail with Waiting only by asking") }
+    return :asked(context.missing)
+  }
+
+  if context.missing.is_empty() { :gave(value) } else { :asked(context.missing) }
+}
+
+// Returns the item at this node.
+pub fn Context.item(self) -> read Item { @tree.item(@node) }
+
+// Asks for an attribute of any node in the tree.
+pub fn Context.get(edit self, node: Node, attribute: Attribute) -> read Value fails Waiting {
+  @stop_if_waiting()
+  value = @look_up(Slot { node, attribute }) else fail Waiting {}
+  value
+}
+
+// Asks for several attributes at once. The rule is run again once for all of them, where a loop
+// over `get` would have it run again for each one.
+pub fn Context.get_all(edit self, slots: [Slot<Attribute>]) -> List<Value> fails Waiting {
+  @stop_if_waiting()
+  var values = List<Value>()
+  for slot in slots {
+    if @look_up(slot) is some(value) { values.push(value) }
+  }
+
+  @stop_if_waiting()
+  values
+}
+
+// If a rule catches Waiting and asks for more, it's asking on a guess, so that isn't computed.
+fn Context.stop_if_waiting(self) fails Waiting {
+  if not @missing.is_empty() { fail Waiting {} }
+}
+
+fn Context.look_up(edit self, take slot: Slot<Attribute>) -> read Value? {
+  require @tree.has(slot.node)
+
+  if @answers.value(slot) is some(value) { return value }
+  @missing.push(slot)
+  none
+}
