@@ -37,6 +37,43 @@ pub fn attempt<Item, Attribute: Key + Copy + Owned, Value: Copy + Owned>(
 // Returns the item at this node.
 pub fn Context.item(self) -> read Item { @tree.item(@node) }
 
+// Asks for another attribute of this node.
+pub fn Context.own(edit self, attribute: Attribute) -> read Value fails Waiting {
+  @get(@node, attribute)
+}
+
+// Asks for an attribute of the parent. Returns none at a root.
+pub fn Context.parent(edit self, attribute: Attribute) -> read Value? fails Waiting {
+  @get(try @tree.parent(@node), attribute)
+}
+
+// Asks for an attribute of the sibling before this node. Returns none if there isn't one.
+pub fn Context.previous(edit self, attribute: Attribute) -> read Value? fails Waiting {
+  @get(try @tree.previous(@node), attribute)
+}
+
+// Asks for an attribute of the sibling after this node. Returns none if there isn't one.
+pub fn Context.next(edit self, attribute: Attribute) -> read Value? fails Waiting {
+  @get(try @tree.next(@node), attribute)
+}
+
+// Asks for an attribute of one child, counting from 0. To ask all of them, use `children`.
+pub fn Context.child(edit self, position: Int, attribute: Attribute) -> read Value fails Waiting {
+  require 0 <= position < @tree.children(@node).size
+
+  @get(@tree.children(@node)[position], attribute)
+}
+
+// Asks for an attribute of the last child. Returns none at a leaf.
+pub fn Context.last_child(edit self, attribute: Attribute) -> read Value? fails Waiting {
+  @get(try @tree.children(@node).last(), attribute)
+}
+
+// Asks for an attribute of every child at once, and returns the values in the children's order.
+pub fn Context.children(edit self, attribute: Attribute) -> List<Value> fails Waiting {
+  @get_all(@tree.children(@node).map(node => Slot { node, attribute }))
+}
+
 // Asks for an attribute of any node in the tree.
 pub fn Context.get(edit self, node: Node, attribute: Attribute) -> read Value fails Waiting {
   @stop_if_waiting()
