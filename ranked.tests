@@ -1,0 +1,31 @@
+import ./tree { Node }
+
+type Level = Int where 0 <= it <= 2
+data Name { path: List<Level>, is_public: Bool }
+type Question = size | find(Name) | distance(Node, Level?) | label(Text) | width
+
+test "cases go as they're declared, and then by their values" {
+  questions: List<Question> = [
+    :size,
+    :find(Name { path: [], is_public: true }),
+    :find(Name { path: [0], is_public: false }),
+    :find(Name { path: [0], is_public: true }),
+    :find(Name { path: [0, 2], is_public: false }),
+    :find(Name { path: [1], is_public: false }),
+    :distance(Node(2), none),
+    :distance(Node(2), 0),
+    :distance(Node(10), none),
+    :label("a"),
+    :label("b"),
+    :width,
+  ]
+
+  for i, a in questions {
+    for j, b in questions { expect Ranked.precedes(a, b) == (i < j) }
+  }
+}
+
+test "the order is total" (a: Question, b: Question, c: Question) {
+  expect Int(Ranked.precedes(a, b)) + Int(Ranked.precedes(b, a)) + Int(a == b) == 1
+  expect not (Ranked.precedes(a, b) and Ranked.precedes(b, c)) or Ranked.precedes(a, c)
+}
