@@ -1,18 +1,33 @@
 // Remembers how each slot turned out. This is all that's kept from one request to the next.
-import ./slot { Slot }
+import ./ranked { Ranked }
+import ./slot { Problem, Slot }
 
-pub type Answers<Attribute: Key + Owned, Value: Owned> { values: Map<Slot<Attribute>, Value> }
+pub type Outcome<Attribute: Ranked, Value: Owned> = value(Value) | problem(Problem<Attribute>)
 
-pub fn Answers.new() -> Answers<Attribute, Value> { Answers { values: Map() } }
+pub type Answers<Attribute: Ranked, Value: Owned> {
+  outcomes: Map<Slot<Attribute>, Outcome<Attribute, Value>>,
+}
+
+pub fn Answers.new() -> Answers<Attribute, Value> { Answers { outcomes: Map() } }
+
+pub fn Answers.outcome(self, slot: Slot<Attribute>) -> read Outcome<Attribute, Value>? {
+  from self
+
+  @outcomes.get(slot)
+}
 
 pub fn Answers.value(self, slot: Slot<Attribute>) -> read Value? {
   from self
 
-  @values.get(slot)
+  if @outcomes.get(slot) is some(:value(value)) { value } else { none }
 }
 
-pub fn Answers.record(edit self, take slot: Slot<Attribute>, take value: Value) {
-  require not @values.has(slot)
+pub fn Answers.record(
+  edit self,
+  take slot: Slot<Attribute>,
+  take outcome: Outcome<Attribute, Value>,
+) {
+  require not @outcomes.has(slot)
 
-  _ = @values.put(slot, value)
+  _ = @outcomes.put(slot, outcome)
 }

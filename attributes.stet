@@ -5,44 +5,59 @@
 
 pub module
 
+import ./agenda
 import ./answers { Answers }
 import ./context
+import ./ranked
 import ./slot
 import ./solver { solve }
 import ./tree
 
+pub trait Ranked = ranked.Ranked
 pub type Node = tree.Node
 pub type Tree<Item> = tree.Tree<Item>
-pub type Slot<Attribute: Key + Owned> = slot.Slot<Attribute>
-pub type Problem<Attribute: Key + Owned> = slot.Problem<Attribute>
+pub type Slot<Attribute: Ranked> = slot.Slot<Attribute>
+pub type Problem<Attribute: Ranked> = slot.Problem<Attribute>
+pub type Circular<Value: Owned> = agenda.Circular<Value>
 pub type Waiting = context.Waiting
 
-pub type Context<Item, Attribute: Key + Copy + Owned, Value: Copy + Owned> =
+pub type Context<Item, Attribute: Ranked, Value: Copy + Owned + Equal> =
   context.Context<Item, Attribute, Value>
 
 // It owns its tree, so that no answer can go stale.
-pub type Evaluator<Item, Attribute: Key + Copy + Owned, Value: Copy + Owned> {
+pub type Evaluator<Item, Attribute: Ranked, Value: Copy + Owned + Equal> {
   pub readonly tree: Tree<Item>,
   rule: fn(edit Context<Item, Attribute, Value>, Attribute) -> Value fails Waiting,
+  circular: fn(Attribute) -> Circular<Value>?,
   answers: Answers<Attribute, Value>,
 }
 
-// Computes nothing yet. `rule` gives the value of an attribute at its context's node.
+// Computes nothing yet. `rule` gives the value of an attribute at its context's node. `circular`
+// declares the attributes that may depend on themselves, and returns none for the ordinary ones.
 pub fn Evaluator.new(
   take tree: Tree<Item>,
   take rule: fn(edit Context<Item, Attribute, Value>, Attribute) -> Value fails Waiting,
+  take circular: fn(Attribute) -> Circular<Value>? = all_ordinary,
 ) -> Evaluator<Item, Attribute, Value> {
-  Evaluator { tree, rule, answers: Answers.new() }
+  Evaluator { tree, rule, circular, answers: Answers.new() }
 }
 
-// Returns an attribute of a node, after computing whatever it needs that isn't known yet.
+fn all_ordinary<Attribute, Value: Owned>(_attribute: Attribute) -> Circular<Value>? { none }
+
+// Returns an attribute of a node, after computing whatever it needs that isn't known yet. It fails
+// if that leads to a cycle that's undeclared or doesn't settle. Attributes that don't depend on
+// the cycle can still be requested afterward.
 pub fn Evaluator.get(edit self, node: Node, attribute: Attribute) -> Value
     fails Problem<Attribute> {
   require @tree.has(node)
 
   goal = Slot<Attribute> { node, attribute }
-  solve(edit @answers, @tree, goal, @rule)
-  @answers.value(goal) else panic("solve answers its goal")
+  solve(edit @answers, @tree, goal, @rule, @circular)
+  outcome = @answers.outcome(goal) else panic("solve answers its goal")
+  match outcome {
+    :value(value) => value
+    :problem(problem) => fail problem
+  }
 }
 
 // Returns an attribute's value if it has been computed. It computes and copies nothing.

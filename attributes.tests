@@ -45,12 +45,17 @@ test "a rule that catches Waiting still gets the real answer, and computes nothi
   expect facts.get(book, :careless) == 4 and facts.peek(book, :height) is none
 }
 
-test "a cycle is reported without the slots that only lead to it" {
-  var facts = Evaluator.new(outline(), measure)
-  chain: List<Slot<Measure>> = [
-    Slot { node: book, attribute: :egg },
-    Slot { node: book, attribute: :hen },
-  ]
-  expect facts.get(book, :omelette) fails :cycle(found) and found.value == chain
-  expect facts.get(book, :size) == 4
+fn hen_and_egg() -> Problem<Measure> {
+  :cycle(Frozen.of([Slot { node: book, attribute: :hen }, Slot { node: book, attribute: :egg }]))
 }
+
+test "a cycle is reported alike wherever it's entered, without the slots that only lead to it" {
+  var facts = Evaluator.new(outline(), measure)
+  for _ in 0..2 {
+    expect facts.get(book, each(:hen, :egg, :omelette)) fails problem and problem == hen_and_egg()
+  }
+
+  expect facts.peek(book, :hen) is none and facts.get(book, :size) == 4
+}
+
+expect "{hen_and_egg()}" == "undeclared cycle: hen at node 0 -> egg at node 0 -> hen at node 0"

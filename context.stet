@@ -1,5 +1,7 @@
 // What a rule sees of the tree and of the other attributes.
+import ./agenda { Agenda, Position }
 import ./answers { Answers }
+import ./ranked { Ranked }
 import ./slot { Slot }
 import ./tree { Node, Tree }
 
@@ -8,30 +10,39 @@ import ./tree { Node, Tree }
 pub data Waiting {}
 
 // It's unique so that a rule can't ask through a copy, and learn what has been computed so far.
-pub unique type Context<Item, Attribute: Key + Copy + Owned, Value: Copy + Owned> {
+pub unique type Context<Item, Attribute: Ranked, Value: Copy + Owned + Equal> {
   pub readonly tree: read Tree<Item>,
   pub readonly node: Node,
   answers: read Answers<Attribute, Value>,
-  missing: List<Slot<Attribute>>,
+  agenda: read Agenda<Attribute, Value>,
+  missing: List<Slot<Attribute>> = [],
+  guesses_read: List<Position> = [],
 }
 
-// What came of running a rule once.
-pub type Attempt<Attribute: Key + Owned, Value: Owned> = gave(Value) | asked(List<Slot<Attribute>>)
+// What came of running a rule once. With a value come the guesses that it rests on.
+pub type Attempt<Attribute: Ranked, Value: Owned> =
+  | gave(Value, List<Position>)
+  | asked(List<Slot<Attribute>>)
 
-// Runs the rule once for `slot`.
-pub fn attempt<Item, Attribute: Key + Copy + Owned, Value: Copy + Owned>(
+// Runs the rule once for the agenda's current slot.
+pub fn attempt<Item, Attribute: Ranked, Value: Copy + Owned + Equal>(
   tree: Tree<Item>,
   answers: Answers<Attribute, Value>,
-  slot: Slot<Attribute>,
+  agenda: Agenda<Attribute, Value>,
   rule: fn(edit Context<Item, Attribute, Value>, Attribute) -> Value fails Waiting,
 ) -> Attempt<Attribute, Value> {
-  var context = Context<Item, Attribute, Value> { tree, node: slot.node, answers, missing: [] }
+  slot = agenda.current()
+  var context = Context<Item, Attribute, Value> { tree, node: slot.node, answers, agenda }
   value = rule(edit context, slot.attribute) catch _ {
     if context.missing.is_empty() { panic("a rule may fail with Waiting only by asking") }
     return :asked(context.missing)
   }
 
-  if context.missing.is_empty() { :gave(value) } else { :asked(context.missing) }
+  if context.missing.is_empty() {
+    :gave(value, context.guesses_read)
+  } else {
+    :asked(context.missing)
+  }
 }
 
 // Returns the item at this node.
@@ -103,6 +114,11 @@ fn Context.look_up(edit self, take slot: Slot<Attribute>) -> read Value? {
   require @tree.has(slot.node)
 
   if @answers.value(slot) is some(value) { return value }
+  if @agenda.guess(slot) is some((position, value)) {
+    @guesses_read.push(position)
+    return value
+  }
+
   @missing.push(slot)
   none
 }

@@ -2,7 +2,7 @@ import ./tree { Node }
 
 type Level = Int where 0 <= it <= 2
 data Name { path: List<Level>, is_public: Bool }
-type Question = size | find(Name) | distance(Node, Level?) | label(Text) | width
+type Question = size | find(Name) | distance(Int, Level?) | label(Text) | width
 
 test "cases go as they're declared, and then by their values" {
   questions: List<Question> = [
@@ -12,9 +12,9 @@ test "cases go as they're declared, and then by their values" {
     :find(Name { path: [0], is_public: true }),
     :find(Name { path: [0, 2], is_public: false }),
     :find(Name { path: [1], is_public: false }),
-    :distance(Node(2), none),
-    :distance(Node(2), 0),
-    :distance(Node(10), none),
+    :distance(2, none),
+    :distance(2, 0),
+    :distance(10, none),
     :label("a"),
     :label("b"),
     :width,
@@ -24,6 +24,8 @@ test "cases go as they're declared, and then by their values" {
     for j, b in questions { expect Ranked.precedes(a, b) == (i < j) }
   }
 }
+
+expect Ranked.precedes(Node(2), Node(10)) and not Ranked.precedes(Node(2), Node(2))
 
 test "the order is total" (a: Question, b: Question, c: Question) {
   expect Int(Ranked.precedes(a, b)) + Int(Ranked.precedes(b, a)) + Int(a == b) == 1

@@ -1,12 +1,55 @@
 // Names what's computed, and says why it sometimes can't be.
+import ./ranked { Ranked }
 import ./tree { Node }
 
 // One attribute of one node.
-pub data Slot<Attribute: Key + Owned> { node: Node, attribute: Attribute }
+pub data Slot<Attribute: Ranked> { node: Node, attribute: Attribute }
 
 // Each slot asked for the next, and the last one asked for the first. None is listed twice. It's
 // Frozen because every slot that depends on a cycle shares its chain.
-pub type Chain<Attribute: Key + Owned> = Frozen<List<Slot<Attribute>>>
+pub type Chain<Attribute: Ranked> = Frozen<List<Slot<Attribute>>>
 
-// Why a slot has no value.
-pub type Problem<Attribute: Key + Owned> = cycle(Chain<Attribute>)
+// Why a slot has no value. It's the same whatever was requested before.
+pub type Problem<Attribute: Ranked> =
+  // A cycle with an attribute on it that isn't declared circular. The chain starts at its lowest
+  // node, and there at the attribute that's declared first.
+  | cycle(Chain<Attribute>)
+  // The chain's first slot changed as often as its limit allows, and then changed again. The chain
+  // is a shortest cycle through that slot, and the number is the limit.
+  | unsettled(Chain<Attribute>, Size)
+
+Slot<Attribute: Ranked + Shown> is Shown {
+  fn text(self) -> Text { "{@attribute} at node {@node}" }
+}
+
+Problem<Attribute: Ranked + Shown> is Shown {
+  fn text(self) -> Text {
+    match self {
+      :cycle(chain) => "undeclared cycle: {chain_text(chain.value)}"
+      :unsettled(chain, limit) =>
+        "not settled after {limit.with_noun("change", "changes")}: {chain_text(chain.value)}"
+    }
+  }
+}
+
+fn chain_text<Attribute: Ranked + Shown>(chain: [Slot<Attribute>]) -> Text {
+  (chain + chain.first_items(1)).map(slot => "{slot}").join(" -> ")
+}
+
+// Returns the position of the slot that comes first in a fixed order of all slots.
+pub fn find_first<Attribute: Ranked>(slots: [Slot<Attribute>]) -> Int {
+  require not slots.is_empty()
+
+  var first = 0
+  for position in 1..slots.size {
+    if Ranked.precedes(slots[position], slots[first]) { first = position }
+  }
+
+  first
+}
+
+// Reports a cycle, wherever it was entered.
+pub fn undeclared_cycle<Attribute: Ranked>(slots: [Slot<Attribute>]) -> Problem<Attribute> {
+  first = find_first(slots)
+  :cycle(Frozen.of(slots[first..] + slots[..first]))
+}

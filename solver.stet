@@ -1,39 +1,52 @@
-// Works out one request. It keeps its own stack, so a chain of slots can be of any length.
+// Works out one request. It never recurses, so a chain of slots can be of any length.
+import ./agenda { Agenda, Circular }
 import ./answers { Answers }
 import ./context { Context, Waiting, attempt }
+import ./ranked { Ranked }
 import ./slot { Problem, Slot }
 import ./tree { Tree }
 
-// Records an answer for `goal`, and for each slot that it needs.
-pub fn solve<Item, Attribute: Key + Copy + Owned, Value: Copy + Owned>(
+// Records an outcome for `goal`, and for each slot that it needs.
+pub fn solve<Item, Attribute: Ranked, Value: Copy + Owned + Equal>(
   edit answers: Answers<Attribute, Value>,
   tree: Tree<Item>,
   goal: Slot<Attribute>,
   rule: fn(edit Context<Item, Attribute, Value>, Attribute) -> Value fails Waiting,
+  circular: fn(Attribute) -> Circular<Value>?,
+) {
+  if answers.outcome(goal) is not none { return }
+  var agenda = Agenda<Attribute, Value>.new(goal)
+  while not agenda.is_empty() {
+    advance(edit agenda, edit answers, tree, rule, circular) catch problem {
+      // Every unfinished slot is waiting for the one that failed.
+      for slot in take agenda.slots() { answers.record(slot, :problem(problem)) }
+      return
+    }
+  }
+}
+
+// Sees to one slot that the current slot wants, or else runs its rule.
+fn advance<Item, Attribute: Ranked, Value: Copy + Owned + Equal>(
+  edit agenda: Agenda<Attribute, Value>,
+  edit answers: Answers<Attribute, Value>,
+  tree: Tree<Item>,
+  rule: fn(edit Context<Item, Attribute, Value>, Attribute) -> Value fails Waiting,
+  circular: fn(Attribute) -> Circular<Value>?,
 ) fails Problem<Attribute> {
-  if answers.value(goal) is not none { return }
-
-  // Each slot is waiting for the next, and holds what it still wants, with the first at the end.
-  var stack = Map<Slot<Attribute>, List<Slot<Attribute>>>()
-  stack[goal] = []
-  while not stack.is_empty() {
-    top = stack.size - 1
-    if stack.value_at(top).pop() is some(wanted) {
-      if stack.position(wanted) is some(start) {
-        fail Problem<Attribute>.cycle(Frozen.of(copy stack.keys()[start..]))
-      }
-
-      if answers.value(wanted) is none { stack[wanted] = [] }
-      continue
+  if agenda.next_wanted() is some(wanted) {
+    match answers.outcome(wanted) {
+      none => agenda.pursue(wanted, circular)
+      some(:value(_)) => {}
+      some(:problem(problem)) => fail problem
     }
 
-    slot = copy stack.key_at(top)
-    match take attempt(tree, answers, slot, rule) {
-      :asked(missing) => stack.value_at(top) = missing.reversed()
-      :gave(value) => {
-        stack.swap_remove(slot)
-        answers.record(slot, value)
-      }
-    }
+    return
+  }
+
+  match take attempt(tree, answers, agenda, rule) {
+    :asked(missing) => agenda.want(missing)
+    :gave(value, guesses_read) => agenda.complete(value, guesses_read, (take slot, take final) => {
+      answers.record(slot, :value(final))
+    })
   }
 }

@@ -1,0 +1,79 @@
+// Attributes that are declared circular.
+import attributes { Circular, Context, Evaluator, Node, Problem, Slot, Tree }
+
+type Fact = highest | double | count_to(Int) | blink | blink_seen | relayed | relay
+
+fn fact(edit at: Context<Int, Fact, Int>, attribute: Fact) -> Int {
+  match attribute {
+    // The highest item anywhere in the tree, which each node learns from its neighbors.
+    :highest => {
+      below = at.children(:highest).max() else 0
+      max(at.item(), max(below, at.parent(:highest) else 0))
+    }
+    :double => 2 * at.own(:highest)
+    :count_to(end) => min(at.own(attribute) + 1, end)
+    :blink => 1 - at.own(:blink_seen)
+    :blink_seen => at.own(:blink)
+
+    // The root only asks its way into the ordinary attribute once the circular ones have merged.
+    :relayed => if at.parent(:relayed) is some(above) {
+      above + 1
+    } else if at.child(0, :relayed) == 0 {
+      0
+    } else {
+      at.own(:relay)
+    }
+    :relay => at.child(0, :relayed)
+  }
+}
+
+fn circular(attribute: Fact) -> Circular<Int>? {
+  if attribute is :double | :relay { none } else { Circular { start: 0, limit: 5 } }
+}
+
+// Each item is the child of the one before.
+fn facts_of(items: [Int]) -> Evaluator<Int, Fact, Int> {
+  var tree = Tree<Int>.new()
+  var node = tree.add(items[0])
+  for item in items[1..] { node = tree.add_child(node, item) }
+  Evaluator.new(tree, fact, circular)
+}
+
+const root = Node(0)
+
+fn problem_with(attribute: Fact) -> Text {
+  var facts = facts_of([0, 0])
+  _ = facts.get(root, attribute) catch problem { return "{problem}" }
+  "no problem"
+}
+
+test "circular attributes settle, and an ordinary one sees only the settled value" {
+  var facts = facts_of([3, 9, 1, 4])
+  expect facts.get(Node(each(0..4)), :double) == 18
+  expect facts.tree.nodes().all(node => facts.peek(node, :highest) == 9)
+}
+
+test "a value may change exactly as often as its limit says" {
+  var facts = facts_of([0])
+  expect facts.get(root, :count_to(5)) == 5
+  expect facts.get(root, :count_to(6)) fails :unsettled(_, 5)
+  expect facts.peek(root, :count_to(6)) is none
+}
+
+test "a cycle that never settles is traced" {
+  expect problem_with(each(:blink, :blink_seen))
+    == "not settled after 5 changes: blink at node 0 -> blink_seen at node 0 -> blink at node 0"
+}
+
+test "an ordinary attribute on a cycle of circular ones is an undeclared cycle" {
+  expect problem_with(each(:relayed, :relay))
+    == "undeclared cycle: relayed at node 0 -> relay at node 0 -> relayed at node 1 -> relayed at node 0"
+}
+
+test "the limit isn't used up by the distance that a change travels" {
+  var items = List.filled(20_000, 1)
+  items[each(0, 19_999)] = 7
+
+  var facts = facts_of(items)
+  expect facts.get(Node(10_000), :highest) == 7
+}
