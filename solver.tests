@@ -1,0 +1,61 @@
+import random
+import ./tests/grammars {
+  Cell, Grammar, Name, Operation, colors_circular, formula, grammars_per_seed, random_grammar,
+  shuffled_cells,
+}
+
+// What the rule did for each cell, over all of its runs.
+data Trace { asked: Set<(Cell, Cell)> = Set(), completions: Map<Cell, Int> = Map() }
+
+// An Evaluator's rule can't keep a count, so this drives the solver with a closure that does.
+fn solve_traced(edit answers: Answers<Name, Int>, grammar: Grammar, goal: Cell, edit trace: Trace) {
+  solve(
+    edit answers,
+    grammar,
+    goal,
+    (edit at, attribute) => {
+      cell = Cell { node: at.node, attribute }
+      expect cell == goal or trace.asked.any(((_, wanted)) => wanted == cell)
+      value = formula(grammar, cell).evaluate(cells => {
+        for other in cells { trace.asked.add((cell, other)) }
+        at.get_all(cells)
+      })
+
+      trace.completions.increment(cell)
+      value
+    },
+    attribute => colors_circular(attribute, 1, 4),
+  )
+}
+
+fn is_real_cycle(chain: [Cell], trace: Trace) -> Bool {
+  links = List.filled_by(chain.size, i => (chain[i], chain[(i + 1) % chain.size]))
+  chain.size > 0 and Set.of(chain).size == chain.size and links.all(link => trace.asked.has(link))
+}
+
+test "an ordinary attribute is completed at most once, and every chain was really asked for" (
+  seed: u32,
+) {
+  var rng = random.new(seed)
+  for _ in 0..grammars_per_seed {
+    grammar = random_grammar(edit rng, Operation.all)
+    var answers = Answers<Name, Int>.new(), trace = Trace {}
+    for cell in shuffled_cells(grammar, edit rng) {
+      solve_traced(edit answers, grammar, cell, edit trace)
+      match try answers.outcome(cell) {
+        :value(_) => expect trace.completions.has(cell)
+        :problem(:cycle(chain)) => {
+          expect is_real_cycle(chain.value, trace)
+          expect chain.value.any(link => link.attribute == :plain)
+        }
+        :problem(:unsettled(chain, limit)) => {
+          expect is_real_cycle(chain.value, trace)
+          expect chain.value.all(link => link.attribute != :plain)
+          expect limit == 4 and trace.completions[chain.value[0]] > limit
+        }
+      }
+    }
+
+    expect trace.completions.all((cell, count) => cell.attribute != :plain or count == 1)
+  }
+}

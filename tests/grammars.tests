@@ -1,0 +1,110 @@
+// Random definitions of attributes, for models.tests and solver.tests.
+//
+// What a formula asks for can depend on the values that it has seen, and it needn't be monotone. So
+// a cycle may appear or vanish as it's iterated, and may have one solution, several or none.
+import attributes { Circular, Context, Node, Slot, Tree }
+import random { Rng }
+
+pub const grammars_per_seed = 20
+
+pub type Name = red | green | plain
+
+pub type Cell = Slot<Name>
+
+// Values stay below this, so that different guesses often collide.
+pub const value_count = 4
+
+pub type Operation = highest | lowest | sum | flip
+
+// Asks for `cells` at once, and combines them with the value so far. It's skipped if that's below
+// `needs`.
+pub data Step { needs: Int, cells: List<Cell>, operation: Operation }
+
+pub data Formula { initial: Int, steps: List<Step> }
+
+// A node's item has a formula for each Name.
+pub type Grammar = Tree<List<Formula>>
+
+pub fn Formula.evaluate<E>(self, ask: fn([Cell]) -> List<Int> fails E) -> Int fails E {
+  var value = @initial
+  for step in @steps {
+    if value < step.needs { continue }
+    for other in ask(step.cells) {
+      value = match step.operation {
+        :highest => max(value, other)
+        :lowest => min(value, other)
+        :sum => (value + other) % value_count
+        :flip => value_count - 1 - other
+      }
+    }
+  }
+
+  value
+}
+
+pub fn formula(grammar: Grammar, cell: Cell) -> read Formula {
+  from grammar
+
+  grammar.item(cell.node)[Int(cell.attribute)]
+}
+
+pub fn rule(edit at: Context<List<Formula>, Name, Int>, attribute: Name) -> Int {
+  formula(at.tree, Slot { node: at.node, attribute }).evaluate(cells => {
+    if cells is [cell] { [at.get(cell.node, cell.attribute)] } else { at.get_all(cells) }
+  })
+}
+
+// Declares red and green circular.
+pub fn colors_circular(attribute: Name, red_start: Int, limit: Size) -> Circular<Int>? {
+  match attribute {
+    :red => Circular { start: red_start, limit }
+    :green => Circular { start: 0, limit }
+    :plain => none
+  }
+}
+
+pub fn all_cells(node_count: Int) -> List<Cell> {
+  var cells = List<Cell>()
+  for number in 0..node_count {
+    for attribute in Name.all { cells.push(Slot { node: Node(number), attribute }) }
+  }
+
+  cells
+}
+
+pub fn shuffled_cells(grammar: Grammar, edit rng: Rng) -> List<Cell> {
+  var cells = all_cells(grammar.size())
+  rng.shuffle(edit cells)
+  cells
+}
+
+// The nodes are all roots, since a formula names its cells outright.
+pub fn random_grammar(edit rng: Rng, operations: [Operation]) -> Grammar {
+  node_count = 1 + rng.below(6)
+  most_steps = 1 + rng.below(3)
+
+  // In half of the grammars nothing asks for plain, so that large cycles get to settle.
+  asks_for_plain = rng.below(2) == 0
+  targets = all_cells(node_count).filter(cell => asks_for_plain or cell.attribute != :plain)
+
+  var grammar = Tree<List<Formula>>.new()
+  for _ in 0..node_count {
+    _ = grammar.add(List.filled_by(Name.all.size, _ => Formula {
+      initial: rng.below(value_count),
+      steps: List.filled_by(
+        rng.below(most_steps + 1),
+        _ => random_step(edit rng, targets, operations),
+      ),
+    }))
+  }
+
+  grammar
+}
+
+fn random_step(edit rng: Rng, targets: [Cell], operations: [Operation]) -> Step {
+  Step {
+    needs: if rng.below(2) == 0 { 0 } else { rng.below(value_count) },
+    cells: List.filled_by(1 + rng.below(2), _ => targets[rng.below(targets.size)]),
+    operation: operations[rng.below(operations.size)],
+  }
+}
