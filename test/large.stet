@@ -1,0 +1,79 @@
+// Runs each shape of tree and of cycle with a million nodes. Anything that recursed would overflow
+// the stack, and anything quadratic wouldn't finish.
+import attributes { Circular, Context, Evaluator, Node, Tree }
+
+const node_count = 1_000_000
+
+type Fact = size | number | last_number | highest | lap | endless | undeclared
+
+fn rule(edit at: Context<Int, Fact, Int>, attribute: Fact) -> Int {
+  match attribute {
+    :size => 1 + at.children(:size).sum()
+    :number => 1 + (at.previous(:last_number) else at.parent(:number) else 0)
+    :last_number => at.last_child(:last_number) else at.own(:number)
+
+    // Every edge is a cycle, and they merge one by one.
+    :highest => max(max(at.item(), at.parent(:highest) else 0), at.children(:highest).max() else 0)
+
+    // In a deep tree, each of these is one cycle through every node.
+    :lap => at.last_child(:lap) else min(at.get(Node(0), :lap) + 1, 3)
+    :endless => at.last_child(:endless) else at.get(Node(0), :endless) + 1
+    :undeclared => at.last_child(:undeclared) else at.get(Node(0), :undeclared)
+  }
+}
+
+fn circular(attribute: Fact) -> Circular<Int>? {
+  if attribute is :highest | :lap | :endless { Circular { start: 0, limit: 3 } } else { none }
+}
+
+type Shape = deep | wide | binary
+
+// Only the last node has an item above 0.
+fn build(shape: Shape) -> Tree<Int> {
+  var tree = Tree<Int>.new()
+  _ = tree.add(0)
+  for number in 1..node_count {
+    parent = match shape {
+      :deep => number - 1
+      :wide => 0
+      :binary => (number - 1) / 2
+    }
+
+    _ = tree.add_child(Node(parent), Int(number == node_count - 1))
+  }
+
+  tree
+}
+
+data WrongAnswer { expected: Text, found: Text }
+
+// Requests the attribute at the root, and then at every other node.
+fn check(shape: Shape, attribute: Fact, expected: Str) {
+  var facts = Evaluator.new(build(shape), rule, circular)
+  started = Clock.monotonic()
+  found = "{facts.get(Node(0), attribute)}" catch problem {
+    match problem {
+      :cycle(chain) => "a cycle of {chain.value.size}"
+      :unsettled(chain, _) => "an unsettled cycle of {chain.value.size}"
+    }
+  }
+
+  for node in facts.tree.nodes() {
+    _ = facts.get(node, attribute) catch _ { continue }
+  }
+
+  Console.print("{shape} {attribute}: {found} in {Clock.monotonic() - started}")
+  if found != expected { fail WrongAnswer { expected, found } }
+}
+
+fn main() {
+  for shape in Shape.all {
+    check(shape, :size, "{node_count}")
+    check(shape, :last_number, "{node_count}")
+    check(shape, :highest, "1")
+  }
+
+  check(:deep, :lap, "3")
+  check(:deep, :endless, "an unsettled cycle of {node_count}")
+  check(:deep, :undeclared, "a cycle of {node_count}")
+}
