@@ -20,14 +20,22 @@ pub data Circular<Value: Owned> { start: Value, limit: Size }
 // A slot's place among the tasks.
 pub type Position = Int
 
+// A group works in passes, and runs each member at most once in a pass. Otherwise a member that
+// reads thousands of others could be run again after each of them.
+type Status =
+  | queued  // It's yet to run in this pass.
+  | ran     // It has run in this pass.
+  | stale   // It has run in this pass, and something that it read has changed since.
+  | idle    // It ran in an earlier pass, and nothing that it read has changed.
+
 // A circular slot's value so far. `readers` are the members of its group that have asked for it.
 type Guess<Value: Owned> {
   value: Value,
   limit: Size,
   changes: Size = 0,
   readers: Set<Position> = Set(),
-  is_queued: Bool = true,
-  next_in_queue: Position? = none,
+  status: Status = :queued,
+  next: Position? = none,
 }
 
 // `wanted` is what the slot has asked for and not yet pursued, with the first at the end. A slot
@@ -37,13 +45,16 @@ type Task<Attribute: Ranked, Value: Owned> {
   guess: Box<Guess<Value>>? = none,
 }
 
-// The members that have to be run. It's linked through their guesses, so that joining two queues
+// Some of a group's members. They're linked by their guesses' `next`, so that joining two sequences
 // takes constant time.
-type Queue { head: Position, tail: Position }
+type Sequence { head: Position, tail: Position }
+
+fn Sequence.of(position: Position) -> Sequence { Sequence { head: position, tail: position } }
 
 // Its members are the tasks from `start` up to the next group's. The one at `start` is what the
-// group below is waiting for. A group with no queue has settled.
-type Group { start: Position, queue: Queue? }
+// group below is waiting for. `queue` has the members that are yet to run in this pass, and `ran`
+// has those that have, latest first.
+type Group { start: Position, queue: Sequence?, ran: Sequence? = none }
 
 pub type Agenda<Attribute: Ranked, Value: Copy + Owned + Equal> {
   tasks: Map<Slot<Attribute>, Task<Attribute, Value>>,
@@ -92,11 +103,11 @@ pub fn Agenda.pursue(
   position = @tasks.position(wanted) else return @begin(wanted)
   cycle = @cycle_from(position)
   for link in cycle {
-    if @tasks.value_at(link.queue.head).guess is not none { continue }
-    Circular { start, limit } = circular(@tasks.key_at(link.queue.head).attribute)
-      else fail undeclared_cycle(@chain_around(cycle))
+    if @tasks.value_at(link.exit).guess is not none { continue }
+    Circular { start, limit } =
+      circular(@tasks.key_at(link.exit).attribute) else fail undeclared_cycle(@chain_around(cycle))
 
-    @tasks.value_at(link.queue.head).guess = Box.of(Guess { value: start, limit })
+    @tasks.value_at(link.exit).guess = Box.of(Guess { value: start, limit })
   }
 
   @merge(cycle)
@@ -117,10 +128,13 @@ pub fn Agenda.complete(
   }
 
   for position in guesses_read { @guess_at(position).readers.add(head) }
-  @dequeue()
+  @end_turn()
   if value != @guess_at(head).value { @revise(head, value) }
-  if @top().queue is not none { return }
+  if @top().queue is none { @start_pass() }
+  if @top().queue is none { @finish_settled(finish) }
+}
 
+fn Agenda.finish_settled(edit self, finish: fn(take Slot<Attribute>, take Value)) {
   start = @top().start
   _ = @groups.pop()
   while @tasks.size > start {
@@ -133,7 +147,7 @@ pub fn Agenda.complete(
 fn Agenda.begin(edit self, take slot: Slot<Attribute>) {
   position = @tasks.size
   _ = @tasks.put(slot, Task {})
-  @groups.push(Group { start: position, queue: Queue { head: position, tail: position } })
+  @groups.push(Group { start: position, queue: Sequence.of(position) })
 }
 
 fn Agenda.pop_task(edit self) -> (Slot<Attribute>, Task<Attribute, Value>) {
@@ -144,15 +158,17 @@ fn Agenda.pop_task(edit self) -> (Slot<Attribute>, Task<Attribute, Value>) {
 
 fn Agenda.top(self) -> edit Group { @groups[@groups.size - 1] }
 
-fn Agenda.head(self) -> Position { @top().waiting_queue().head }
+fn Agenda.head(self) -> Position { @top().unsettled_queue().head }
 
-fn Group.waiting_queue(self) -> Queue { @queue else panic("a group is removed when it settles") }
+fn Group.unsettled_queue(self) -> Sequence {
+  @queue else panic("a group is removed when it settles")
+}
 
 fn Agenda.guess_at(self, position: Position) -> edit Guess<Value> {
   @tasks.value_at(position).guess else panic("a slot on a cycle has a guess")
 }
 
-// Changes a guess, and queues the members that have read it.
+// Changes a guess, and sees that the members that have read it are run again.
 fn Agenda.revise(edit self, position: Position, take value: Value) fails Problem<Attribute> {
   edit guess = @guess_at(position)
   if guess.changes == guess.limit {
@@ -162,31 +178,55 @@ fn Agenda.revise(edit self, position: Position, take value: Value) fails Problem
 
   guess.changes += 1
   guess.value = value
-  for reader in guess.readers.keys() { @enqueue(reader) }
+  for reader in guess.readers.keys() {
+    match @guess_at(reader).status {
+      :idle => @enqueue(reader)
+      :ran => @guess_at(reader).status = :stale
+      :queued | :stale => {}
+    }
+  }
 }
 
 fn Agenda.enqueue(edit self, position: Position) {
-  if replace(edit @guess_at(position).is_queued, true) { return }
-  alone = Queue { head: position, tail: position }
-  queue = if @top().queue is some(front) { @join(front, alone) } else { alone }
+  @guess_at(position).status = :queued
+  queue = @join(@top().queue, Sequence.of(position))
   @top().queue = queue
 }
 
-fn Agenda.dequeue(edit self) {
-  queue = @top().waiting_queue()
-  @guess_at(queue.head).is_queued = false
-  next = @guess_at(queue.head).next_in_queue.take()
-  @top().queue = next.map(head => Queue { ..queue, head })
+// Moves the current slot from its group's queue to the members that have run in this pass.
+fn Agenda.end_turn(edit self) {
+  queue = @top().unsettled_queue()
+  @guess_at(queue.head).status = :ran
+  next = @guess_at(queue.head).next.take()
+  ran = @join(Sequence.of(queue.head), @top().ran)
+  @top().queue = next.map(head => Sequence { ..queue, head })
+  @top().ran = ran
 }
 
-fn Agenda.join(edit self, front: Queue, back: Queue) -> Queue {
-  @guess_at(front.tail).next_in_queue = back.head
-  Queue { head: front.head, tail: back.tail }
+// Queues the members that went stale in the pass that has just ended. They go in the opposite
+// order, since each is stale because of a member that ran no earlier than it did.
+fn Agenda.start_pass(edit self) {
+  var next = @top().ran.take()?.head
+  while next is some(position) {
+    next = @guess_at(position).next.take()
+    if @guess_at(position).status == :stale {
+      @enqueue(position)
+    } else {
+      @guess_at(position).status = :idle
+    }
+  }
 }
 
-// One group on a cycle. The group before it asked for `entry`, and the head of its own queue asked
-// for the next link's.
-type Link { entry: Position, queue: Queue }
+fn Agenda.join(edit self, front: Sequence?, back: Sequence?) -> Sequence? {
+  first = front else return back
+  second = back else return front
+  @guess_at(first.tail).next = second.head
+  Sequence { head: first.head, tail: second.tail }
+}
+
+// One group on a cycle. The group before it asked for `entry`, and its own `exit` asked for the
+// next link's.
+type Link { group: Group, entry: Position, exit: Position }
 
 // Returns the cycle that the current slot closes by asking for the one at `position`.
 fn Agenda.cycle_from(self, position: Position) -> List<Link> {
@@ -195,34 +235,36 @@ fn Agenda.cycle_from(self, position: Position) -> List<Link> {
   }
 
   @groups[first..].map(group => {
-    Link { entry: max(group.start, position), queue: group.waiting_queue() }
+    Link { group, entry: max(group.start, position), exit: group.unsettled_queue().head }
   })
 }
 
 // Makes one group of the top ones, which form `cycle`.
 fn Agenda.merge(edit self, cycle: [Link]) {
   for index, link in cycle {
-    @guess_at(cycle[(index + 1) % cycle.size].entry).readers.add(link.queue.head)
+    @guess_at(cycle[(index + 1) % cycle.size].entry).readers.add(link.exit)
   }
 
   // The lead is chosen by its slot, and never by its position, which depends on the request. Each
   // of the others follows the one that it asked for, so a change goes around in one pass.
-  lead = find_first(cycle.map(link => copy @tasks.key_at(link.queue.head)))
-  var queue = cycle[lead].queue
-  for steps_back in 1..cycle.size {
-    queue = @join(queue, cycle[(lead - steps_back).floor_mod(cycle.size)].queue)
+  lead = find_first(cycle.map(link => copy @tasks.key_at(link.exit)))
+  var merged = Group { start: cycle[0].group.start, queue: none }
+  for steps_back in 0..cycle.size {
+    group = cycle[(lead - steps_back).floor_mod(cycle.size)].group
+    merged.queue = @join(merged.queue, group.queue)
+    merged.ran = @join(group.ran, merged.ran)
   }
 
-  @groups.truncate(@groups.size - cycle.size + 1)
-  @top().queue = queue
+  @groups.truncate(@groups.size - cycle.size)
+  @groups.push(merged)
 }
 
 // Returns the slots along a cycle, including those that lead through each group on it.
 fn Agenda.chain_around(self, cycle: [Link]) -> List<Slot<Attribute>> {
   var chain = List<Slot<Attribute>>()
   for link in cycle {
-    if link.entry != link.queue.head { chain.append(@route(link.entry, link.queue.head)) }
-    chain.push(@tasks.key_at(link.queue.head))
+    if link.entry != link.exit { chain.append(@route(link.entry, link.exit)) }
+    chain.push(@tasks.key_at(link.exit))
   }
 
   chain

@@ -4,7 +4,7 @@ import attributes { Circular, Context, Evaluator, Node, Tree }
 
 const node_count = 1_000_000
 
-type Fact = size | number | last_number | highest | lap | endless | undeclared
+type Fact = size | number | last_number | highest | relay | lap | endless | undeclared
 
 fn rule(edit at: Context<Int, Fact, Int>, attribute: Fact) -> Int {
   match attribute {
@@ -15,6 +15,10 @@ fn rule(edit at: Context<Int, Fact, Int>, attribute: Fact) -> Int {
     // Every edge is a cycle, and they merge one by one.
     :highest => max(max(at.item(), at.parent(:highest) else 0), at.children(:highest).max() else 0)
 
+    // In a wide tree, the root reads every child, and they change one after another.
+    :relay =>
+      at.previous(:relay) else at.parent(:relay) else min(1 + (at.children(:relay).min() else 0), 3)
+
     // In a deep tree, each of these is one cycle through every node.
     :lap => at.last_child(:lap) else min(at.get(Node(0), :lap) + 1, 3)
     :endless => at.last_child(:endless) else at.get(Node(0), :endless) + 1
@@ -23,12 +27,16 @@ fn rule(edit at: Context<Int, Fact, Int>, attribute: Fact) -> Int {
 }
 
 fn circular(attribute: Fact) -> Circular<Int>? {
-  if attribute is :highest | :lap | :endless { Circular { start: 0, limit: 3 } } else { none }
+  if attribute is :highest | :relay | :lap | :endless {
+    Circular { start: 0, limit: 3 }
+  } else {
+    none
+  }
 }
 
 type Shape = deep | wide | binary
 
-// Only the last node has an item above 0.
+// Each node's item is its number.
 fn build(shape: Shape) -> Tree<Int> {
   var tree = Tree<Int>.new()
   _ = tree.add(0)
@@ -39,7 +47,7 @@ fn build(shape: Shape) -> Tree<Int> {
       :binary => (number - 1) / 2
     }
 
-    _ = tree.add_child(Node(parent), Int(number == node_count - 1))
+    _ = tree.add_child(Node(parent), number)
   }
 
   tree
@@ -70,9 +78,10 @@ fn main() {
   for shape in Shape.all {
     check(shape, :size, "{node_count}")
     check(shape, :last_number, "{node_count}")
-    check(shape, :highest, "1")
+    check(shape, :highest, "{node_count - 1}")
   }
 
+  check(:wide, :relay, "3")
   check(:deep, :lap, "3")
   check(:deep, :endless, "an unsettled cycle of {node_count}")
   check(:deep, :undeclared, "a cycle of {node_count}")

@@ -70,6 +70,11 @@ test "an ordinary attribute on a cycle of circular ones is an undeclared cycle" 
     == "undeclared cycle: relayed at node 0 -> relay at node 0 -> relayed at node 1 -> relayed at node 0"
 }
 
+test "the limit isn't used up by values that flow against the order they were found in" {
+  var facts = facts_of(List.filled_by(100, depth => depth))
+  expect facts.get(Node(each(0, 50, 99)), :highest) == 99
+}
+
 test "the limit isn't used up by the distance that a change travels" {
   var items = List.filled(20_000, 1)
   items[each(0, 19_999)] = 7
