@@ -10,6 +10,24 @@ type Entry<Item> { item: Item, parent: Node?, position: Size, children: List<Nod
 
 // A node without a parent is a root. There may be several, and they aren't siblings.
 pub type Tree<Item> { entries: List<Entry<Item>> }
+  // Each child knows its parent and its position.
+  claim every number, entry in @entries {
+    every position, child in entry.children {
+      Int(child) < @entries.size
+        and @entries[child].position == position
+        and @entries[child].parent is some(parent)
+        and Int(parent) == number
+    }
+  }
+
+  // A node is among the children of its parent.
+  claim every number, entry in @entries {
+    if entry.parent is some(parent) {
+      Int(parent) < @entries.size
+        and entry.position < @entries[parent].children.size
+        and Int(@entries[parent].children[entry.position]) == number
+    }
+  }
 
 pub fn Tree.new() -> Tree<Item> { Tree { entries: [] } }
 
@@ -75,9 +93,19 @@ pub fn Tree.children(self, node: Node) -> [Node] { @entries[node].children }
 pub fn Tree.position(self, node: Node) -> Size { @entries[node].position }
 
 pub fn Tree.previous(self, node: Node) -> Node? {
+  claim (result is none) == (@parent(node) is none or @position(node) == 0)
+  claim if result is some(sibling) {
+    @parent(sibling) == @parent(node) and @position(sibling) == @position(node) - 1
+  }
+
   @children(try @parent(node)).get(@position(node) - 1)
 }
 
 pub fn Tree.next(self, node: Node) -> Node? {
+  claim (result is not none) == (@parent(node) is some(parent) and @children(parent).last() != node)
+  claim if result is some(sibling) {
+    @parent(sibling) == @parent(node) and @position(sibling) == @position(node) + 1
+  }
+
   @children(try @parent(node)).get(@position(node) + 1)
 }
