@@ -28,6 +28,12 @@ pub fn Answers.record(
   take outcome: Outcome<Attribute, Value>,
 ) {
   require not @outcomes.has(slot)
+  claim @keeps(old self)
 
   _ = @outcomes.put(slot, outcome)
+}
+
+// Whether every outcome in `earlier` is still here, unchanged.
+pub spec fn Answers.keeps(self, earlier: Answers<Attribute, Value>) -> Bool {
+  every slot, outcome in earlier.outcomes { identical(@outcomes.get(slot), some(outcome)) }
 }

@@ -50,6 +50,16 @@ fn all_ordinary<Attribute, Value: Owned>(_attribute: Attribute) -> Circular<Valu
 pub fn Evaluator.get(edit self, node: Node, attribute: Attribute) -> Value
     fails Problem<Attribute> {
   require @tree.has(node)
+  claim identical(@peek(node, attribute), if succeeds { some(result) } else { none })
+
+  // A value never changes once it's known, and requesting it again computes nothing.
+  claim every other: Slot<Attribute> {
+    if (old self).peek(other.node, other.attribute) is some(known) {
+      identical(@peek(other.node, other.attribute), some(known))
+    }
+  }
+
+  claim if (old self).peek(node, attribute) is not none { succeeds and identical(self, old self) }
 
   goal = Slot<Attribute> { node, attribute }
   solve(edit @answers, @tree, goal, @rule, @circular)

@@ -50,6 +50,9 @@ pub fn find_first<Attribute: Ranked>(slots: [Slot<Attribute>]) -> Int {
 
 // Reports a cycle, wherever it was entered.
 pub fn undeclared_cycle<Attribute: Ranked>(slots: [Slot<Attribute>]) -> Problem<Attribute> {
+  claim result is :cycle(chain)
+    and any turn in 0..slots.size { chain.value == slots[turn..] + slots[..turn] }
+
   first = find_first(slots)
   :cycle(Frozen.of(slots[first..] + slots[..first]))
 }

@@ -14,9 +14,14 @@ pub fn solve<Item, Attribute: Ranked, Value: Copy + Owned + Equal>(
   rule: fn(edit Context<Item, Attribute, Value>, Attribute) -> Value fails Waiting,
   circular: fn(Attribute) -> Circular<Value>?,
 ) {
+  claim answers.keeps(old answers)
+  claim if (old answers).outcome(goal) is not none { identical(answers, old answers) }
+
   if answers.outcome(goal) is not none { return }
   var agenda = Agenda<Attribute, Value>.new(goal)
   while not agenda.is_empty() {
+    invariant answers.keeps(old answers)
+
     advance(edit agenda, edit answers, tree, rule, circular) catch problem {
       // Every unfinished slot is waiting for the one that failed.
       for slot in take agenda.slots() { answers.record(slot, :problem(problem)) }
@@ -33,6 +38,8 @@ fn advance<Item, Attribute: Ranked, Value: Copy + Owned + Equal>(
   rule: fn(edit Context<Item, Attribute, Value>, Attribute) -> Value fails Waiting,
   circular: fn(Attribute) -> Circular<Value>?,
 ) fails Problem<Attribute> {
+  claim answers.keeps(old answers)
+
   if agenda.next_wanted() is some(wanted) {
     match answers.outcome(wanted) {
       none => agenda.pursue(wanted, circular)
