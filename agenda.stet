@@ -10,6 +10,7 @@
 // does next depends only on its own state and on answers that are final. So no group is on two
 // cycles, and neither finishing one group nor merging one cycle changes what any other will do.
 // All that a request chooses is where a cycle is entered, and `merge` takes no notice of that.
+import ./answers { Answers }
 import ./ranked { Ranked }
 import ./slot { Problem, Slot, find_first, undeclared_cycle }
 
@@ -69,9 +70,6 @@ pub fn Agenda.new(take goal: Slot<Attribute>) -> Agenda<Attribute, Value> {
 
 pub fn Agenda.is_empty(self) -> Bool { @groups.is_empty() }
 
-// Returns every slot that's unfinished.
-pub fn Agenda.slots(self) -> List<Slot<Attribute>> { @tasks.keys() }
-
 // Returns the slot to work on.
 pub fn Agenda.current(self) -> read Slot<Attribute> { @tasks.key_at(@head()) }
 
@@ -113,34 +111,59 @@ pub fn Agenda.pursue(
   @merge(cycle)
 }
 
-// Takes the value that the current slot's rule gave from the guesses that it read. It calls
-// `finish` for each slot whose value is now final.
+// Takes the value that the current slot's rule gave from the guesses that it read, and moves each
+// slot whose value is now final to `answers`.
 pub fn Agenda.complete(
   edit self,
   take value: Value,
   guesses_read: [Position],
-  finish: fn(take Slot<Attribute>, take Value),
+  edit answers: Answers<Attribute, Value>,
 ) fails Problem<Attribute> {
+  proved require @is_apart_from(answers)
+  claim @is_apart_from(answers) and answers.keeps(old answers)
+
   head = @head()
   if @tasks.value_at(head).guess is none {
     _ = @groups.pop()
-    return finish(@pop_task().0, value)
+    return answers.record(@pop_task().0, :value(value))
   }
 
   for position in guesses_read { @guess_at(position).readers.add(head) }
   @end_turn()
   if value != @guess_at(head).value { @revise(head, value) }
   if @top().queue is none { @start_pass() }
-  if @top().queue is none { @finish_settled(finish) }
+  if @top().queue is none { @finish_settled(edit answers) }
 }
 
-fn Agenda.finish_settled(edit self, finish: fn(take Slot<Attribute>, take Value)) {
+// Gives every unfinished slot the same problem, since they're all waiting for the one that has it.
+pub fn Agenda.abandon(
+  edit self,
+  problem: Problem<Attribute>,
+  edit answers: Answers<Attribute, Value>,
+) {
+  proved require @is_apart_from(answers)
+  claim answers.keeps(old answers)
+
+  @groups.clear()
+  while not @tasks.is_empty() {
+    invariant @is_apart_from(answers) and answers.keeps(old answers)
+
+    answers.record(@pop_task().0, :problem(problem))
+  }
+}
+
+fn Agenda.finish_settled(edit self, edit answers: Answers<Attribute, Value>) {
+  proved require @is_apart_from(answers)
+  claim @is_apart_from(answers) and answers.keeps(old answers)
+
   start = @top().start
   _ = @groups.pop()
   while @tasks.size > start {
+    invariant @is_apart_from(answers) and answers.keeps(old answers)
+
     (slot, task) = @pop_task()
     guess: Guess<Value> = task.guess else panic("a slot on a cycle has a guess")
-    finish(slot, guess.value)
+    answers.record(slot, :value(guess.value))
   }
 }
 
@@ -290,4 +313,9 @@ fn Agenda.route(self, source: Position, target: Position) -> List<Slot<Attribute
     position = next_step[position]
     if position == target { return chain }
   }
+}
+
+// Whether no unfinished slot has an outcome.
+pub spec fn Agenda.is_apart_from(self, answers: Answers<Attribute, Value>) -> Bool {
+  every slot, _ in @tasks { answers.outcome(slot) is none }
 }

@@ -27,7 +27,7 @@ pub fn Answers.record(
   take slot: Slot<Attribute>,
   take outcome: Outcome<Attribute, Value>,
 ) {
-  require not @outcomes.has(slot)
+  proved require @outcome(slot) is none
   claim @keeps(old self)
 
   _ = @outcomes.put(slot, outcome)

@@ -31,6 +31,9 @@ pub fn attempt<Item, Attribute: Ranked, Value: Copy + Owned + Equal>(
   agenda: Agenda<Attribute, Value>,
   rule: fn(edit Context<Item, Attribute, Value>, Attribute) -> Value fails Waiting,
 ) -> Attempt<Attribute, Value> {
+  // A rule is never run for a slot that already has a value or a problem.
+  proved require answers.outcome(agenda.current()) is none
+
   slot = agenda.current()
   var context = Context<Item, Attribute, Value> { tree, node: slot.node, answers, agenda }
   value = rule(edit context, slot.attribute) catch _ {

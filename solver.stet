@@ -20,12 +20,10 @@ pub fn solve<Item, Attribute: Ranked, Value: Copy + Owned + Equal>(
   if answers.outcome(goal) is not none { return }
   var agenda = Agenda<Attribute, Value>.new(goal)
   while not agenda.is_empty() {
-    invariant answers.keeps(old answers)
+    invariant agenda.is_apart_from(answers) and answers.keeps(old answers)
 
     advance(edit agenda, edit answers, tree, rule, circular) catch problem {
-      // Every unfinished slot is waiting for the one that failed.
-      for slot in take agenda.slots() { answers.record(slot, :problem(problem)) }
-      return
+      return agenda.abandon(problem, edit answers)
     }
   }
 }
@@ -38,7 +36,8 @@ fn advance<Item, Attribute: Ranked, Value: Copy + Owned + Equal>(
   rule: fn(edit Context<Item, Attribute, Value>, Attribute) -> Value fails Waiting,
   circular: fn(Attribute) -> Circular<Value>?,
 ) fails Problem<Attribute> {
-  claim answers.keeps(old answers)
+  proved require agenda.is_apart_from(answers)
+  claim agenda.is_apart_from(answers) and answers.keeps(old answers)
 
   if agenda.next_wanted() is some(wanted) {
     match answers.outcome(wanted) {
@@ -52,8 +51,6 @@ fn advance<Item, Attribute: Ranked, Value: Copy + Owned + Equal>(
 
   match take attempt(tree, answers, agenda, rule) {
     :asked(missing) => agenda.want(missing)
-    :gave(value, guesses_read) => agenda.complete(value, guesses_read, (take slot, take final) => {
-      answers.record(slot, :value(final))
-    })
+    :gave(value, guesses_read) => agenda.complete(value, guesses_read, edit answers)
   }
 }
