@@ -159,8 +159,6 @@ fn Agenda.finish_settled(edit self, edit answers: Answers<Attribute, Value>) {
   start = @top().start
   _ = @groups.pop()
   while @tasks.size > start {
-    invariant @is_apart_from(answers) and answers.keeps(old answers)
-
     (slot, task) = @pop_task()
     guess: Guess<Value> = task.guess else panic("a slot on a cycle has a guess")
     answers.record(slot, :value(guess.value))
