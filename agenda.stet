@@ -68,7 +68,7 @@ pub fn Agenda.new(take goal: Slot<Attribute>) -> Agenda<Attribute, Value> {
   agenda
 }
 
-pub fn Agenda.is_empty(self) -> Bool { @groups.is_empty() }
+pub fn Agenda.is_empty(self) -> Bool { @tasks.is_empty() }
 
 // Returns the slot to work on.
 pub fn Agenda.current(self) -> read Slot<Attribute> { @tasks.key_at(@head()) }
@@ -120,7 +120,7 @@ pub fn Agenda.complete(
   edit answers: Answers<Attribute, Value>,
 ) fails Problem<Attribute> {
   proved require @is_apart_from(answers)
-  claim @is_apart_from(answers) and answers.keeps(old answers)
+  claim @is_apart_from(answers) and answers.keeps(old answers) and @accounts_for(old self, answers)
 
   head = @head()
   if @tasks.value_at(head).guess is none {
@@ -142,11 +142,12 @@ pub fn Agenda.abandon(
   edit answers: Answers<Attribute, Value>,
 ) {
   proved require @is_apart_from(answers)
-  claim answers.keeps(old answers)
+  claim @is_empty() and answers.keeps(old answers) and @accounts_for(old self, answers)
 
   @groups.clear()
   while not @tasks.is_empty() {
     invariant @is_apart_from(answers) and answers.keeps(old answers)
+    invariant @accounts_for(old self, answers)
 
     answers.record(@pop_task().0, :problem(problem))
   }
@@ -154,7 +155,7 @@ pub fn Agenda.abandon(
 
 fn Agenda.finish_settled(edit self, edit answers: Answers<Attribute, Value>) {
   proved require @is_apart_from(answers)
-  claim @is_apart_from(answers) and answers.keeps(old answers)
+  claim @is_apart_from(answers) and answers.keeps(old answers) and @accounts_for(old self, answers)
 
   start = @top().start
   _ = @groups.pop()
@@ -316,4 +317,15 @@ fn Agenda.route(self, source: Position, target: Position) -> List<Slot<Attribute
 // Whether no unfinished slot has an outcome.
 pub spec fn Agenda.is_apart_from(self, answers: Answers<Attribute, Value>) -> Bool {
   every slot, _ in @tasks { answers.outcome(slot) is none }
+}
+
+pub spec fn Agenda.has(self, slot: Slot<Attribute>) -> Bool { @tasks.has(slot) }
+
+// Whether each slot that was unfinished in `earlier` is still here, or else has an outcome.
+pub spec fn Agenda.accounts_for(
+  self,
+  earlier: Agenda<Attribute, Value>,
+  answers: Answers<Attribute, Value>,
+) -> Bool {
+  every slot, _ in earlier.tasks { @has(slot) or answers.outcome(slot) is not none }
 }

@@ -28,7 +28,7 @@ pub fn Answers.record(
   take outcome: Outcome<Attribute, Value>,
 ) {
   proved require @outcome(slot) is none
-  claim @keeps(old self)
+  claim identical(@outcome(old slot), some(old outcome)) and @keeps(old self)
 
   _ = @outcomes.put(slot, outcome)
 }

@@ -14,12 +14,13 @@ pub fn solve<Item, Attribute: Ranked, Value: Copy + Owned + Equal>(
   rule: fn(edit Context<Item, Attribute, Value>, Attribute) -> Value fails Waiting,
   circular: fn(Attribute) -> Circular<Value>?,
 ) {
-  claim answers.keeps(old answers)
+  claim answers.outcome(goal) is not none and answers.keeps(old answers)
   claim if (old answers).outcome(goal) is not none { identical(answers, old answers) }
 
   if answers.outcome(goal) is not none { return }
   var agenda = Agenda<Attribute, Value>.new(goal)
   while not agenda.is_empty() {
+    invariant agenda.has(goal) or answers.outcome(goal) is not none
     invariant agenda.is_apart_from(answers) and answers.keeps(old answers)
 
     advance(edit agenda, edit answers, tree, rule, circular) catch problem {
@@ -38,6 +39,7 @@ fn advance<Item, Attribute: Ranked, Value: Copy + Owned + Equal>(
 ) fails Problem<Attribute> {
   proved require agenda.is_apart_from(answers)
   claim agenda.is_apart_from(answers) and answers.keeps(old answers)
+  claim agenda.accounts_for(old agenda, answers)
 
   if agenda.next_wanted() is some(wanted) {
     match answers.outcome(wanted) {
