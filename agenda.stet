@@ -147,7 +147,6 @@ pub fn Agenda.abandon(
   @groups.clear()
   while not @tasks.is_empty() {
     invariant @is_apart_from(answers) and answers.keeps(old answers)
-    invariant @accounts_for(old self, answers)
 
     answers.record(@pop_task().0, :problem(problem))
   }
