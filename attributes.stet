@@ -17,6 +17,7 @@ pub trait Ranked = ranked.Ranked
 pub type Node = tree.Node
 pub type Tree<Item> = tree.Tree<Item>
 pub type Slot<Attribute: Ranked> = slot.Slot<Attribute>
+pub type Chain<Attribute: Ranked> = slot.Chain<Attribute>
 pub type Problem<Attribute: Ranked> = slot.Problem<Attribute>
 pub type Circular<Value: Owned> = agenda.Circular<Value>
 pub type Waiting = context.Waiting
