@@ -13,3 +13,14 @@
 5. An undeclared cycle is reported with exactly the nodes and attributes on it, in order.
 6. A circular attribute settles or fails at its limit. I never see a value that was still changing.
 7. No tree is too deep.
+
+## Other rules
+- An undeclared cycle's chain leaves out the slots that only lead to it. It starts at its lowest node, and there at the attribute that's declared first.
+- An unsettled cycle's chain starts at the slot that went over its limit, and is a shortest cycle through it.
+- If a slot depends on several failed cycles, it reports the one that its rule asks for first.
+- What a rule asks for while its cycle is still settling counts as needed. It's computed, and can close a cycle or pass on a failure, even if the settled values wouldn't have asked for it.
+- A circular attribute that isn't on a cycle is computed once, and its start and limit aren't used.
+- A value has settled when it's `==` to the last one, so a NaN never does.
+- If a rule catches `Waiting`, its result and its further requests are ignored, and it's run again.
+- A tree may have several roots, and they aren't siblings.
+- There's no limit on the number of slots, so a rule that asks for ever new attributes runs out of memory.
