@@ -53,6 +53,9 @@ pub fn Evaluator.get(edit self, node: Node, attribute: Attribute) -> Value
   require @tree.has(node)
   claim identical(@peek(node, attribute), if succeeds { some(result) } else { none })
 
+  // No earlier value or problem is lost or replaced.
+  claim @answers.keeps(old @answers)
+
   // A value never changes once it's known, and requesting it again computes nothing.
   claim every other: Slot<Attribute> {
     if (old self).peek(other.node, other.attribute) is some(known) {
