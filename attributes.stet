@@ -58,7 +58,7 @@ pub fn Evaluator.get(edit self, node: Node, attribute: Attribute) -> Value
 
   // A value never changes once it's known, and requesting it again computes nothing.
   claim every other: Slot<Attribute> {
-    if (old self).peek(other.node, other.attribute) is some(known) {
+    if @tree.has(other.node) and (old self).peek(other.node, other.attribute) is some(known) {
       identical(@peek(other.node, other.attribute), some(known))
     }
   }
@@ -77,6 +77,7 @@ pub fn Evaluator.get(edit self, node: Node, attribute: Attribute) -> Value
 // Returns an attribute's value if it has been computed. It computes and copies nothing.
 pub fn Evaluator.peek(self, node: Node, attribute: Attribute) -> read Value? {
   from self
+  require @tree.has(node)
 
   @answers.value(Slot { node, attribute })
 }
