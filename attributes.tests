@@ -1,4 +1,4 @@
-type Measure = size | height | careless | hen | egg | omelette
+type Measure = size | height | careless | persistent | hen | egg | omelette
 
 fn measure(edit at: Context<Text, Measure, Int>, attribute: Measure) -> Int {
   children = at.tree.children(at.node)
@@ -7,6 +7,10 @@ fn measure(edit at: Context<Text, Measure, Int>, attribute: Measure) -> Int {
     :height => 1 + (children.map(child => at.get(child, :height)).max() else 0)
     :careless => at.get(at.node, :size) catch _ {
       at.get(at.node, :height) catch _ { -1 }
+    }
+    :persistent => at.own(:size) catch _ {
+      others = [Measure.height, :hen].map(other => Slot { node: at.node, attribute: other })
+      at.get_all(others).sum() catch _ { -1 }
     }
     :hen | :omelette => at.get(at.node, :egg)
     :egg => at.get(at.node, :hen)
@@ -43,6 +47,11 @@ test "only what's needed is computed, and it's remembered" {
 test "a rule that catches Waiting still gets the real answer, and computes nothing extra" {
   var facts = Evaluator.new(outline(), measure)
   expect facts.get(book, :careless) == 4 and facts.peek(book, :height) is none
+}
+
+test "a batch that's asked for after catching Waiting isn't computed, and can't fail the rule" {
+  var facts = Evaluator.new(outline(), measure)
+  expect facts.get(book, :persistent) == 4 and facts.peek(book, :height) is none
 }
 
 fn hen_and_egg() -> Problem<Measure> {

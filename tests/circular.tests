@@ -82,3 +82,47 @@ test "the limit isn't used up by the distance that a change travels" {
   var facts = facts_of(items)
   expect facts.get(Node(10_000), :highest) == 7
 }
+
+fn limited_to(_attribute: Fact, limit: Size) -> Circular<Int>? { Circular { start: 0, limit } }
+
+test "every limit allows exactly that many changes, so 0 allows none" {
+  limit = each(0..4)
+  var facts = Evaluator.new(facts_of([0]).tree, fact, limited_to(_, limit))
+  expect facts.get(root, :count_to(limit)) == limit
+  expect facts.get(root, :count_to(limit + 1)) fails :unsettled(_, reported) and reported == limit
+}
+
+test "a circular attribute that isn't on a cycle doesn't use its limit" {
+  var facts = Evaluator.new(facts_of([7]).tree, fact, limited_to(_, 0))
+  expect facts.get(root, :double) == 14
+}
+
+type Reading = echo | becomes_nan | plain_nan
+
+const nan = 0.0 / 0.0
+
+fn reading(edit at: Context<Int, Reading, F64>, attribute: Reading) -> F64 {
+  match attribute {
+    :echo => at.own(:echo)
+    :becomes_nan => at.own(:becomes_nan) + nan
+    :plain_nan => nan
+  }
+}
+
+fn readings_from(start: F64) -> Evaluator<Int, Reading, F64> {
+  Evaluator.new(facts_of([0]).tree, reading, starting_at(_, start))
+}
+
+fn starting_at(_attribute: Reading, start: F64) -> Circular<F64>? { Circular { start, limit: 5 } }
+
+test "a NaN on a cycle never settles, whether it's the start or comes later" {
+  var from_nan = readings_from(nan), from_number = readings_from(1.5)
+  expect from_nan.get(root, :echo) fails :unsettled(_, 5)
+  expect from_number.get(root, :becomes_nan) fails :unsettled(_, 5)
+  expect from_number.get(root, :echo) == 1.5
+}
+
+test "a NaN that isn't on a cycle is a value like any other" {
+  var readings = readings_from(0.0)
+  expect readings.get(root, :plain_nan).is_nan()
+}
