@@ -82,8 +82,9 @@ pub fn Agenda.guess(self, slot: Slot<Attribute>) -> (Position, read Value)? {
   if position >= @top().start { (position, @guess_at(position).value) } else { none }
 }
 
-// Notes what the current slot's rule has asked for.
-pub fn Agenda.want(edit self, take slots: List<Slot<Attribute>>) {
+// Notes what the current slot's rule is waiting for, and the guesses that it read on the way.
+pub fn Agenda.want(edit self, take slots: List<Slot<Attribute>>, guesses_read: [Position]) {
+  @add_reader(@head(), guesses_read)
   slots.reverse()
   @tasks.value_at(@head()).wanted = slots
 }
@@ -97,7 +98,7 @@ pub fn Agenda.pursue(
   take wanted: Slot<Attribute>,
   circular: fn(Attribute) -> Circular<Value>?,
 ) fails Problem<Attribute> {
-  if @guess(wanted) is not none { return }
+  if @guess(wanted)?.0 is some(member) { return @add_reader(@head(), [member]) }
   position = @tasks.position(wanted) else return @begin(wanted)
   cycle = @cycle_from(position)
   for link in cycle {
@@ -128,7 +129,7 @@ pub fn Agenda.complete(
     return answers.record(@pop_task().0, :value(value))
   }
 
-  for position in guesses_read { @guess_at(position).readers.add(head) }
+  @add_reader(head, guesses_read)
   @end_turn()
   if value != @guess_at(head).value { @revise(head, value) }
   if @top().queue is none { @start_pass() }
@@ -189,11 +190,25 @@ fn Agenda.guess_at(self, position: Position) -> edit Guess<Value> {
   @tasks.value_at(position).guess else panic("a slot on a cycle has a guess")
 }
 
+fn Agenda.add_reader(edit self, reader: Position, members: [Position]) {
+  for member in members { @guess_at(member).readers.add(reader) }
+}
+
+// Notes the links that the top group's members have asked for and not yet pursued, since a shortest
+// cycle may use them.
+fn Agenda.add_waiting_readers(edit self) {
+  for reader in @top().start..@tasks.size {
+    members = @tasks.value_at(reader).wanted.filter_map(wanted => @guess(wanted)?.0)
+    @add_reader(reader, members)
+  }
+}
+
 // Changes a guess, and sees that the members that have read it are run again.
 fn Agenda.revise(edit self, position: Position, take value: Value) fails Problem<Attribute> {
   edit guess = @guess_at(position)
   if guess.changes == guess.limit {
     limit = guess.limit
+    @add_waiting_readers()
     fail :unsettled(Frozen.of(@route(position, position)), limit)
   }
 

@@ -19,10 +19,10 @@ pub unique type Context<Item, Attribute: Ranked, Value: Copy + Owned + Equal> {
   guesses_read: List<Position> = [],
 }
 
-// What came of running a rule once. With a value come the guesses that it rests on.
+// What came of running a rule once. The positions are those of the guesses that it read.
 pub type Attempt<Attribute: Ranked, Value: Owned> =
   | gave(Value, List<Position>)
-  | asked(List<Slot<Attribute>>)
+  | asked(List<Slot<Attribute>>, List<Position>)
 
 // Runs the rule once for the agenda's current slot.
 pub fn attempt<Item, Attribute: Ranked, Value: Copy + Owned + Equal>(
@@ -38,13 +38,13 @@ pub fn attempt<Item, Attribute: Ranked, Value: Copy + Owned + Equal>(
   var context = Context<Item, Attribute, Value> { tree, node: slot.node, answers, agenda }
   value = rule(edit context, slot.attribute) catch _ {
     if context.missing.is_empty() { panic("a rule may fail with Waiting only by asking") }
-    return :asked(context.missing)
+    return :asked(context.missing, context.guesses_read)
   }
 
   if context.missing.is_empty() {
     :gave(value, context.guesses_read)
   } else {
-    :asked(context.missing)
+    :asked(context.missing, context.guesses_read)
   }
 }
 

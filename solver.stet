@@ -52,7 +52,7 @@ fn advance<Item, Attribute: Ranked, Value: Copy + Owned + Equal>(
   }
 
   match take attempt(tree, answers, agenda, rule) {
-    :asked(missing) => agenda.want(missing)
+    :asked(missing, guesses_read) => agenda.want(missing, guesses_read)
     :gave(value, guesses_read) => agenda.complete(value, guesses_read, edit answers)
   }
 }

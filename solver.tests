@@ -5,10 +5,11 @@ import ./tests/grammars {
 }
 
 // What the rule did for each cell, over all of its runs.
-data Trace { asked: Set<(Cell, Cell)> = Set(), completions: Map<Cell, Int> = Map() }
+data Trace { limit: Size, asked: Set<(Cell, Cell)> = Set(), completions: Map<Cell, Int> = Map() }
 
 // An Evaluator's rule can't keep a count, so this drives the solver with a closure that does.
 fn solve_traced(edit answers: Answers<Name, Int>, grammar: Grammar, goal: Cell, edit trace: Trace) {
+  limit = trace.limit
   solve(
     edit answers,
     grammar,
@@ -24,7 +25,7 @@ fn solve_traced(edit answers: Answers<Name, Int>, grammar: Grammar, goal: Cell, 
       trace.completions.increment(cell)
       value
     },
-    attribute => colors_circular(attribute, 1, 4),
+    attribute => colors_circular(attribute, 1, limit),
   )
 }
 
@@ -39,7 +40,7 @@ test "an ordinary attribute is completed at most once, and every chain was reall
   var rng = random.new(seed)
   for _ in 0..grammars_per_seed {
     grammar = random_grammar(edit rng, Operation.all)
-    var answers = Answers<Name, Int>.new(), trace = Trace {}
+    var answers = Answers<Name, Int>.new(), trace = Trace { limit: rng.below(5) }
     for cell in shuffled_cells(grammar, edit rng) {
       solve_traced(edit answers, grammar, cell, edit trace)
       match try answers.outcome(cell) {
@@ -51,11 +52,41 @@ test "an ordinary attribute is completed at most once, and every chain was reall
         :problem(:unsettled(chain, limit)) => {
           expect is_real_cycle(chain.value, trace)
           expect chain.value.all(link => link.attribute != :plain)
-          expect limit == 4 and trace.completions[chain.value[0]] > limit
+          expect limit == trace.limit and trace.completions[chain.value[0]] > limit
         }
       }
     }
 
     expect trace.completions.all((cell, count) => cell.attribute != :plain or count == 1)
+  }
+}
+
+// Returns the fewest links that lead from `cell` back to it, by following every link at once.
+fn shortest_cycle_size(cell: Cell, trace: Trace) -> Int? {
+  var reached = Set.of([cell])
+  for size in 1..=trace.asked.size {
+    reached = Set.of(trace.asked.filter_map(((asker, wanted)) => {
+      if reached.has(asker) { wanted } else { none }
+    }))
+
+    if reached.has(cell) { return size }
+  }
+
+  none
+}
+
+test "an unsettled chain is a shortest cycle among all that its first slot led to" (seed: u32) {
+  var rng = random.new(seed)
+  for _ in 0..grammars_per_seed {
+    grammar = random_grammar(edit rng, Operation.all, :tangled)
+    limit = rng.below(4)
+    for cell in shuffled_cells(grammar, edit rng) {
+      var answers = Answers<Name, Int>.new(), trace = Trace { limit }
+      solve_traced(edit answers, grammar, cell, edit trace)
+      if answers.outcome(cell) is some(:problem(:unsettled(chain, _))) and chain.value[0] == cell {
+        expect is_real_cycle(chain.value, trace)
+        expect shortest_cycle_size(cell, trace) == chain.value.size
+      }
+    }
   }
 }

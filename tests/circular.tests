@@ -126,3 +126,29 @@ test "a NaN that isn't on a cycle is a value like any other" {
   var readings = readings_from(0.0)
   expect readings.get(root, :plain_nan).is_nan()
 }
+
+// Each node's item lists the nodes that it asks, all at once, and its value never stops growing.
+fn total_of_listed(edit at: Context<List<Int>, Fact, Int>, attribute: Fact) -> Int {
+  1 + at.get_all(at.item().map(number => Slot { node: Node(number), attribute })).sum()
+}
+
+fn unsettled_nodes(links: [List<Int>], limit: Size, goal: Int) -> List<Int> {
+  var tree = Tree<List<Int>>.new()
+  for asked in links { _ = tree.add(asked) }
+
+  var facts = Evaluator.new(tree, total_of_listed, limited_to(_, limit))
+  _ = facts.get(Node(goal), :highest) catch :unsettled(chain, _) {
+    return chain.value.map(slot => Int(slot.node))
+  }
+
+  []
+}
+
+test "an unsettled chain takes the shorter way around, whichever is asked for first" {
+  first = each<List<Int>>([1, 3], [3, 1])
+  expect unsettled_nodes([first, [2], [4], [4], [0]], 1, each(0..5)).size == 3
+}
+
+test "an unsettled chain takes a short cut that was asked for by a rule that's still waiting" {
+  expect unsettled_nodes([[1], [2, 0], [0]], 0, each(0..3)) == [0, 1]
+}

@@ -78,8 +78,19 @@ pub fn shuffled_cells(grammar: Grammar, edit rng: Rng) -> List<Cell> {
   cells
 }
 
+// In a sparse grammar, many formulas ask for nothing. In a tangled one they all ask, so that cycles
+// are long and have short cuts.
+pub table Density | fewest_steps: Int | most_cells: Int {
+  sparse          | 0                 | 2
+  tangled         | 1                 | 3
+}
+
 // The nodes are all roots, since a formula names its cells outright.
-pub fn random_grammar(edit rng: Rng, operations: [Operation]) -> Grammar {
+pub fn random_grammar(
+  edit rng: Rng,
+  operations: [Operation],
+  density: Density = :sparse,
+) -> Grammar {
   node_count = 1 + rng.below(6)
   most_steps = 1 + rng.below(3)
 
@@ -92,8 +103,8 @@ pub fn random_grammar(edit rng: Rng, operations: [Operation]) -> Grammar {
     _ = grammar.add(List.filled_by(Name.all.size, _ => Formula {
       initial: rng.below(value_count),
       steps: List.filled_by(
-        rng.below(most_steps + 1),
-        _ => random_step(edit rng, targets, operations),
+        max(density.fewest_steps, rng.below(most_steps + 1)),
+        _ => random_step(edit rng, targets, operations, density),
       ),
     }))
   }
@@ -101,10 +112,10 @@ pub fn random_grammar(edit rng: Rng, operations: [Operation]) -> Grammar {
   grammar
 }
 
-fn random_step(edit rng: Rng, targets: [Cell], operations: [Operation]) -> Step {
+fn random_step(edit rng: Rng, targets: [Cell], operations: [Operation], density: Density) -> Step {
   Step {
     needs: if rng.below(2) == 0 { 0 } else { rng.below(value_count) },
-    cells: List.filled_by(1 + rng.below(2), _ => targets[rng.below(targets.size)]),
+    cells: List.filled_by(1 + rng.below(density.most_cells), _ => targets[rng.below(targets.size)]),
     operation: operations[rng.below(operations.size)],
   }
 }
