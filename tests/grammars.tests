@@ -1,4 +1,4 @@
-// Random definitions of attributes, for models.tests and solver.tests.
+// Random definitions of attributes, for the tests against models and for solver.tests.
 //
 // What a formula asks for can depend on the values that it has seen, and it needn't be monotone. So
 // a cycle may appear or vanish as it's iterated, and may have one solution, several or none.

@@ -2,8 +2,8 @@
 import attributes { Circular, Evaluator, Problem }
 import random
 import ./grammars {
-  Cell, Formula, Grammar, Name, Operation, all_cells, colors_circular, formula, grammars_per_seed,
-  random_grammar, rule, shuffled_cells, value_count,
+  Cell, Density, Formula, Grammar, Name, Operation, all_cells, colors_circular, formula,
+  grammars_per_seed, random_grammar, rule, shuffled_cells, value_count,
 }
 
 type Facts = Evaluator<List<Formula>, Name, Int>
@@ -13,10 +13,10 @@ fn request(edit facts: Facts, cell: Cell) -> Outcome {
   :value(facts.get(cell.node, cell.attribute) catch problem { return :problem(problem) })
 }
 
-test "no answer or failure depends on the order of requests" (seed: u32) {
+test "no answer or failure depends on the order of requests" (seed: u32, density: Density) {
   var rng = random.new(seed)
   for _ in 0..grammars_per_seed {
-    grammar = random_grammar(edit rng, Operation.all)
+    grammar = random_grammar(edit rng, Operation.all, density)
     fresh = Evaluator.new(grammar, rule, colors_circular(_, 1, rng.below(8)))
     alone = Map.of(all_cells(grammar.size()), cell => {
       var facts = copy fresh
@@ -34,10 +34,13 @@ test "no answer or failure depends on the order of requests" (seed: u32) {
 
 data Unknown {}
 
-test "every value is what its rule gives from the other final values" (seed: u32) {
+test "every value is what its rule gives from the other final values" (
+  seed: u32,
+  density: Density,
+) {
   var rng = random.new(seed)
   for _ in 0..grammars_per_seed {
-    grammar = random_grammar(edit rng, Operation.all)
+    grammar = random_grammar(edit rng, Operation.all, density)
     var facts = Evaluator.new(grammar, rule, colors_circular(_, 1, 8))
     for cell in shuffled_cells(grammar, edit rng) {
       :value(value) = request(edit facts, cell) else continue
