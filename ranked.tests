@@ -31,3 +31,26 @@ test "the order is total" (a: Question, b: Question, c: Question) {
   expect Int(Ranked.precedes(a, b)) + Int(Ranked.precedes(b, a)) + Int(a == b) == 1
   expect not (Ranked.precedes(a, b) and Ranked.precedes(b, c)) or Ranked.precedes(a, c)
 }
+
+type Scalar = letter(Char) | signed(i8, i16, i32, i128) | unsigned(u8, u16, u32, u64)
+
+test "every type of character and number goes from low to high" {
+  scalars: List<Scalar> = [
+    :letter('a'),
+    :letter('é'),
+    :signed(-1, -1, -1, -1),
+    :signed(-1, -1, -1, 1),
+    :signed(-1, -1, 1, 1),
+    :signed(-1, 1, 1, 1),
+    :signed(1, 1, 1, 1),
+    :unsigned(0, 0, 0, 0),
+    :unsigned(0, 0, 0, 1),
+    :unsigned(0, 0, 1, 1),
+    :unsigned(0, 1, 1, 1),
+    :unsigned(1, 1, 1, 1),
+  ]
+
+  for i, a in scalars {
+    for j, b in scalars { expect Ranked.precedes(a, b) == (i < j) }
+  }
+}

@@ -39,9 +39,16 @@ fn chain_text<Attribute: Ranked + Shown>(chain: [Slot<Attribute>]) -> Text {
 // Returns the position of the slot that comes first in a fixed order of all slots.
 pub fn find_first<Attribute: Ranked>(slots: [Slot<Attribute>]) -> Int {
   require not slots.is_empty()
+  claim 0 <= result < slots.size and comes_first(slots[result], slots)
 
   var first = 0
   for position in 1..slots.size {
+    invariant 0 <= first < position
+    invariant every i in 0..position { Int(slots[first].node) <= Int(slots[i].node) }
+    invariant if are_ranked_consistently(slots) {
+      every i in 0..position { not outranks(slots[i], slots[first]) }
+    }
+
     if Ranked.precedes(slots[position], slots[first]) { first = position }
   }
 
@@ -52,7 +59,34 @@ pub fn find_first<Attribute: Ranked>(slots: [Slot<Attribute>]) -> Int {
 pub fn undeclared_cycle<Attribute: Ranked>(slots: [Slot<Attribute>]) -> Problem<Attribute> {
   claim result is :cycle(chain)
     and any turn in 0..slots.size { chain.value == slots[turn..] + slots[..turn] }
+    and comes_first(chain.value[0], slots)
 
   first = find_first(slots)
   :cycle(Frozen.of(slots[first..] + slots[..first]))
+}
+
+// Whether none of `slots` is at a lower node than `first`, or has an earlier attribute at its node.
+pub spec fn comes_first<Attribute: Ranked>(
+  first: Slot<Attribute>,
+  slots: [Slot<Attribute>],
+) -> Bool {
+  every slot in slots { Int(first.node) <= Int(slot.node) }
+    and if are_ranked_consistently(slots) {
+      every slot in slots { not outranks(slot, first) }
+    }
+}
+
+spec fn outranks<Attribute: Ranked>(a: Slot<Attribute>, b: Slot<Attribute>) -> Bool {
+  a.node == b.node and a.attribute != b.attribute and Ranked.precedes(a.attribute, b.attribute)
+}
+
+// Whether `precedes` is an order on these slots' attributes. A user may write their own.
+spec fn are_ranked_consistently<Attribute: Ranked>(slots: [Slot<Attribute>]) -> Bool {
+  every a in slots {
+    every b in slots {
+      every c in slots {
+        if outranks(a, b) and outranks(b, c) { outranks(a, c) }
+      }
+    }
+  }
 }
