@@ -10,6 +10,8 @@
 // does next depends only on its own state and on answers that are final. So no group is on two
 // cycles, and neither finishing one group nor merging one cycle changes what any other will do.
 // All that a request chooses is where a cycle is entered, and `merge` takes no notice of that.
+part agenda_rules
+
 import ./answers { Answers }
 import ./ranked { Ranked }
 import ./slot { Problem, Slot, find_first, undeclared_cycle }
@@ -63,6 +65,8 @@ pub type Agenda<Attribute: Ranked, Value: Copy + Owned + Equal> {
 }
 
 pub fn Agenda.new(take goal: Slot<Attribute>) -> Agenda<Attribute, Value> {
+  claim result.is_well_formed()
+
   var agenda = Agenda<Attribute, Value> { tasks: Map(), groups: [] }
   agenda.begin(goal)
   agenda
@@ -84,13 +88,21 @@ pub fn Agenda.guess(self, slot: Slot<Attribute>) -> (Position, read Value)? {
 
 // Notes what the current slot's rule is waiting for, and the guesses that it read on the way.
 pub fn Agenda.want(edit self, take slots: List<Slot<Attribute>>, guesses_read: [Position]) {
+  proved require @is_well_formed()
+  claim @is_well_formed() and @has_shape_of(old self)
+
   @add_reader(@head(), guesses_read)
   slots.reverse()
   @tasks.value_at(@head()).wanted = slots
 }
 
 // Removes and returns the next slot that the current one wants. If there's none, its rule can run.
-pub fn Agenda.next_wanted(edit self) -> Slot<Attribute>? { @tasks.value_at(@head()).wanted.pop() }
+pub fn Agenda.next_wanted(edit self) -> Slot<Attribute>? {
+  proved require @is_well_formed()
+  claim @is_well_formed() and @has_shape_of(old self)
+
+  @tasks.value_at(@head()).wanted.pop()
+}
 
 // Has the current slot wait for `wanted`, which has no answer yet.
 pub fn Agenda.pursue(
@@ -98,10 +110,23 @@ pub fn Agenda.pursue(
   take wanted: Slot<Attribute>,
   circular: fn(Attribute) -> Circular<Value>?,
 ) fails Problem<Attribute> {
+  proved require @is_well_formed()
+  claim @is_well_formed()
+  claim every slot: Slot<Attribute> {
+    if (old self).has(slot) { @has(slot) }
+  }
+
+  claim every slot: Slot<Attribute> {
+    if @has(slot) { (old self).has(slot) or slot == old wanted }
+  }
+
   if @guess(wanted)?.0 is some(member) { return @add_reader(@head(), [member]) }
   position = @tasks.position(wanted) else return @begin(wanted)
   cycle = @cycle_from(position)
-  for link in cycle {
+  for done, link in cycle {
+    invariant @is_well_formed() and @is_top_of(cycle) and @has_slots_of(old self)
+    invariant every i in 0..done { @is_on_cycle(cycle[i].exit) }
+
     if @tasks.value_at(link.exit).guess is not none { continue }
     Circular { start, limit } =
       circular(@tasks.key_at(link.exit).attribute) else fail undeclared_cycle(@chain_around(cycle))
@@ -121,7 +146,9 @@ pub fn Agenda.complete(
   edit answers: Answers<Attribute, Value>,
 ) fails Problem<Attribute> {
   proved require @is_apart_from(answers)
+  proved require @is_well_formed()
   claim @is_apart_from(answers) and answers.keeps(old answers) and @accounts_for(old self, answers)
+  claim if succeeds { @is_well_formed() }
 
   head = @head()
   if @tasks.value_at(head).guess is none {
@@ -155,11 +182,15 @@ pub fn Agenda.abandon(
 
 fn Agenda.finish_settled(edit self, edit answers: Answers<Attribute, Value>) {
   proved require @is_apart_from(answers)
+  proved require @is_well_formed()
   claim @is_apart_from(answers) and answers.keeps(old answers) and @accounts_for(old self, answers)
+  claim @is_well_formed()
 
   start = @top().start
   _ = @groups.pop()
   while @tasks.size > start {
+    invariant start <= @tasks.size and @has_first_tasks_of(old self)
+
     (slot, task) = @pop_task()
     guess: Guess<Value> = task.guess else panic("a slot on a cycle has a guess")
     answers.record(slot, :value(guess.value))
@@ -167,12 +198,18 @@ fn Agenda.finish_settled(edit self, edit answers: Answers<Attribute, Value>) {
 }
 
 fn Agenda.begin(edit self, take slot: Slot<Attribute>) {
+  proved require @is_well_formed() and not @has(slot)
+  claim @is_well_formed()
+
   position = @tasks.size
   _ = @tasks.put(slot, Task {})
   @groups.push(Group { start: position, queue: Sequence.of(position) })
 }
 
 fn Agenda.pop_task(edit self) -> (Slot<Attribute>, Task<Attribute, Value>) {
+  claim @tasks.size == old @tasks.size - 1 and @has_first_tasks_of(old self)
+  claim result.0 == (old self).tasks.key_at(@tasks.size)
+
   slot = copy @tasks.key_at(@tasks.size - 1)
   task = @tasks.swap_remove(slot) else panic("the slot came from the tasks")
   (slot, task)
@@ -191,13 +228,27 @@ fn Agenda.guess_at(self, position: Position) -> edit Guess<Value> {
 }
 
 fn Agenda.add_reader(edit self, reader: Position, members: [Position]) {
-  for member in members { @guess_at(member).readers.add(reader) }
+  // The positions have passed through a user's rule, which a proof can't see into.
+  require members.all(member => @top().start <= member < @tasks.size)
+  proved require @is_well_formed() and @is_in_top(reader)
+  claim @is_well_formed() and @has_shape_of(old self)
+
+  for member in members {
+    invariant @is_well_formed() and @has_shape_of(old self)
+
+    @guess_at(member).readers.add(reader)
+  }
 }
 
 // Notes the links that the top group's members have asked for and not yet pursued, since a shortest
 // cycle may use them.
 fn Agenda.add_waiting_readers(edit self) {
+  proved require @is_well_formed()
+  claim @is_well_formed() and @has_shape_of(old self)
+
   for reader in @top().start..@tasks.size {
+    invariant @is_well_formed() and @has_shape_of(old self)
+
     members = @tasks.value_at(reader).wanted.filter_map(wanted => @guess(wanted)?.0)
     @add_reader(reader, members)
   }
@@ -205,6 +256,9 @@ fn Agenda.add_waiting_readers(edit self) {
 
 // Changes a guess, and sees that the members that have read it are run again.
 fn Agenda.revise(edit self, position: Position, take value: Value) fails Problem<Attribute> {
+  proved require @is_well_formed() and @is_in_top(position)
+  claim @is_well_formed() and @has_shape_of(old self)
+
   edit guess = @guess_at(position)
   if guess.changes == guess.limit {
     limit = guess.limit
@@ -215,6 +269,8 @@ fn Agenda.revise(edit self, position: Position, take value: Value) fails Problem
   guess.changes += 1
   guess.value = value
   for reader in guess.readers.keys() {
+    invariant @is_well_formed() and @has_shape_of(old self)
+
     match @guess_at(reader).status {
       :idle => @enqueue(reader)
       :ran => @guess_at(reader).status = :stale
@@ -224,6 +280,9 @@ fn Agenda.revise(edit self, position: Position, take value: Value) fails Problem
 }
 
 fn Agenda.enqueue(edit self, position: Position) {
+  proved require @is_well_formed() and @is_in_top(position)
+  claim @is_well_formed() and @has_shape_of(old self)
+
   @guess_at(position).status = :queued
   queue = @join(@top().queue, Sequence.of(position))
   @top().queue = queue
@@ -231,6 +290,9 @@ fn Agenda.enqueue(edit self, position: Position) {
 
 // Moves the current slot from its group's queue to the members that have run in this pass.
 fn Agenda.end_turn(edit self) {
+  proved require @is_well_formed()
+  claim @is_well_formed() and @has_shape_of(old self)
+
   queue = @top().unsettled_queue()
   @guess_at(queue.head).status = :ran
   next = @guess_at(queue.head).next.take()
@@ -242,8 +304,14 @@ fn Agenda.end_turn(edit self) {
 // Queues the members that went stale in the pass that has just ended. They go in the opposite
 // order, since each is stale because of a member that ran no earlier than it did.
 fn Agenda.start_pass(edit self) {
+  proved require @is_well_formed()
+  claim @is_well_formed() and @has_shape_of(old self)
+
   var next = @top().ran.take()?.head
   while next is some(position) {
+    invariant @is_well_formed() and @has_shape_of(old self)
+    invariant if next is some(member) { @is_in_top(member) }
+
     next = @guess_at(position).next.take()
     if @guess_at(position).status == :stale {
       @enqueue(position)
@@ -254,6 +322,9 @@ fn Agenda.start_pass(edit self) {
 }
 
 fn Agenda.join(edit self, front: Sequence?, back: Sequence?) -> Sequence? {
+  proved require @is_well_formed() and @top_holds(front) and @top_holds(back)
+  claim @is_well_formed() and @has_shape_of(old self) and @top_holds(result)
+
   first = front else return back
   second = back else return front
   @guess_at(first.tail).next = second.head
@@ -266,6 +337,9 @@ type Link { group: Group, entry: Position, exit: Position }
 
 // Returns the cycle that the current slot closes by asking for the one at `position`.
 fn Agenda.cycle_from(self, position: Position) -> List<Link> {
+  proved require @is_well_formed() and 0 <= position < @tasks.size
+  claim @is_top_of(result)
+
   first = @groups.find_last_where(group => group.start <= position) else {
     panic("every task is in a group")
   }
@@ -277,22 +351,38 @@ fn Agenda.cycle_from(self, position: Position) -> List<Link> {
 
 // Makes one group of the top ones, which form `cycle`.
 fn Agenda.merge(edit self, cycle: [Link]) {
+  proved require @is_well_formed() and @is_top_of(cycle)
+  proved require every link in cycle { @is_on_cycle(link.exit) }
+  claim @is_well_formed() and @has_slots_of(old self)
+
+  @groups.truncate(@groups.size - cycle.size)
+  @groups.push(Group { start: cycle[0].group.start, queue: none })
+  spec merged = self
+  prove every link in cycle {
+    @is_in_top(link.entry)
+      and @is_in_top(link.exit)
+      and @top_holds(link.group.queue)
+      and @top_holds(link.group.ran)
+  }
+
   for index, link in cycle {
-    @guess_at(cycle[(index + 1) % cycle.size].entry).readers.add(link.exit)
+    invariant @is_well_formed() and @has_shape_of(merged)
+
+    @add_reader(link.exit, [cycle[(index + 1) % cycle.size].entry])
   }
 
   // The lead is chosen by its slot, and never by its position, which depends on the request. Each
   // of the others follows the one that it asked for, so a change goes around in one pass.
   lead = find_first(cycle.map(link => copy @tasks.key_at(link.exit)))
-  var merged = Group { start: cycle[0].group.start, queue: none }
   for steps_back in 0..cycle.size {
-    group = cycle[(lead - steps_back).floor_mod(cycle.size)].group
-    merged.queue = @join(merged.queue, group.queue)
-    merged.ran = @join(group.ran, merged.ran)
-  }
+    invariant @is_well_formed() and @has_shape_of(merged)
 
-  @groups.truncate(@groups.size - cycle.size)
-  @groups.push(merged)
+    group = cycle[(lead - steps_back).floor_mod(cycle.size)].group
+    queue = @join(@top().queue, group.queue)
+    ran = @join(group.ran, @top().ran)
+    @top().queue = queue
+    @top().ran = ran
+  }
 }
 
 // Returns the slots along a cycle, including those that lead through each group on it.
@@ -326,20 +416,4 @@ fn Agenda.route(self, source: Position, target: Position) -> List<Slot<Attribute
     position = next_step[position]
     if position == target { return chain }
   }
-}
-
-// Whether no unfinished slot has an outcome.
-pub spec fn Agenda.is_apart_from(self, answers: Answers<Attribute, Value>) -> Bool {
-  every slot, _ in @tasks { answers.outcome(slot) is none }
-}
-
-pub spec fn Agenda.has(self, slot: Slot<Attribute>) -> Bool { @tasks.has(slot) }
-
-// Whether each slot that was unfinished in `earlier` is still here, or else has an outcome.
-pub spec fn Agenda.accounts_for(
-  self,
-  earlier: Agenda<Attribute, Value>,
-  answers: Answers<Attribute, Value>,
-) -> Bool {
-  every slot, _ in earlier.tasks { @has(slot) or answers.outcome(slot) is not none }
 }

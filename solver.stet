@@ -20,6 +20,7 @@ pub fn solve<Item, Attribute: Ranked, Value: Copy + Owned + Equal>(
   if answers.outcome(goal) is not none { return }
   var agenda = Agenda<Attribute, Value>.new(goal)
   while not agenda.is_empty() {
+    invariant agenda.is_well_formed()
     invariant agenda.has(goal) or answers.outcome(goal) is not none
     invariant agenda.is_apart_from(answers) and answers.keeps(old answers)
 
@@ -37,7 +38,8 @@ fn advance<Item, Attribute: Ranked, Value: Copy + Owned + Equal>(
   rule: fn(edit Context<Item, Attribute, Value>, Attribute) -> Value fails Waiting,
   circular: fn(Attribute) -> Circular<Value>?,
 ) fails Problem<Attribute> {
-  proved require agenda.is_apart_from(answers)
+  proved require agenda.is_apart_from(answers) and agenda.is_well_formed()
+  claim if succeeds { agenda.is_well_formed() }
   claim agenda.is_apart_from(answers) and answers.keeps(old answers)
   claim agenda.accounts_for(old agenda, answers)
 

@@ -1,0 +1,122 @@
+// What stays true of an Agenda, for its claims and the solver's. None of this runs.
+part of agenda
+
+// Whether no unfinished slot has an outcome.
+pub spec fn Agenda.is_apart_from(self, answers: Answers<Attribute, Value>) -> Bool {
+  every slot, _ in @tasks { answers.outcome(slot) is none }
+}
+
+pub spec fn Agenda.has(self, slot: Slot<Attribute>) -> Bool { @tasks.has(slot) }
+
+// Whether each slot that was unfinished in `earlier` is still here, or else has an outcome.
+pub spec fn Agenda.accounts_for(
+  self,
+  earlier: Agenda<Attribute, Value>,
+  answers: Answers<Attribute, Value>,
+) -> Bool {
+  every slot, _ in earlier.tasks { @has(slot) or answers.outcome(slot) is not none }
+}
+
+// Whether the groups divide the tasks between them, and nothing points out of its own group.
+pub spec fn Agenda.is_well_formed(self) -> Bool {
+  @has_ordered_groups() and @has_closed_groups() and @has_closed_guesses() and @has_lone_tasks()
+}
+
+spec fn Agenda.has_ordered_groups(self) -> Bool {
+  every group in @groups { 0 <= group.start < @tasks.size } and every j in 0..@groups.size {
+    every i in 0..j { @groups[i].start < @groups[j].start }
+  }
+}
+
+spec fn Agenda.has_closed_groups(self) -> Bool {
+  every group in @groups {
+    @holds(group.start, group.queue) and @holds(group.start, group.ran)
+  }
+}
+
+spec fn Agenda.has_closed_guesses(self) -> Bool {
+  every position in 0..@tasks.size {
+    if @tasks.value_at(position).guess is some(guess) {
+      (if guess.next is some(next) { @are_together(position, next) })
+        and every reader in guess.readers { @are_together(position, reader) }
+    }
+  }
+}
+
+// Whether each task that has no guess is a group by itself.
+spec fn Agenda.has_lone_tasks(self) -> Bool {
+  every position in 0..@tasks.size {
+    @is_on_cycle(position)
+      or any level, group in @groups { group.start == position and @end_of(level) == position + 1 }
+  }
+}
+
+spec fn Agenda.end_of(self, level: Int) -> Int {
+  if 0 <= level + 1 < @groups.size { @groups[level + 1].start } else { @tasks.size }
+}
+
+spec fn Agenda.is_on_cycle(self, position: Int) -> Bool {
+  0 <= position < @tasks.size and @tasks.value_at(position).guess is not none
+}
+
+// Whether two positions are in one group.
+spec fn Agenda.are_together(self, a: Int, b: Int) -> Bool {
+  0 <= a < @tasks.size
+    and 0 <= b < @tasks.size
+    and every group in @groups { (group.start <= a) == (group.start <= b) }
+}
+
+spec fn Agenda.holds(self, start: Int, sequence: Sequence?) -> Bool {
+  if sequence is some(ends) {
+    @are_together(start, ends.head) and @are_together(start, ends.tail)
+  }
+}
+
+spec fn Agenda.is_in_top(self, position: Int) -> Bool {
+  @groups.size > 0 and @groups[@groups.size - 1].start <= position < @tasks.size
+}
+
+spec fn Agenda.top_holds(self, sequence: Sequence?) -> Bool {
+  if sequence is some(ends) { @is_in_top(ends.head) and @is_in_top(ends.tail) }
+}
+
+// Whether the tasks and groups are those of `earlier`, apart from the top group's guesses and
+// turns.
+spec fn Agenda.has_shape_of(self, earlier: Agenda<Attribute, Value>) -> Bool {
+  @tasks.size == earlier.tasks.size
+    and every position in 0..@tasks.size {
+      @tasks.key_at(position) == earlier.tasks.key_at(position)
+        and @is_on_cycle(position) == earlier.is_on_cycle(position)
+    }
+    and @groups.size == earlier.groups.size
+    and every level, group in @groups {
+      group.start == earlier.groups[level].start
+        and (level == @groups.size - 1 or group == earlier.groups[level])
+    }
+}
+
+// Whether the tasks are the first of those in `earlier`, unchanged.
+spec fn Agenda.has_first_tasks_of(self, earlier: Agenda<Attribute, Value>) -> Bool {
+  @tasks.size <= earlier.tasks.size and every position in 0..@tasks.size {
+    @tasks.key_at(position) == earlier.tasks.key_at(position)
+      and identical(@tasks.value_at(position), earlier.tasks.value_at(position))
+  }
+}
+
+// Whether `cycle` has a link for each of the top groups, in order.
+spec fn Agenda.is_top_of(self, cycle: [Link]) -> Bool {
+  0 < cycle.size <= @groups.size and every index, link in cycle {
+    link.group == @groups[@groups.size - cycle.size + index]
+      and link.group.queue is some(queue)
+      and link.exit == queue.head
+      and @are_together(link.group.start, link.entry)
+      and (index == 0 or link.entry == link.group.start)
+  }
+}
+
+// Whether the slots are those of `earlier`, at the same positions.
+spec fn Agenda.has_slots_of(self, earlier: Agenda<Attribute, Value>) -> Bool {
+  @tasks.size == earlier.tasks.size and every position in 0..@tasks.size {
+    @tasks.key_at(position) == earlier.tasks.key_at(position)
+  }
+}
