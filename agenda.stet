@@ -13,6 +13,7 @@
 part agenda_rules
 
 import ./answers { Answers }
+import ./history { Run, is_circular }
 import ./ranked { Ranked }
 import ./slot { Problem, Slot, find_first, undeclared_cycle }
 
@@ -62,6 +63,7 @@ type Group { start: Position, queue: Sequence?, ran: Sequence? = none }
 pub type Agenda<Attribute: Ranked, Value: Copy + Owned + Equal> {
   tasks: Map<Slot<Attribute>, Task<Attribute, Value>>,
   groups: List<Group>,
+  pub readonly runs: ProofOnly<List<Run<Attribute, Value>>> = proof_only([]),
 }
 
 pub fn Agenda.new(take goal: Slot<Attribute>) -> Agenda<Attribute, Value> {
@@ -84,6 +86,11 @@ pub fn Agenda.guess(self, slot: Slot<Attribute>) -> (Position, read Value)? {
   if @tasks.value_at(@top().start).guess is none { return none }
   position = try @tasks.position(slot)
   if position >= @top().start { (position, @guess_at(position).value) } else { none }
+}
+
+// Adds to the runs that this request has made.
+pub fn Agenda.note(edit self, run: ProofOnly<Run<Attribute, Value>>) {
+  @runs = proof_only(@runs + [run])
 }
 
 // Notes what the current slot's rule is waiting for, and the guesses that it read on the way.
@@ -120,12 +127,15 @@ pub fn Agenda.pursue(
     if @has(slot) { (old self).has(slot) or slot == old wanted }
   }
 
+  claim if (old self).guesses_only(circular) { @guesses_only(circular) }
+
   if @guess(wanted)?.0 is some(member) { return @add_reader(@head(), [member]) }
   position = @tasks.position(wanted) else return @begin(wanted)
   cycle = @cycle_from(position)
   for done, link in cycle {
     invariant @is_well_formed() and @is_top_of(cycle) and @has_slots_of(old self)
     invariant every i in 0..done { @is_on_cycle(cycle[i].exit) }
+    invariant if (old self).guesses_only(circular) { @guesses_only(circular) }
 
     if @tasks.value_at(link.exit).guess is not none { continue }
     Circular { start, limit } =
@@ -148,7 +158,10 @@ pub fn Agenda.complete(
   proved require @is_apart_from(answers)
   proved require @is_well_formed()
   claim @is_apart_from(answers) and answers.keeps(old answers) and @accounts_for(old self, answers)
-  claim if succeeds { @is_well_formed() }
+  claim if succeeds { @is_well_formed() and @has_no_new_guesses(old self) }
+  claim if not (old self).is_iterating() {
+    succeeds and identical(answers.value((old self).current()), some(old value))
+  }
 
   head = @head()
   if @tasks.value_at(head).guess is none {
@@ -184,7 +197,7 @@ fn Agenda.finish_settled(edit self, edit answers: Answers<Attribute, Value>) {
   proved require @is_apart_from(answers)
   proved require @is_well_formed()
   claim @is_apart_from(answers) and answers.keeps(old answers) and @accounts_for(old self, answers)
-  claim @is_well_formed()
+  claim @is_well_formed() and @has_first_tasks_of(old self)
 
   start = @top().start
   _ = @groups.pop()
@@ -353,7 +366,7 @@ fn Agenda.cycle_from(self, position: Position) -> List<Link> {
 fn Agenda.merge(edit self, cycle: [Link]) {
   proved require @is_well_formed() and @is_top_of(cycle)
   proved require every link in cycle { @is_on_cycle(link.exit) }
-  claim @is_well_formed() and @has_slots_of(old self)
+  claim @is_well_formed() and @has_slots_of(old self) and @has_no_new_guesses(old self)
 
   @groups.truncate(@groups.size - cycle.size)
   @groups.push(Group { start: cycle[0].group.start, queue: none })

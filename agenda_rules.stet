@@ -120,3 +120,23 @@ spec fn Agenda.has_slots_of(self, earlier: Agenda<Attribute, Value>) -> Bool {
     @tasks.key_at(position) == earlier.tasks.key_at(position)
   }
 }
+
+// Whether the current slot has been found to be on a cycle.
+pub spec fn Agenda.is_iterating(self) -> Bool {
+  @groups.last()?.queue is some(queue) and @is_on_cycle(queue.head)
+}
+
+// Whether only circular attributes have guesses.
+pub spec fn Agenda.guesses_only(self, circular: fn(Attribute) -> Circular<Value>?) -> Bool {
+  every position in 0..@tasks.size {
+    if @is_on_cycle(position) { is_circular(@tasks.key_at(position), circular) }
+  }
+}
+
+pub spec fn Agenda.has_no_new_guesses(self, earlier: Agenda<Attribute, Value>) -> Bool {
+  every position in 0..@tasks.size {
+    if @is_on_cycle(position) {
+      earlier.is_on_cycle(position) and @tasks.key_at(position) == earlier.tasks.key_at(position)
+    }
+  }
+}

@@ -1,4 +1,6 @@
 // Remembers how each slot turned out. This is all that's kept from one request to the next.
+import ./agenda { Circular }
+import ./history { Run, completes_once, is_circular }
 import ./ranked { Ranked }
 import ./slot { Problem, Slot }
 
@@ -6,6 +8,7 @@ pub type Outcome<Attribute: Ranked, Value: Owned> = value(Value) | problem(Probl
 
 pub type Answers<Attribute: Ranked, Value: Owned> {
   outcomes: Map<Slot<Attribute>, Outcome<Attribute, Value>>,
+  pub readonly runs: ProofOnly<List<Run<Attribute, Value>>> = proof_only([]),
 }
 
 pub fn Answers.new() -> Answers<Attribute, Value> { Answers { outcomes: Map() } }
@@ -31,6 +34,24 @@ pub fn Answers.record(
   claim identical(@outcome(old slot), some(old outcome)) and @keeps(old self)
 
   _ = @outcomes.put(slot, outcome)
+}
+
+// Adds the runs of a request that has ended.
+pub fn Answers.remember(edit self, runs: ProofOnly<List<Run<Attribute, Value>>>) {
+  @runs = proof_only(@runs + runs)
+}
+
+// Whether each ordinary slot was completed at most once, and has the value that it was given then.
+pub spec fn Answers.is_built_by(
+  self,
+  runs: [Run<Attribute, Value>],
+  circular: fn(Attribute) -> Circular<Value>?,
+) -> Bool {
+  completes_once(runs, circular) and every run in runs {
+    if run.value is not none and not is_circular(run.slot, circular) {
+      identical(@value(run.slot), run.value)
+    }
+  }
 }
 
 // Whether every outcome in `earlier` is still here, unchanged.

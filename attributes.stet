@@ -32,6 +32,8 @@ pub type Evaluator<Item, Attribute: Ranked, Value: Copy + Owned + Equal> {
   circular: fn(Attribute) -> Circular<Value>?,
   answers: Answers<Attribute, Value>,
 }
+  // An ordinary attribute is completed at most once at each node, and has the value from that run.
+  claim @answers.is_built_by(@answers.runs, @circular)
 
 // Computes nothing yet. `rule` gives the value of an attribute at its context's node. `circular`
 // declares the attributes that may depend on themselves, and returns none for the ordinary ones.

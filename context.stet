@@ -1,6 +1,7 @@
 // What a rule sees of the tree and of the other attributes.
 import ./agenda { Agenda, Position }
 import ./answers { Answers }
+import ./history { Run }
 import ./ranked { Ranked }
 import ./slot { Slot }
 import ./tree { Node, Tree }
@@ -23,6 +24,11 @@ pub unique type Context<Item, Attribute: Ranked, Value: Copy + Owned + Equal> {
 pub type Attempt<Attribute: Ranked, Value: Owned> =
   | gave(Value, List<Position>)
   | asked(List<Slot<Attribute>>, List<Position>)
+
+// Describes an attempt at the agenda's current slot, for the history.
+pub spec fn Attempt.as_run(self, slot: Slot<Attribute>) -> Run<Attribute, Value> {
+  Run { slot, value: if self is :gave(value, _) { value } else { none } }
+}
 
 // Runs the rule once for the agenda's current slot.
 pub fn attempt<Item, Attribute: Ranked, Value: Copy + Owned + Equal>(

@@ -16,18 +16,29 @@ pub fn solve<Item, Attribute: Ranked, Value: Copy + Owned + Equal>(
 ) {
   claim answers.outcome(goal) is not none and answers.keeps(old answers)
   claim if (old answers).outcome(goal) is not none { identical(answers, old answers) }
+  claim if (old answers).is_built_by((old answers).runs, circular) {
+    answers.is_built_by(answers.runs, circular)
+  }
 
   if answers.outcome(goal) is not none { return }
   var agenda = Agenda<Attribute, Value>.new(goal)
   while not agenda.is_empty() {
-    invariant agenda.is_well_formed()
+    invariant agenda.is_well_formed() and agenda.guesses_only(circular)
+    invariant identical(answers.runs, (old answers).runs)
+    invariant if (old answers).is_built_by(answers.runs, circular) {
+      answers.is_built_by(answers.runs + agenda.runs, circular)
+    }
+
     invariant agenda.has(goal) or answers.outcome(goal) is not none
     invariant agenda.is_apart_from(answers) and answers.keeps(old answers)
 
     advance(edit agenda, edit answers, tree, rule, circular) catch problem {
-      return agenda.abandon(problem, edit answers)
+      agenda.abandon(problem, edit answers)
+      break
     }
   }
+
+  answers.remember(agenda.runs)
 }
 
 // Sees to one slot that the current slot wants, or else runs its rule.
@@ -39,7 +50,12 @@ fn advance<Item, Attribute: Ranked, Value: Copy + Owned + Equal>(
   circular: fn(Attribute) -> Circular<Value>?,
 ) fails Problem<Attribute> {
   proved require agenda.is_apart_from(answers) and agenda.is_well_formed()
-  claim if succeeds { agenda.is_well_formed() }
+  proved require agenda.guesses_only(circular)
+  claim if succeeds { agenda.is_well_formed() and agenda.guesses_only(circular) }
+  claim if (old answers).is_built_by(answers.runs + (old agenda).runs, circular) {
+    answers.is_built_by(answers.runs + agenda.runs, circular)
+  }
+
   claim agenda.is_apart_from(answers) and answers.keeps(old answers)
   claim agenda.accounts_for(old agenda, answers)
 
@@ -53,7 +69,9 @@ fn advance<Item, Attribute: Ranked, Value: Copy + Owned + Equal>(
     return
   }
 
-  match take attempt(tree, answers, agenda, rule) {
+  attempted = attempt(tree, answers, agenda, rule)
+  agenda.note(proof_only(attempted.as_run(agenda.current())))
+  match take attempted {
     :asked(missing, guesses_read) => agenda.want(missing, guesses_read)
     :gave(value, guesses_read) => agenda.complete(value, guesses_read, edit answers)
   }
