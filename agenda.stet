@@ -13,7 +13,7 @@
 part agenda_rules
 
 import ./answers { Answers }
-import ./history { Run, is_circular }
+import ./history { Run, are_needed, has_asked, is_circular, is_needed }
 import ./ranked { Ranked }
 import ./slot { Problem, Slot, find_first, undeclared_cycle }
 
@@ -90,12 +90,14 @@ pub fn Agenda.guess(self, slot: Slot<Attribute>) -> (Position, read Value)? {
 
 // Adds to the runs that this request has made.
 pub fn Agenda.note(edit self, run: ProofOnly<Run<Attribute, Value>>) {
+  claim if (old self).is_well_formed() { @is_well_formed() }
+
   @runs = proof_only(@runs + [run])
 }
 
 // Notes what the current slot's rule is waiting for, and the guesses that it read on the way.
 pub fn Agenda.want(edit self, take slots: List<Slot<Attribute>>, guesses_read: [Position]) {
-  proved require @is_well_formed()
+  proved require @is_well_formed() and every slot in slots { @current_has_asked(slot) }
   claim @is_well_formed() and @has_shape_of(old self)
 
   @add_reader(@head(), guesses_read)
@@ -107,6 +109,7 @@ pub fn Agenda.want(edit self, take slots: List<Slot<Attribute>>, guesses_read: [
 pub fn Agenda.next_wanted(edit self) -> Slot<Attribute>? {
   proved require @is_well_formed()
   claim @is_well_formed() and @has_shape_of(old self)
+  claim identical(@groups, old @groups) and if result is some(wanted) { @current_has_asked(wanted) }
 
   @tasks.value_at(@head()).wanted.pop()
 }
@@ -159,6 +162,7 @@ pub fn Agenda.complete(
   proved require @is_well_formed()
   claim @is_apart_from(answers) and answers.keeps(old answers) and @accounts_for(old self, answers)
   claim if succeeds { @is_well_formed() and @has_no_new_guesses(old self) }
+  claim every slot, _ in @tasks { (old self).has(slot) }
   claim if not (old self).is_iterating() {
     succeeds and identical(answers.value((old self).current()), some(old value))
   }

@@ -17,9 +17,22 @@ pub spec fn Agenda.accounts_for(
   every slot, _ in earlier.tasks { @has(slot) or answers.outcome(slot) is not none }
 }
 
-// Whether the groups divide the tasks between them, and nothing points out of its own group.
+// Whether the groups divide the tasks between them, and nothing points out of its own group. Also,
+// whatever it says that a slot has asked for, one of that slot's runs did.
 pub spec fn Agenda.is_well_formed(self) -> Bool {
-  @has_ordered_groups() and @has_closed_groups() and @has_closed_guesses() and @has_lone_tasks()
+  @has_ordered_groups()
+    and @has_closed_groups()
+    and @has_closed_guesses()
+    and @has_lone_tasks()
+    and @has_real_wants()
+}
+
+spec fn Agenda.has_real_wants(self) -> Bool {
+  every position in 0..@tasks.size {
+    every wanted in @tasks.value_at(position).wanted {
+      has_asked(@runs, @tasks.key_at(position), wanted)
+    }
+  }
 }
 
 spec fn Agenda.has_ordered_groups(self) -> Bool {
@@ -139,4 +152,19 @@ pub spec fn Agenda.has_no_new_guesses(self, earlier: Agenda<Attribute, Value>) -
       earlier.is_on_cycle(position) and @tasks.key_at(position) == earlier.tasks.key_at(position)
     }
   }
+}
+
+pub spec fn Agenda.current_has_asked(self, wanted: Slot<Attribute>) -> Bool {
+  @groups.last()?.queue is some(queue)
+    and @slot_at(queue.head) is some(slot)
+    and has_asked(@runs, slot, wanted)
+}
+
+pub spec fn Agenda.slot_at(self, position: Int) -> Slot<Attribute>? {
+  if 0 <= position < @tasks.size { @tasks.key_at(position) } else { none }
+}
+
+// Whether `goal` needs each slot that has been run, and each that's unfinished.
+pub spec fn Agenda.works_toward(self, goal: Slot<Attribute>) -> Bool {
+  are_needed(@runs, goal) and every slot, _ in @tasks { is_needed(slot, @runs, goal) }
 }

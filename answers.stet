@@ -1,6 +1,6 @@
 // Remembers how each slot turned out. This is all that's kept from one request to the next.
 import ./agenda { Circular }
-import ./history { Run, completes_once, is_circular }
+import ./history { Run, are_needed, completes_once, is_circular }
 import ./ranked { Ranked }
 import ./slot { Problem, Slot }
 
@@ -57,4 +57,15 @@ pub spec fn Answers.is_built_by(
 // Whether every outcome in `earlier` is still here, unchanged.
 pub spec fn Answers.keeps(self, earlier: Answers<Attribute, Value>) -> Bool {
   every slot, outcome in earlier.outcomes { identical(@outcomes.get(slot), some(outcome)) }
+}
+
+// Whether each run since `earlier` was for `goal`, or for a slot that one of those had asked for.
+pub spec fn Answers.has_run_only_for(
+  self,
+  goal: Slot<Attribute>,
+  earlier: Answers<Attribute, Value>,
+) -> Bool {
+  earlier.runs.size <= @runs.size
+    and identical(@runs[..earlier.runs.size], earlier.runs)
+    and are_needed(@runs[earlier.runs.size..], goal)
 }

@@ -58,6 +58,9 @@ pub fn Evaluator.get(edit self, node: Node, attribute: Attribute) -> Value
   // No earlier value or problem is lost or replaced.
   claim @answers.keeps(old @answers)
 
+  // The rule is run only for this slot, and for those that this request's runs have asked for.
+  claim @answers.has_run_only_for(Slot { node, attribute }, old @answers)
+
   // A value never changes once it's known, and requesting it again computes nothing.
   claim every other: Slot<Attribute> {
     if @tree.has(other.node) and (old self).peek(other.node, other.attribute) is some(known) {

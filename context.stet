@@ -26,8 +26,26 @@ pub type Attempt<Attribute: Ranked, Value: Owned> =
   | asked(List<Slot<Attribute>>, List<Position>)
 
 // Describes an attempt at the agenda's current slot, for the history.
-pub spec fn Attempt.as_run(self, slot: Slot<Attribute>) -> Run<Attribute, Value> {
-  Run { slot, value: if self is :gave(value, _) { value } else { none } }
+pub spec fn Attempt.as_run<Attribute: Ranked, Value: Copy + Owned + Equal>(
+  self,
+  slot: Slot<Attribute>,
+  agenda: Agenda<Attribute, Value>,
+) -> Run<Attribute, Value> {
+  match self {
+    :gave(value, members) => Run { slot, asked: slots_at(agenda, members), value }
+    :asked(missing, members) => Run {
+      slot,
+      asked: missing + slots_at(agenda, members),
+      value: none,
+    }
+  }
+}
+
+spec fn slots_at<Attribute: Ranked, Value: Copy + Owned + Equal>(
+  agenda: Agenda<Attribute, Value>,
+  members: [Position],
+) -> [Slot<Attribute>] {
+  members.filter_map(member => agenda.slot_at(member))
 }
 
 // Runs the rule once for the agenda's current slot.
@@ -96,6 +114,9 @@ pub fn Context.children(edit self, attribute: Attribute) -> List<Value> fails Wa
 
 // Asks for an attribute of any node in the tree.
 pub fn Context.get(edit self, node: Node, attribute: Attribute) -> read Value fails Waiting {
+  claim @has_added_only([Slot { node, attribute }], old self)
+  claim if not (old @missing).is_empty() { fails and identical(self, old self) }
+
   @stop_if_waiting()
   value = @look_up(Slot { node, attribute }) else fail Waiting {}
   value
@@ -104,9 +125,14 @@ pub fn Context.get(edit self, node: Node, attribute: Attribute) -> read Value fa
 // Asks for several attributes at once. The rule is run again once for all of them, where a loop
 // over `get` would have it run again for each one.
 pub fn Context.get_all(edit self, slots: [Slot<Attribute>]) -> List<Value> fails Waiting {
+  claim @has_added_only(slots, old self)
+  claim if not (old @missing).is_empty() { fails and identical(self, old self) }
+
   @stop_if_waiting()
   var values = List<Value>()
   for slot in slots {
+    invariant @has_added_only(slots, old self)
+
     if @look_up(slot) is some(value) { values.push(value) }
   }
 
@@ -130,4 +156,17 @@ fn Context.look_up(edit self, take slot: Slot<Attribute>) -> read Value? {
 
   @missing.push(slot)
   none
+}
+
+// Whether the only requests that have been noted since `earlier` are for `slots`.
+spec fn Context.has_added_only(
+  self,
+  slots: [Slot<Attribute>],
+  earlier: Context<Item, Attribute, Value>,
+) -> Bool {
+  every slot in @missing { earlier.missing.has(slot) or slots.has(slot) }
+    and every member in @guesses_read {
+      earlier.guesses_read.has(member)
+        or (@agenda.slot_at(member) is some(slot) and slots.has(slot))
+    }
 }

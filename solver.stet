@@ -16,6 +16,7 @@ pub fn solve<Item, Attribute: Ranked, Value: Copy + Owned + Equal>(
 ) {
   claim answers.outcome(goal) is not none and answers.keeps(old answers)
   claim if (old answers).outcome(goal) is not none { identical(answers, old answers) }
+  claim answers.has_run_only_for(goal, old answers)
   claim if (old answers).is_built_by((old answers).runs, circular) {
     answers.is_built_by(answers.runs, circular)
   }
@@ -23,7 +24,9 @@ pub fn solve<Item, Attribute: Ranked, Value: Copy + Owned + Equal>(
   if answers.outcome(goal) is not none { return }
   var agenda = Agenda<Attribute, Value>.new(goal)
   while not agenda.is_empty() {
-    invariant agenda.is_well_formed() and agenda.guesses_only(circular)
+    invariant agenda.is_well_formed()
+      and agenda.guesses_only(circular)
+      and agenda.works_toward(goal)
     invariant identical(answers.runs, (old answers).runs)
     invariant if (old answers).is_built_by(answers.runs, circular) {
       answers.is_built_by(answers.runs + agenda.runs, circular)
@@ -57,6 +60,10 @@ fn advance<Item, Attribute: Ranked, Value: Copy + Owned + Equal>(
   }
 
   claim agenda.is_apart_from(answers) and answers.keeps(old answers)
+  claim every goal: Slot<Attribute> {
+    if (old agenda).works_toward(goal) { agenda.works_toward(goal) }
+  }
+
   claim agenda.accounts_for(old agenda, answers)
 
   if agenda.next_wanted() is some(wanted) {
@@ -70,7 +77,7 @@ fn advance<Item, Attribute: Ranked, Value: Copy + Owned + Equal>(
   }
 
   attempted = attempt(tree, answers, agenda, rule)
-  agenda.note(proof_only(attempted.as_run(agenda.current())))
+  agenda.note(proof_only(attempted.as_run(agenda.current(), agenda)))
   match take attempted {
     :asked(missing, guesses_read) => agenda.want(missing, guesses_read)
     :gave(value, guesses_read) => agenda.complete(value, guesses_read, edit answers)
