@@ -13,7 +13,9 @@
 part agenda_rules
 
 import ./answers { Answers }
-import ./history { Run, are_needed, has_asked, is_circular, is_needed }
+import ./history {
+  Run, are_needed, has_asked, is_circular, is_cycle, is_exact, is_needed, turn_keeps_cycle,
+}
 import ./ranked { Ranked }
 import ./slot { Problem, Slot, find_first, undeclared_cycle }
 
@@ -98,6 +100,7 @@ pub fn Agenda.note(edit self, run: ProofOnly<Run<Attribute, Value>>) {
 // Notes what the current slot's rule is waiting for, and the guesses that it read on the way.
 pub fn Agenda.want(edit self, take slots: List<Slot<Attribute>>, guesses_read: [Position]) {
   proved require @is_well_formed() and every slot in slots { @current_has_asked(slot) }
+  proved require @current_has_read(guesses_read)
   claim @is_well_formed() and @has_shape_of(old self)
 
   @add_reader(@head(), guesses_read)
@@ -120,8 +123,9 @@ pub fn Agenda.pursue(
   take wanted: Slot<Attribute>,
   circular: fn(Attribute) -> Circular<Value>?,
 ) fails Problem<Attribute> {
-  proved require @is_well_formed()
+  proved require @is_well_formed() and @current_has_asked(wanted)
   claim @is_well_formed()
+  claim if fails problem { is_exact(problem, @runs, circular) }
   claim every slot: Slot<Attribute> {
     if (old self).has(slot) { @has(slot) }
   }
@@ -136,13 +140,21 @@ pub fn Agenda.pursue(
   position = @tasks.position(wanted) else return @begin(wanted)
   cycle = @cycle_from(position)
   for done, link in cycle {
-    invariant @is_well_formed() and @is_top_of(cycle) and @has_slots_of(old self)
+    invariant @is_well_formed()
+      and @is_top_of(cycle)
+      and @goes_around(cycle)
+      and @has_slots_of(old self)
     invariant every i in 0..done { @is_on_cycle(cycle[i].exit) }
     invariant if (old self).guesses_only(circular) { @guesses_only(circular) }
 
     if @tasks.value_at(link.exit).guess is not none { continue }
-    Circular { start, limit } =
-      circular(@tasks.key_at(link.exit).attribute) else fail undeclared_cycle(@chain_around(cycle))
+    Circular { start, limit } = circular(@tasks.key_at(link.exit).attribute) else {
+      chain = @cycle_of(@path_around(cycle))
+      prove chain.has(@tasks.key_at(link.exit))
+      problem = undeclared_cycle(chain)
+      proof turn_keeps_cycle(problem, chain, @tasks.key_at(link.exit), @runs, circular)
+      fail problem
+    }
 
     @tasks.value_at(link.exit).guess = Box.of(Guess { value: start, limit })
   }
@@ -159,8 +171,13 @@ pub fn Agenda.complete(
   edit answers: Answers<Attribute, Value>,
 ) fails Problem<Attribute> {
   proved require @is_apart_from(answers)
-  proved require @is_well_formed()
+  proved require @is_well_formed() and @current_has_read(guesses_read)
   claim @is_apart_from(answers) and answers.keeps(old answers) and @accounts_for(old self, answers)
+  claim answers.has_no_new_problem(old answers, none)
+  claim if fails problem {
+    problem is :unsettled(chain, _) and is_cycle(chain.value, @runs)
+  }
+
   claim if succeeds { @is_well_formed() and @has_no_new_guesses(old self) }
   claim every slot, _ in @tasks { (old self).has(slot) }
   claim if not (old self).is_iterating() {
@@ -188,10 +205,12 @@ pub fn Agenda.abandon(
 ) {
   proved require @is_apart_from(answers)
   claim @is_empty() and answers.keeps(old answers) and @accounts_for(old self, answers)
+  claim answers.has_no_new_problem(old answers, problem)
 
   @groups.clear()
   while not @tasks.is_empty() {
     invariant @is_apart_from(answers) and answers.keeps(old answers)
+    invariant answers.has_no_new_problem(old answers, problem)
 
     answers.record(@pop_task().0, :problem(problem))
   }
@@ -202,11 +221,13 @@ fn Agenda.finish_settled(edit self, edit answers: Answers<Attribute, Value>) {
   proved require @is_well_formed()
   claim @is_apart_from(answers) and answers.keeps(old answers) and @accounts_for(old self, answers)
   claim @is_well_formed() and @has_first_tasks_of(old self)
+  claim answers.has_no_new_problem(old answers, none)
 
   start = @top().start
   _ = @groups.pop()
   while @tasks.size > start {
     invariant start <= @tasks.size and @has_first_tasks_of(old self)
+    invariant answers.has_no_new_problem(old answers, none)
 
     (slot, task) = @pop_task()
     guess: Guess<Value> = task.guess else panic("a slot on a cycle has a guess")
@@ -216,6 +237,7 @@ fn Agenda.finish_settled(edit self, edit answers: Answers<Attribute, Value>) {
 
 fn Agenda.begin(edit self, take slot: Slot<Attribute>) {
   proved require @is_well_formed() and not @has(slot)
+  proved require @groups.is_empty() or @current_has_asked(slot)
   claim @is_well_formed()
 
   position = @tasks.size
@@ -248,6 +270,10 @@ fn Agenda.add_reader(edit self, reader: Position, members: [Position]) {
   // The positions have passed through a user's rule, which a proof can't see into.
   require members.all(member => @top().start <= member < @tasks.size)
   proved require @is_well_formed() and @is_in_top(reader)
+  proved require every member in members {
+    if @is_in_top(member) { @leads_to(reader, member) }
+  }
+
   claim @is_well_formed() and @has_shape_of(old self)
 
   for member in members {
@@ -275,12 +301,15 @@ fn Agenda.add_waiting_readers(edit self) {
 fn Agenda.revise(edit self, position: Position, take value: Value) fails Problem<Attribute> {
   proved require @is_well_formed() and @is_in_top(position)
   claim @is_well_formed() and @has_shape_of(old self)
+  claim if fails problem {
+    problem is :unsettled(chain, _) and is_cycle(chain.value, @runs)
+  }
 
   edit guess = @guess_at(position)
   if guess.changes == guess.limit {
     limit = guess.limit
     @add_waiting_readers()
-    fail :unsettled(Frozen.of(@route(position, position)), limit)
+    fail :unsettled(Frozen.of(@cycle_of(@route(position, position))), limit)
   }
 
   guess.changes += 1
@@ -355,7 +384,8 @@ type Link { group: Group, entry: Position, exit: Position }
 // Returns the cycle that the current slot closes by asking for the one at `position`.
 fn Agenda.cycle_from(self, position: Position) -> List<Link> {
   proved require @is_well_formed() and 0 <= position < @tasks.size
-  claim @is_top_of(result)
+  proved require @current_has_asked(@tasks.key_at(position))
+  claim @is_top_of(result) and @goes_around(result)
 
   first = @groups.find_last_where(group => group.start <= position) else {
     panic("every task is in a group")
@@ -368,7 +398,7 @@ fn Agenda.cycle_from(self, position: Position) -> List<Link> {
 
 // Makes one group of the top ones, which form `cycle`.
 fn Agenda.merge(edit self, cycle: [Link]) {
-  proved require @is_well_formed() and @is_top_of(cycle)
+  proved require @is_well_formed() and @is_top_of(cycle) and @goes_around(cycle)
   proved require every link in cycle { @is_on_cycle(link.exit) }
   claim @is_well_formed() and @has_slots_of(old self) and @has_no_new_guesses(old self)
 
@@ -402,35 +432,95 @@ fn Agenda.merge(edit self, cycle: [Link]) {
   }
 }
 
-// Returns the slots along a cycle, including those that lead through each group on it.
-fn Agenda.chain_around(self, cycle: [Link]) -> List<Slot<Attribute>> {
-  var chain = List<Slot<Attribute>>()
-  for link in cycle {
-    if link.entry != link.exit { chain.append(@route(link.entry, link.exit)) }
-    chain.push(@tasks.key_at(link.exit))
-  }
+// Returns the slots along a path that leads back to its start.
+fn Agenda.cycle_of(self, path: [Position]) -> List<Slot<Attribute>> {
+  proved require path.size > 0 and @is_path(path, path[0], path[0])
+  claim is_cycle(result, @runs)
+  claim result.size == path.size
+    and every index, position in path { @slot_at(position) == result[index] }
 
+  chain = path.map(position => copy @tasks.key_at(position))
+  prove every index, position in path { @tasks.position(chain[index]) == position }
   chain
 }
 
-// Returns a shortest chain of members that leads from `source` to `target`, without `target` at its
-// end. If they're the same, that's a cycle. It searches backward, since guesses know their readers.
-fn Agenda.route(self, source: Position, target: Position) -> List<Slot<Attribute>> {
+// Returns the tasks along a cycle, including those that lead through each group on it.
+fn Agenda.path_around(self, cycle: [Link]) -> List<Position> {
+  proved require @is_well_formed() and @is_top_of(cycle) and @goes_around(cycle)
+  claim @is_path(result, cycle[0].entry, cycle[0].entry)
+  claim every link in cycle { result.has(link.exit) }
+
+  var path = List<Position>()
+  for done, link in cycle {
+    invariant if done == 0 {
+      path.is_empty()
+    } else {
+      @is_path(path, cycle[0].entry, cycle[if done < cycle.size { done } else { 0 }].entry)
+    }
+
+    invariant done == cycle.size or every position in path { position < cycle[done].group.start }
+    invariant every index in 0..done { path.has(cycle[index].exit) }
+
+    if link.entry != link.exit { path.append(@route(link.entry, link.exit)) }
+    path.push(link.exit)
+  }
+
+  path
+}
+
+// Returns a shortest path of members that leads from `source` to `target`, without `target` at its
+// end. If they're the same, that's a cycle.
+fn Agenda.route(self, source: Position, target: Position) -> List<Position> {
+  proved require @is_well_formed() and 0 <= target < @tasks.size
+  claim @is_path(result, source, target)
+  claim every position in result {
+    @are_together(target, position) and (position != target or source == target)
+  }
+
+  next_step = @search_back(source, target)
+  var path = List<Position>(), position = source
+  loop {
+    invariant next_step.has(position)
+    invariant if path.is_empty() {
+      position == source
+    } else {
+      position != target and @is_path(path, source, position)
+    }
+
+    invariant every earlier in path {
+      @are_together(target, earlier)
+        and (earlier != target or source == target)
+        and rank_in(next_step, position) < rank_in(next_step, earlier)
+    }
+
+    path.push(position)
+    position = next_step[position]
+    if position == target { return path }
+  }
+}
+
+// Returns the next step toward `target` from each member, nearest first, until it has reached
+// `source`. It searches backward, since guesses know their readers.
+fn Agenda.search_back(self, source: Position, target: Position) -> Map<Position, Position> {
+  proved require @is_well_formed() and 0 <= target < @tasks.size
+  claim result.has(source) and @steps_toward(result, target)
+
   var next_step = Map<Position, Position>(), frontier = Deque<Position>()
   frontier.push_back(target)
   while not next_step.has(source) {
+    invariant @steps_toward(next_step, target)
+    invariant every member in frontier { member == target or next_step.has(member) }
+
     position = frontier.pop_front() else panic("each member of a group leads to every other")
     for reader in @guess_at(position).readers {
+      invariant @steps_toward(next_step, target) and (position == target or next_step.has(position))
+      invariant every member in frontier { member == target or next_step.has(member) }
+
       if next_step.has(reader) { continue }
       next_step[reader] = position
       frontier.push_back(reader)
     }
   }
 
-  var chain = List<Slot<Attribute>>(), position = source
-  loop {
-    chain.push(@tasks.key_at(position))
-    position = next_step[position]
-    if position == target { return chain }
-  }
+  next_step
 }

@@ -25,6 +25,8 @@ pub spec fn Agenda.is_well_formed(self) -> Bool {
     and @has_closed_guesses()
     and @has_lone_tasks()
     and @has_real_wants()
+    and @has_real_readers()
+    and @has_waiting_groups()
 }
 
 spec fn Agenda.has_real_wants(self) -> Bool {
@@ -33,6 +35,27 @@ spec fn Agenda.has_real_wants(self) -> Bool {
       has_asked(@runs, @tasks.key_at(position), wanted)
     }
   }
+}
+
+spec fn Agenda.has_real_readers(self) -> Bool {
+  every position in 0..@tasks.size {
+    if @tasks.value_at(position).guess is some(guess) {
+      every reader in guess.readers { @leads_to(reader, position) }
+    }
+  }
+}
+
+// Whether each group has asked for the first task of the one above it.
+spec fn Agenda.has_waiting_groups(self) -> Bool {
+  every level in 1..@groups.size {
+    @groups[level - 1].queue is some(queue) and @leads_to(queue.head, @groups[level].start)
+  }
+}
+
+spec fn Agenda.leads_to(self, asker: Int, wanted: Int) -> Bool {
+  0 <= asker < @tasks.size
+    and 0 <= wanted < @tasks.size
+    and has_asked(@runs, @tasks.key_at(asker), @tasks.key_at(wanted))
 }
 
 spec fn Agenda.has_ordered_groups(self) -> Bool {
@@ -167,4 +190,42 @@ pub spec fn Agenda.slot_at(self, position: Int) -> Slot<Attribute>? {
 // Whether `goal` needs each slot that has been run, and each that's unfinished.
 pub spec fn Agenda.works_toward(self, goal: Slot<Attribute>) -> Bool {
   are_needed(@runs, goal) and every slot, _ in @tasks { is_needed(slot, @runs, goal) }
+}
+
+pub spec fn Agenda.current_has_read(self, members: [Position]) -> Bool {
+  every member in members {
+    if @slot_at(member) is some(slot) { @current_has_asked(slot) }
+  }
+}
+
+// Whether each link's exit asked for the next one's entry, and the last asked for the first.
+spec fn Agenda.goes_around(self, cycle: [Link]) -> Bool {
+  cycle.size > 0
+    and every index in 1..cycle.size { @leads_to(cycle[index - 1].exit, cycle[index].entry) }
+    and @leads_to(cycle[cycle.size - 1].exit, cycle[0].entry)
+}
+
+// Whether `path` goes from `source` to a task that asked for `target`, and visits no task twice.
+spec fn Agenda.is_path(self, path: [Position], source: Int, target: Int) -> Bool {
+  path.size > 0
+    and path[0] == source
+    and every index in 1..path.size { @leads_to(path[index - 1], path[index]) }
+    and @leads_to(path[path.size - 1], target)
+    and every j in 0..path.size {
+      every i in 0..j { path[i] != path[j] }
+    }
+}
+
+// Whether each step is a real link in `target`'s group, to `target` or to an earlier entry.
+spec fn Agenda.steps_toward(self, next_step: Map<Position, Position>, target: Int) -> Bool {
+  every member, next in next_step {
+    @are_together(target, member)
+      and @leads_to(member, next)
+      and (next == target
+        or (next_step.has(next) and rank_in(next_step, next) < rank_in(next_step, member)))
+  }
+}
+
+spec fn rank_in(next_step: Map<Position, Position>, member: Position) -> Int {
+  next_step.position(member) else -1
 }

@@ -1,6 +1,8 @@
 // Remembers how each slot turned out. This is all that's kept from one request to the next.
+part answers_rules
+
 import ./agenda { Circular }
-import ./history { Run, are_needed, completes_once, is_circular }
+import ./history { Run, are_needed, completes_once, is_circular, is_exact, stays_exact }
 import ./ranked { Ranked }
 import ./slot { Problem, Slot }
 
@@ -32,6 +34,7 @@ pub fn Answers.record(
 ) {
   proved require @outcome(slot) is none
   claim identical(@outcome(old slot), some(old outcome)) and @keeps(old self)
+  claim every other, _ in @outcomes { other == old slot or (old @outcomes).has(other) }
 
   _ = @outcomes.put(slot, outcome)
 }
@@ -39,33 +42,4 @@ pub fn Answers.record(
 // Adds the runs of a request that has ended.
 pub fn Answers.remember(edit self, runs: ProofOnly<List<Run<Attribute, Value>>>) {
   @runs = proof_only(@runs + runs)
-}
-
-// Whether each ordinary slot was completed at most once, and has the value that it was given then.
-pub spec fn Answers.is_built_by(
-  self,
-  runs: [Run<Attribute, Value>],
-  circular: fn(Attribute) -> Circular<Value>?,
-) -> Bool {
-  completes_once(runs, circular) and every run in runs {
-    if run.value is not none and not is_circular(run.slot, circular) {
-      identical(@value(run.slot), run.value)
-    }
-  }
-}
-
-// Whether every outcome in `earlier` is still here, unchanged.
-pub spec fn Answers.keeps(self, earlier: Answers<Attribute, Value>) -> Bool {
-  every slot, outcome in earlier.outcomes { identical(@outcomes.get(slot), some(outcome)) }
-}
-
-// Whether each run since `earlier` was for `goal`, or for a slot that one of those had asked for.
-pub spec fn Answers.has_run_only_for(
-  self,
-  goal: Slot<Attribute>,
-  earlier: Answers<Attribute, Value>,
-) -> Bool {
-  earlier.runs.size <= @runs.size
-    and identical(@runs[..earlier.runs.size], earlier.runs)
-    and are_needed(@runs[earlier.runs.size..], goal)
 }

@@ -6,8 +6,9 @@
 pub module
 
 import ./agenda
-import ./answers { Answers }
+import ./answers { Answers, problem_is_exact }
 import ./context
+import ./history { is_exact }
 import ./ranked
 import ./slot
 import ./solver { solve }
@@ -33,7 +34,8 @@ pub type Evaluator<Item, Attribute: Ranked, Value: Copy + Owned + Equal> {
   answers: Answers<Attribute, Value>,
 }
   // An ordinary attribute is completed at most once at each node, and has the value from that run.
-  claim @answers.is_built_by(@answers.runs, @circular)
+  // Each problem has an exact chain.
+  claim @answers.follow_from(@answers.runs, @circular)
 
 // Computes nothing yet. `rule` gives the value of an attribute at its context's node. `circular`
 // declares the attributes that may depend on themselves, and returns none for the ordinary ones.
@@ -58,6 +60,9 @@ pub fn Evaluator.get(edit self, node: Node, attribute: Attribute) -> Value
   // No earlier value or problem is lost or replaced.
   claim @answers.keeps(old @answers)
 
+  // A failure's chain is a cycle of requests that the rule really made.
+  claim if fails problem { is_exact(problem, @answers.runs, @circular) }
+
   // The rule is run only for this slot, and for those that this request's runs have asked for.
   claim @answers.has_run_only_for(Slot { node, attribute }, old @answers)
 
@@ -72,6 +77,7 @@ pub fn Evaluator.get(edit self, node: Node, attribute: Attribute) -> Value
 
   goal = Slot<Attribute> { node, attribute }
   solve(edit @answers, @tree, goal, @rule, @circular)
+  proof problem_is_exact(@answers, @answers.runs, goal, @circular)
   outcome = @answers.outcome(goal) else panic("solve answers its goal")
   match outcome {
     :value(value) => value

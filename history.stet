@@ -1,7 +1,7 @@
 // A record of each time that a rule was run. Only proofs can read it, so it costs nothing.
 import ./agenda { Circular }
 import ./ranked { Ranked }
-import ./slot { Slot }
+import ./slot { Problem, Slot, comes_first }
 
 // One run of a slot's rule. It has a `value` if it was completed, and none if it had to wait.
 // `asked` has the slots that it asked for, apart from those whose values were already final.
@@ -55,4 +55,72 @@ pub spec fn completes_once<Attribute: Ranked, Value: Owned>(
       }
     }
   }
+}
+
+// Whether each slot asked for the next, the last one asked for the first, and none is listed twice.
+pub spec fn is_cycle<Attribute: Ranked, Value: Owned>(
+  chain: [Slot<Attribute>],
+  runs: [Run<Attribute, Value>],
+) -> Bool {
+  chain.size > 0
+    and every index in 1..chain.size { has_asked(runs, chain[index - 1], chain[index]) }
+    and has_asked(runs, chain[chain.size - 1], chain[0])
+    and every j in 0..chain.size {
+      every i in 0..j { chain[i] != chain[j] }
+    }
+}
+
+// Whether a problem's chain is a real cycle. An undeclared one also has to have an ordinary
+// attribute on it, and to begin with its first slot.
+pub spec fn is_exact<Attribute: Ranked, Value: Owned>(
+  problem: Problem<Attribute>,
+  runs: [Run<Attribute, Value>],
+  circular: fn(Attribute) -> Circular<Value>?,
+) -> Bool {
+  opaque
+
+  match problem {
+    :cycle(chain) => is_cycle(chain.value, runs)
+      and comes_first(chain.value[0], chain.value)
+      and any slot in chain.value { not is_circular(slot, circular) }
+    :unsettled(chain, _) => is_cycle(chain.value, runs)
+  }
+}
+
+// A chain stays exact whatever was run before or after the runs that made it.
+pub proof fn stays_exact<Attribute: Ranked, Value: Owned>(
+  problem: Problem<Attribute>,
+  before: [Run<Attribute, Value>],
+  runs: [Run<Attribute, Value>],
+  after: [Run<Attribute, Value>],
+  circular: fn(Attribute) -> Circular<Value>?,
+) {
+  require is_exact(problem, runs, circular)
+  claim is_exact(problem, before + runs, circular) and is_exact(problem, runs + after, circular)
+
+  unfold is_exact(problem, runs, circular)
+  unfold is_exact(problem, before + runs, circular)
+  unfold is_exact(problem, runs + after, circular)
+}
+
+// A cycle is still one if it's started at another of its slots.
+pub proof fn turn_keeps_cycle<Attribute: Ranked, Value: Owned>(
+  problem: Problem<Attribute>,
+  slots: [Slot<Attribute>],
+  ordinary: Slot<Attribute>,
+  runs: [Run<Attribute, Value>],
+  circular: fn(Attribute) -> Circular<Value>?,
+) {
+  require is_cycle(slots, runs) and slots.has(ordinary) and not is_circular(ordinary, circular)
+  require problem is :cycle(chain)
+    and any turn in 0..slots.size { chain.value == slots[turn..] + slots[..turn] }
+    and comes_first(chain.value[0], chain.value)
+  claim is_exact(problem, runs, circular)
+
+  if problem is :cycle(chain) {
+    prove chain.value.has(ordinary)
+    prove is_cycle(chain.value, runs)
+  }
+
+  unfold is_exact(problem, runs, circular)
 }

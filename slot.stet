@@ -59,7 +59,7 @@ pub fn find_first<Attribute: Ranked>(slots: [Slot<Attribute>]) -> Int {
 pub fn undeclared_cycle<Attribute: Ranked>(slots: [Slot<Attribute>]) -> Problem<Attribute> {
   claim result is :cycle(chain)
     and any turn in 0..slots.size { chain.value == slots[turn..] + slots[..turn] }
-    and comes_first(chain.value[0], slots)
+    and comes_first(chain.value[0], chain.value)
 
   first = find_first(slots)
   :cycle(Frozen.of(slots[first..] + slots[..first]))

@@ -1,7 +1,8 @@
 // Works out one request. It never recurses, so a chain of slots can be of any length.
 import ./agenda { Agenda, Circular }
-import ./answers { Answers }
+import ./answers { Answers, follow_after_failure, follow_after_run, problem_is_exact }
 import ./context { Context, Waiting, attempt }
+import ./history { is_exact, stays_exact }
 import ./ranked { Ranked }
 import ./slot { Problem, Slot }
 import ./tree { Tree }
@@ -14,34 +15,58 @@ pub fn solve<Item, Attribute: Ranked, Value: Copy + Owned + Equal>(
   rule: fn(edit Context<Item, Attribute, Value>, Attribute) -> Value fails Waiting,
   circular: fn(Attribute) -> Circular<Value>?,
 ) {
+  proved require answers.follow_from(answers.runs, circular)
+  claim answers.follow_from(answers.runs, circular) and answers.has_run_only_for(goal, old answers)
   claim answers.outcome(goal) is not none and answers.keeps(old answers)
   claim if (old answers).outcome(goal) is not none { identical(answers, old answers) }
-  claim answers.has_run_only_for(goal, old answers)
-  claim if (old answers).is_built_by((old answers).runs, circular) {
-    answers.is_built_by(answers.runs, circular)
-  }
 
   if answers.outcome(goal) is not none { return }
   var agenda = Agenda<Attribute, Value>.new(goal)
   while not agenda.is_empty() {
-    invariant agenda.is_well_formed()
-      and agenda.guesses_only(circular)
-      and agenda.works_toward(goal)
-    invariant identical(answers.runs, (old answers).runs)
-    invariant if (old answers).is_built_by(answers.runs, circular) {
-      answers.is_built_by(answers.runs + agenda.runs, circular)
-    }
-
+    invariant are_in_step(agenda, answers, circular) and agenda.works_toward(goal)
     invariant agenda.has(goal) or answers.outcome(goal) is not none
-    invariant agenda.is_apart_from(answers) and answers.keeps(old answers)
+    invariant answers.keeps(old answers) and identical(answers.runs, (old answers).runs)
 
     advance(edit agenda, edit answers, tree, rule, circular) catch problem {
+      spec before = answers
+      prove agenda.has(goal) or answers.outcome(goal) is not none
       agenda.abandon(problem, edit answers)
+      proof follow_after_failure(before, answers, answers.runs + agenda.runs, problem, circular)
+      prove answers.outcome(goal) is not none
       break
     }
   }
 
   answers.remember(agenda.runs)
+}
+
+// What's true between the steps of a request.
+spec fn are_in_step<Attribute: Ranked, Value: Copy + Owned + Equal>(
+  agenda: Agenda<Attribute, Value>,
+  answers: Answers<Attribute, Value>,
+  circular: fn(Attribute) -> Circular<Value>?,
+) -> Bool {
+  agenda.is_well_formed()
+    and agenda.guesses_only(circular)
+    and agenda.is_apart_from(answers)
+    and answers.follow_from(answers.runs + agenda.runs, circular)
+}
+
+// Whether a step, even one that failed, has lost nothing and begun nothing that isn't needed.
+spec fn is_fair_step<Attribute: Ranked, Value: Copy + Owned + Equal>(
+  earlier_agenda: Agenda<Attribute, Value>,
+  earlier_answers: Answers<Attribute, Value>,
+  agenda: Agenda<Attribute, Value>,
+  answers: Answers<Attribute, Value>,
+  circular: fn(Attribute) -> Circular<Value>?,
+) -> Bool {
+  agenda.is_apart_from(answers)
+    and answers.follow_from(answers.runs + agenda.runs, circular)
+    and answers.keeps(earlier_answers)
+    and agenda.accounts_for(earlier_agenda, answers)
+    and every goal: Slot<Attribute> {
+      if earlier_agenda.works_toward(goal) { agenda.works_toward(goal) }
+    }
 }
 
 // Sees to one slot that the current slot wants, or else runs its rule.
@@ -52,23 +77,18 @@ fn advance<Item, Attribute: Ranked, Value: Copy + Owned + Equal>(
   rule: fn(edit Context<Item, Attribute, Value>, Attribute) -> Value fails Waiting,
   circular: fn(Attribute) -> Circular<Value>?,
 ) fails Problem<Attribute> {
-  proved require agenda.is_apart_from(answers) and agenda.is_well_formed()
-  proved require agenda.guesses_only(circular)
-  claim if succeeds { agenda.is_well_formed() and agenda.guesses_only(circular) }
-  claim if (old answers).is_built_by(answers.runs + (old agenda).runs, circular) {
-    answers.is_built_by(answers.runs + agenda.runs, circular)
-  }
-
-  claim agenda.is_apart_from(answers) and answers.keeps(old answers)
-  claim every goal: Slot<Attribute> {
-    if (old agenda).works_toward(goal) { agenda.works_toward(goal) }
-  }
-
-  claim agenda.accounts_for(old agenda, answers)
+  proved require are_in_step(agenda, answers, circular)
+  claim is_fair_step(old agenda, old answers, agenda, answers, circular)
+  claim if succeeds { are_in_step(agenda, answers, circular) }
+  claim if fails problem { is_exact(problem, answers.runs + agenda.runs, circular) }
 
   if agenda.next_wanted() is some(wanted) {
+    proof problem_is_exact(answers, answers.runs + agenda.runs, wanted, circular)
     match answers.outcome(wanted) {
-      none => agenda.pursue(wanted, circular)
+      none => agenda.pursue(wanted, circular) catch problem {
+        proof stays_exact(problem, answers.runs, agenda.runs, [], circular)
+        fail problem
+      }
       some(:value(_)) => {}
       some(:problem(problem)) => fail problem
     }
@@ -77,9 +97,26 @@ fn advance<Item, Attribute: Ranked, Value: Copy + Owned + Equal>(
   }
 
   attempted = attempt(tree, answers, agenda, rule)
-  agenda.note(proof_only(attempted.as_run(agenda.current(), agenda)))
+  spec run = attempted.as_run(agenda.current(), agenda)
+  spec runs = answers.runs + agenda.runs
+  agenda.note(proof_only(run))
+  prove identical(answers.runs + agenda.runs, runs + [run])
+  prove every goal: Slot<Attribute> {
+    if (old agenda).works_toward(goal) { agenda.works_toward(goal) }
+  }
+
   match take attempted {
     :asked(missing, guesses_read) => agenda.want(missing, guesses_read)
-    :gave(value, guesses_read) => agenda.complete(value, guesses_read, edit answers)
+    :gave(value, guesses_read) => agenda.complete(value, guesses_read, edit answers) catch problem {
+      proof follow_after_run(old answers, answers, runs, run, circular)
+      prove is_exact(problem, agenda.runs, circular) by {
+        unfold is_exact(problem, agenda.runs, circular)
+      }
+
+      proof stays_exact(problem, answers.runs, agenda.runs, [], circular)
+      fail problem
+    }
   }
+
+  proof follow_after_run(old answers, answers, runs, run, circular)
 }
