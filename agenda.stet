@@ -126,6 +126,7 @@ pub fn Agenda.pursue(
   proved require @is_well_formed() and @current_has_asked(wanted)
   claim @is_well_formed()
   claim if fails problem { is_exact(problem, @runs, circular) }
+  claim if fails { @has(old wanted) and @current_has_asked(old wanted) }
   claim every slot: Slot<Attribute> {
     if (old self).has(slot) { @has(slot) }
   }
@@ -178,7 +179,13 @@ pub fn Agenda.complete(
     problem is :unsettled(chain, _) and is_cycle(chain.value, @runs)
   }
 
-  claim if succeeds { @is_well_formed() and @has_no_new_guesses(old self) }
+  claim @is_well_formed() and @has_no_new_guesses(old self) and if fails { @is_iterating() }
+  claim every slot: Slot<Attribute> {
+    if (old answers).outcome(slot) is none and answers.outcome(slot) is not none {
+      slot == (old self).current() or (old self).has_guess(slot)
+    }
+  }
+
   claim every slot, _ in @tasks { (old self).has(slot) }
   claim if not (old self).is_iterating() {
     succeeds and identical(answers.value((old self).current()), some(old value))
@@ -206,11 +213,26 @@ pub fn Agenda.abandon(
   proved require @is_apart_from(answers)
   claim @is_empty() and answers.keeps(old answers) and @accounts_for(old self, answers)
   claim answers.has_no_new_problem(old answers, problem)
+  claim every slot: Slot<Attribute> {
+    if (old self).has(slot) {
+      answers.has_problem(slot)
+    } else {
+      identical(answers.outcome(slot), (old answers).outcome(slot))
+    }
+  }
 
   @groups.clear()
   while not @tasks.is_empty() {
     invariant @is_apart_from(answers) and answers.keeps(old answers)
     invariant answers.has_no_new_problem(old answers, problem)
+    invariant every slot, _ in @tasks { (old self).has(slot) }
+    invariant every slot: Slot<Attribute> {
+      if (old self).has(slot) and not @has(slot) {
+        answers.has_problem(slot)
+      } else {
+        identical(answers.outcome(slot), (old answers).outcome(slot))
+      }
+    }
 
     answers.record(@pop_task().0, :problem(problem))
   }
@@ -222,12 +244,22 @@ fn Agenda.finish_settled(edit self, edit answers: Answers<Attribute, Value>) {
   claim @is_apart_from(answers) and answers.keeps(old answers) and @accounts_for(old self, answers)
   claim @is_well_formed() and @has_first_tasks_of(old self)
   claim answers.has_no_new_problem(old answers, none)
+  claim every slot: Slot<Attribute> {
+    if (old answers).outcome(slot) is none and answers.outcome(slot) is not none {
+      (old self).has_guess(slot)
+    }
+  }
 
   start = @top().start
   _ = @groups.pop()
   while @tasks.size > start {
     invariant start <= @tasks.size and @has_first_tasks_of(old self)
     invariant answers.has_no_new_problem(old answers, none)
+    invariant every slot: Slot<Attribute> {
+      if (old answers).outcome(slot) is none and answers.outcome(slot) is not none {
+        (old self).has_guess(slot)
+      }
+    }
 
     (slot, task) = @pop_task()
     guess: Guess<Value> = task.guess else panic("a slot on a cycle has a guess")

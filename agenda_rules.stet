@@ -159,7 +159,7 @@ spec fn Agenda.has_slots_of(self, earlier: Agenda<Attribute, Value>) -> Bool {
 
 // Whether the current slot has been found to be on a cycle.
 pub spec fn Agenda.is_iterating(self) -> Bool {
-  @groups.last()?.queue is some(queue) and @is_on_cycle(queue.head)
+  @groups.last() is some(top) and @is_on_cycle(top.start)
 }
 
 // Whether only circular attributes have guesses.
@@ -228,4 +228,37 @@ spec fn Agenda.steps_toward(self, next_step: Map<Position, Position>, target: In
 
 spec fn rank_in(next_step: Map<Position, Position>, member: Position) -> Int {
   next_step.position(member) else -1
+}
+
+pub spec fn Agenda.has_guess(self, slot: Slot<Attribute>) -> Bool {
+  @tasks.position(slot) is some(position) and @is_on_cycle(position)
+}
+
+// Whether the current slot is on a cycle, or has asked for one that's unfinished or has a problem.
+pub spec fn Agenda.is_stuck(self, answers: Answers<Attribute, Value>) -> Bool {
+  @is_iterating() or any wanted: Slot<Attribute> {
+    @current_has_asked(wanted) and (@has(wanted) or answers.has_problem(wanted))
+  }
+}
+
+// If the current slot is stuck, then so is each ordinary one that's unfinished.
+pub proof fn all_are_stuck<Attribute: Ranked, Value: Copy + Owned + Equal>(
+  agenda: Agenda<Attribute, Value>,
+  answers: Answers<Attribute, Value>,
+  slot: Slot<Attribute>,
+  circular: fn(Attribute) -> Circular<Value>?,
+) {
+  require agenda.is_well_formed() and agenda.guesses_only(circular) and agenda.is_stuck(answers)
+  claim if agenda.has(slot) and not is_circular(slot, circular) {
+    any wanted: Slot<Attribute> {
+      has_asked(agenda.runs, slot, wanted) and (agenda.has(wanted) or answers.has_problem(wanted))
+    }
+  }
+
+  if agenda.tasks.position(slot) is some(position) and not agenda.is_on_cycle(position) {
+    prove if position + 1 < agenda.tasks.size { agenda.leads_to(position, position + 1) }
+    prove if position + 1 == agenda.tasks.size {
+      agenda.groups.last()?.queue is none or agenda.groups.last()?.queue?.head == position
+    }
+  }
 }

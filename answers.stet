@@ -2,7 +2,9 @@
 part answers_rules
 
 import ./agenda { Circular }
-import ./history { Run, are_needed, completes_once, is_circular, is_exact, stays_exact }
+import ./history {
+  Run, are_needed, completes_once, has_asked, has_given, is_circular, is_exact, stays_exact,
+}
 import ./ranked { Ranked }
 import ./slot { Problem, Slot }
 

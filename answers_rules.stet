@@ -9,7 +9,65 @@ pub spec fn Answers.follow_from(
 ) -> Bool {
   opaque
 
-  @is_built_by(runs, circular) and @has_exact_problems(runs, circular)
+  @is_built_by(runs, circular)
+    and @has_exact_problems(runs, circular)
+    and @has_given_values(runs, circular)
+    and @has_passed_on_problems(runs, circular)
+    and @keeps_what_was_known(runs)
+    and knew_given_values(runs, circular)
+}
+
+pub spec fn Answers.snapshot(self) -> SpecMap<Slot<Attribute>, Outcome<Attribute, Value>> {
+  SpecMap.of(@outcomes)
+}
+
+pub spec fn Answers.has_problem(self, slot: Slot<Attribute>) -> Bool {
+  @outcome(slot) is some(:problem(_))
+}
+
+// Whether each ordinary slot's value is one that its rule gave.
+spec fn Answers.has_given_values(
+  self,
+  runs: [Run<Attribute, Value>],
+  circular: fn(Attribute) -> Circular<Value>?,
+) -> Bool {
+  every slot, outcome in @outcomes {
+    if outcome is :value(value) and not is_circular(slot, circular) { has_given(runs, slot, value) }
+  }
+}
+
+// Whether an ordinary slot only has a problem if it asked for a slot that has one.
+spec fn Answers.has_passed_on_problems(
+  self,
+  runs: [Run<Attribute, Value>],
+  circular: fn(Attribute) -> Circular<Value>?,
+) -> Bool {
+  every slot, outcome in @outcomes {
+    if outcome is :problem(_) and not is_circular(slot, circular) {
+      any wanted: Slot<Attribute> { has_asked(runs, slot, wanted) and @has_problem(wanted) }
+    }
+  }
+}
+
+// Whether all that a run knew is still so.
+spec fn Answers.keeps_what_was_known(self, runs: [Run<Attribute, Value>]) -> Bool {
+  every run in runs {
+    every slot, outcome in run.known { identical(@outcome(slot), some(outcome)) }
+  }
+}
+
+// Whether each ordinary value that a run knew was given by an earlier run.
+spec fn knew_given_values<Attribute: Ranked, Value: Owned>(
+  runs: [Run<Attribute, Value>],
+  circular: fn(Attribute) -> Circular<Value>?,
+) -> Bool {
+  every index, run in runs {
+    every slot, outcome in run.known {
+      if outcome is :value(value) and not is_circular(slot, circular) {
+        has_given(runs[..index], slot, value)
+      }
+    }
+  }
 }
 
 // Whether each ordinary slot was completed at most once, and has the value that it was given then.
@@ -74,11 +132,22 @@ pub proof fn follow_after_run<Attribute: Ranked, Value: Owned>(
   require before.follow_from(runs, circular) and before.outcome(run.slot) is none
   require after.keeps(before) and after.has_no_new_problem(before, none)
   require is_circular(run.slot, circular) or identical(after.value(run.slot), run.value)
+  require identical(run.known, before.snapshot())
+  require every slot: Slot<Attribute> {
+    if before.outcome(slot) is none and after.outcome(slot) is not none {
+      slot == run.slot or is_circular(slot, circular)
+    }
+  }
+
   claim after.follow_from(runs + [run], circular)
 
   unfold before.follow_from(runs, circular)
   unfold after.follow_from(runs + [run], circular)
   prove after.is_built_by(runs + [run], circular)
+  prove after.has_given_values(runs + [run], circular)
+  prove after.has_passed_on_problems(runs + [run], circular)
+  prove after.keeps_what_was_known(runs + [run])
+  prove knew_given_values(runs + [run], circular)
   prove every _, outcome in after.outcomes {
     if outcome is :problem(problem) { is_exact(problem, runs + [run], circular) }
   } by {
@@ -95,10 +164,30 @@ pub proof fn follow_after_failure<Attribute: Ranked, Value: Owned>(
 ) {
   require before.follow_from(runs, circular) and is_exact(problem, runs, circular)
   require after.keeps(before) and after.has_no_new_problem(before, problem)
+  require every slot: Slot<Attribute> {
+    if before.outcome(slot) is none and after.outcome(slot) is not none {
+      after.has_problem(slot)
+        and (is_circular(slot, circular) or any wanted: Slot<Attribute> {
+          has_asked(runs, slot, wanted) and after.has_problem(wanted)
+        })
+    }
+  }
+
   claim after.follow_from(runs, circular)
 
   unfold before.follow_from(runs, circular)
   unfold after.follow_from(runs, circular)
+  prove every slot: Slot<Attribute> {
+    if before.has_problem(slot) { after.has_problem(slot) }
+  }
+
+  prove every slot, outcome in after.outcomes {
+    if outcome is :problem(_) and not is_circular(slot, circular) {
+      any wanted: Slot<Attribute> { has_asked(runs, slot, wanted) and after.has_problem(wanted) }
+    }
+  } by {
+    cases before.outcome(slot) is none
+  }
 }
 
 pub proof fn problem_is_exact<Attribute: Ranked, Value: Owned>(

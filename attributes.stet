@@ -34,7 +34,7 @@ pub type Evaluator<Item, Attribute: Ranked, Value: Copy + Owned + Equal> {
   answers: Answers<Attribute, Value>,
 }
   // An ordinary attribute is completed at most once at each node, and has the value from that run.
-  // Each problem has an exact chain.
+  // It only has a problem if it asked for a slot that has one. Each problem has an exact chain.
   claim @answers.follow_from(@answers.runs, @circular)
 
 // Computes nothing yet. `rule` gives the value of an attribute at its context's node. `circular`

@@ -29,12 +29,15 @@ pub type Attempt<Attribute: Ranked, Value: Owned> =
 pub spec fn Attempt.as_run<Attribute: Ranked, Value: Copy + Owned + Equal>(
   self,
   slot: Slot<Attribute>,
+  answers: Answers<Attribute, Value>,
   agenda: Agenda<Attribute, Value>,
 ) -> Run<Attribute, Value> {
+  known = answers.snapshot()
   match self {
-    :gave(value, members) => Run { slot, asked: slots_at(agenda, members), value }
+    :gave(value, members) => Run { slot, known, asked: slots_at(agenda, members), value }
     :asked(missing, members) => Run {
       slot,
+      known,
       asked: missing + slots_at(agenda, members),
       value: none,
     }

@@ -1,14 +1,25 @@
 // A record of each time that a rule was run. Only proofs can read it, so it costs nothing.
 import ./agenda { Circular }
+import ./answers { Outcome }
 import ./ranked { Ranked }
 import ./slot { Problem, Slot, comes_first }
 
 // One run of a slot's rule. It has a `value` if it was completed, and none if it had to wait.
 // `asked` has the slots that it asked for, apart from those whose values were already final.
+// `known` has the outcomes that there were when it ran.
 pub spec data Run<Attribute: Ranked, Value: Owned> {
   slot: Slot<Attribute>,
+  known: SpecMap<Slot<Attribute>, Outcome<Attribute, Value>>,
   asked: List<Slot<Attribute>>,
   value: Value?,
+}
+
+pub spec fn has_given<Attribute: Ranked, Value: Owned>(
+  runs: [Run<Attribute, Value>],
+  slot: Slot<Attribute>,
+  value: Value,
+) -> Bool {
+  any run in runs { run.slot == slot and identical(run.value, some(value)) }
 }
 
 pub spec fn has_asked<Attribute: Ranked, Value: Owned>(

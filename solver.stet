@@ -1,8 +1,8 @@
 // Works out one request. It never recurses, so a chain of slots can be of any length.
-import ./agenda { Agenda, Circular }
+import ./agenda { Agenda, Circular, all_are_stuck }
 import ./answers { Answers, follow_after_failure, follow_after_run, problem_is_exact }
 import ./context { Context, Waiting, attempt }
-import ./history { is_exact, stays_exact }
+import ./history { has_asked, is_circular, is_exact, stays_exact }
 import ./ranked { Ranked }
 import ./slot { Problem, Slot }
 import ./tree { Tree }
@@ -30,7 +30,18 @@ pub fn solve<Item, Attribute: Ranked, Value: Copy + Owned + Equal>(
     advance(edit agenda, edit answers, tree, rule, circular) catch problem {
       spec before = answers
       prove agenda.has(goal) or answers.outcome(goal) is not none
+      spec stuck = agenda
       agenda.abandon(problem, edit answers)
+      prove every slot: Slot<Attribute> {
+        if stuck.has(slot) and not is_circular(slot, circular) {
+          any wanted: Slot<Attribute> {
+            has_asked(answers.runs + agenda.runs, slot, wanted) and answers.has_problem(wanted)
+          }
+        }
+      } by {
+        all_are_stuck(stuck, before, slot, circular)
+      }
+
       proof follow_after_failure(before, answers, answers.runs + agenda.runs, problem, circular)
       prove answers.outcome(goal) is not none
       break
@@ -52,23 +63,6 @@ spec fn are_in_step<Attribute: Ranked, Value: Copy + Owned + Equal>(
     and answers.follow_from(answers.runs + agenda.runs, circular)
 }
 
-// Whether a step, even one that failed, has lost nothing and begun nothing that isn't needed.
-spec fn is_fair_step<Attribute: Ranked, Value: Copy + Owned + Equal>(
-  earlier_agenda: Agenda<Attribute, Value>,
-  earlier_answers: Answers<Attribute, Value>,
-  agenda: Agenda<Attribute, Value>,
-  answers: Answers<Attribute, Value>,
-  circular: fn(Attribute) -> Circular<Value>?,
-) -> Bool {
-  agenda.is_apart_from(answers)
-    and answers.follow_from(answers.runs + agenda.runs, circular)
-    and answers.keeps(earlier_answers)
-    and agenda.accounts_for(earlier_agenda, answers)
-    and every goal: Slot<Attribute> {
-      if earlier_agenda.works_toward(goal) { agenda.works_toward(goal) }
-    }
-}
-
 // Sees to one slot that the current slot wants, or else runs its rule.
 fn advance<Item, Attribute: Ranked, Value: Copy + Owned + Equal>(
   edit agenda: Agenda<Attribute, Value>,
@@ -78,9 +72,15 @@ fn advance<Item, Attribute: Ranked, Value: Copy + Owned + Equal>(
   circular: fn(Attribute) -> Circular<Value>?,
 ) fails Problem<Attribute> {
   proved require are_in_step(agenda, answers, circular)
-  claim is_fair_step(old agenda, old answers, agenda, answers, circular)
-  claim if succeeds { are_in_step(agenda, answers, circular) }
-  claim if fails problem { is_exact(problem, answers.runs + agenda.runs, circular) }
+  claim are_in_step(agenda, answers, circular)
+  claim answers.keeps(old answers) and agenda.accounts_for(old agenda, answers)
+  claim every goal: Slot<Attribute> {
+    if (old agenda).works_toward(goal) { agenda.works_toward(goal) }
+  }
+
+  claim if fails problem {
+    is_exact(problem, answers.runs + agenda.runs, circular) and agenda.is_stuck(answers)
+  }
 
   if agenda.next_wanted() is some(wanted) {
     proof problem_is_exact(answers, answers.runs + agenda.runs, wanted, circular)
@@ -97,7 +97,7 @@ fn advance<Item, Attribute: Ranked, Value: Copy + Owned + Equal>(
   }
 
   attempted = attempt(tree, answers, agenda, rule)
-  spec run = attempted.as_run(agenda.current(), agenda)
+  spec run = attempted.as_run(agenda.current(), answers, agenda)
   spec runs = answers.runs + agenda.runs
   agenda.note(proof_only(run))
   prove identical(answers.runs + agenda.runs, runs + [run])
