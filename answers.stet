@@ -1,5 +1,5 @@
 // Remembers how each slot turned out. This is all that's kept from one request to the next.
-part answers_rules
+part answers_order, answers_rules
 
 import ./agenda { Circular }
 import ./history {

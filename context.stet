@@ -118,6 +118,7 @@ pub fn Context.children(edit self, attribute: Attribute) -> List<Value> fails Wa
 // Asks for an attribute of any node in the tree.
 pub fn Context.get(edit self, node: Node, attribute: Attribute) -> read Value fails Waiting {
   claim @has_added_only([Slot { node, attribute }], old self)
+  claim if succeeds { @may_give(Slot { node, attribute }, result) } else { not @missing.is_empty() }
   claim if not (old @missing).is_empty() { fails and identical(self, old self) }
 
   @stop_if_waiting()
@@ -129,12 +130,21 @@ pub fn Context.get(edit self, node: Node, attribute: Attribute) -> read Value fa
 // over `get` would have it run again for each one.
 pub fn Context.get_all(edit self, slots: [Slot<Attribute>]) -> List<Value> fails Waiting {
   claim @has_added_only(slots, old self)
+  claim if succeeds {
+    result.size == slots.size and every index, slot in slots { @may_give(slot, result[index]) }
+  } else {
+    not @missing.is_empty()
+  }
+
   claim if not (old @missing).is_empty() { fails and identical(self, old self) }
 
   @stop_if_waiting()
   var values = List<Value>()
-  for slot in slots {
+  for done, slot in slots {
     invariant @has_added_only(slots, old self)
+    invariant if @missing.is_empty() {
+      values.size == done and every index in 0..done { @may_give(slots[index], values[index]) }
+    }
 
     if @look_up(slot) is some(value) { values.push(value) }
   }
@@ -172,4 +182,10 @@ spec fn Context.has_added_only(
       earlier.guesses_read.has(member)
         or (@agenda.slot_at(member) is some(slot) and slots.has(slot))
     }
+}
+
+// Whether `value` is the slot's final value. Only a rule that's on a cycle may be given another.
+spec fn Context.may_give(self, slot: Slot<Attribute>, value: Value) -> Bool {
+  identical(@answers.value(slot), some(value))
+    or (@answers.value(slot) is none and @agenda.is_iterating())
 }
