@@ -127,14 +127,22 @@ test "a NaN that isn't on a cycle is a value like any other" {
   expect readings.get(root, :plain_nan).is_nan()
 }
 
-// Each node's item lists the nodes that it asks, all at once, and its value never stops growing.
-fn total_of_listed(edit at: Context<List<Int>, Fact, Int>, attribute: Fact) -> Int {
-  1 + at.get_all(at.item().map(number => Slot { node: Node(number), attribute })).sum()
+// The nodes that one node asks, a batch at a time.
+type Batches = List<List<Int>>
+
+// Its value never stops growing.
+fn total_of_listed(edit at: Context<Batches, Fact, Int>, attribute: Fact) -> Int {
+  var total = 1
+  for batch in copy at.item() {
+    total += at.get_all(batch.map(number => Slot { node: Node(number), attribute })).sum()
+  }
+
+  total
 }
 
-fn unsettled_nodes(links: [List<Int>], limit: Size, goal: Int) -> List<Int> {
-  var tree = Tree<List<Int>>.new()
-  for asked in links { _ = tree.add(asked) }
+fn unsettled_nodes(links: [Batches], limit: Size, goal: Int) -> List<Int> {
+  var tree = Tree<Batches>.new()
+  for batches in links { _ = tree.add(batches) }
 
   var facts = Evaluator.new(tree, total_of_listed, limited_to(_, limit))
   _ = facts.get(Node(goal), :highest) catch :unsettled(chain, _) {
@@ -146,9 +154,16 @@ fn unsettled_nodes(links: [List<Int>], limit: Size, goal: Int) -> List<Int> {
 
 test "an unsettled chain takes the shorter way around, whichever is asked for first" {
   first = each<List<Int>>([1, 3], [3, 1])
-  expect unsettled_nodes([first, [2], [4], [4], [0]], 1, each(0..5)).size == 3
+  expect unsettled_nodes([[first], [[2]], [[4]], [[4]], [[0]]], 1, each(0..5)).size == 3
 }
 
 test "an unsettled chain takes a short cut that was asked for by a rule that's still waiting" {
-  expect unsettled_nodes([[1], [2, 0], [0]], 0, each(0..3)) == [0, 1]
+  expect unsettled_nodes([[[1]], [[2, 0]], [[0]]], 0, each(0..3)) == [0, 1]
+}
+
+// Node 1 asks for 3 either before or after they're found to share a cycle, and then waits for 4.
+test "an unsettled chain takes a short cut that a waiting rule has already got past" {
+  second = each<Batches>([[2, 3, 4]], [[2], [3, 4]])
+  links: List<Batches> = [[[1]], second, [[3]], [[1, 0]], [[5]], [[6]], [[0]]]
+  expect unsettled_nodes(links, 0, each(0..7)) == [0, 1, 3]
 }
