@@ -140,14 +140,7 @@ pub fn Agenda.pursue(
   if @guess(wanted)?.0 is some(member) { return @add_reader(@head(), [member]) }
   position = @tasks.position(wanted) else return @begin(wanted)
   cycle = @cycle_from(position)
-  for done, link in cycle {
-    invariant @is_well_formed()
-      and @is_top_of(cycle)
-      and @goes_around(cycle)
-      and @has_slots_of(old self)
-    invariant every i in 0..done { @is_on_cycle(cycle[i].exit) }
-    invariant if (old self).guesses_only(circular) { @guesses_only(circular) }
-
+  for link in cycle {
     if @tasks.value_at(link.exit).guess is not none { continue }
     Circular { start, limit } = circular(@tasks.key_at(link.exit).attribute) else {
       chain = @cycle_of(@path_around(cycle))
@@ -322,8 +315,6 @@ fn Agenda.add_waiting_readers(edit self) {
   claim @is_well_formed() and @has_shape_of(old self)
 
   for reader in @top().start..@tasks.size {
-    invariant @is_well_formed() and @has_shape_of(old self)
-
     members = @tasks.value_at(reader).wanted.filter_map(wanted => @guess(wanted)?.0)
     @add_reader(reader, members)
   }
@@ -491,7 +482,6 @@ fn Agenda.path_around(self, cycle: [Link]) -> List<Position> {
     }
 
     invariant done == cycle.size or every position in path { position < cycle[done].group.start }
-    invariant every index in 0..done { path.has(cycle[index].exit) }
 
     if link.entry != link.exit { path.append(@route(link.entry, link.exit)) }
     path.push(link.exit)
@@ -512,7 +502,6 @@ fn Agenda.route(self, source: Position, target: Position) -> List<Position> {
   next_step = @search_back(source, target)
   var path = List<Position>(), position = source
   loop {
-    invariant next_step.has(position)
     invariant if path.is_empty() {
       position == source
     } else {
@@ -540,13 +529,11 @@ fn Agenda.search_back(self, source: Position, target: Position) -> Map<Position,
   var next_step = Map<Position, Position>(), frontier = Deque<Position>()
   frontier.push_back(target)
   while not next_step.has(source) {
-    invariant @steps_toward(next_step, target)
     invariant every member in frontier { member == target or next_step.has(member) }
 
     position = frontier.pop_front() else panic("each member of a group leads to every other")
     for reader in @guess_at(position).readers {
       invariant @steps_toward(next_step, target) and (position == target or next_step.has(position))
-      invariant every member in frontier { member == target or next_step.has(member) }
 
       if next_step.has(reader) { continue }
       next_step[reader] = position

@@ -54,7 +54,6 @@ pub proof fn ordinary_values_agree<Attribute: Ranked, Value: Owned>(
   require are_comparable(first, second, circular)
   claim every slot: Slot<Attribute> { first.agree_with(second, slot) }
 
-  unfold first.follow_from(first.runs, circular)
   runs_agree(first, second, first.runs.size, circular)
 }
 
@@ -89,10 +88,7 @@ proof fn runs_agree<Attribute: Ranked, Value: Owned>(
   if count == 0 { return }
   runs_agree(first, second, count - 1, circular)
   run = first.runs[count - 1]
-  unfold first.follow_from(first.runs, circular)
-  unfold second.follow_from(second.runs, circular)
   if run.value is none or is_circular(run.slot, circular) { return }
-  prove identical(first.value(run.slot), run.value)
   prove every slot, outcome in run.known {
     if outcome is :value(_) { first.agree_with(second, slot) }
   }

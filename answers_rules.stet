@@ -122,6 +122,7 @@ pub spec fn Answers.has_no_new_problem(
   }
 }
 
+// A run may give its own slot a value, and settle the circular slots that share its cycle.
 pub proof fn follow_after_run<Attribute: Ranked, Value: Owned>(
   before: Answers<Attribute, Value>,
   after: Answers<Attribute, Value>,
@@ -151,10 +152,11 @@ pub proof fn follow_after_run<Attribute: Ranked, Value: Owned>(
   prove every _, outcome in after.outcomes {
     if outcome is :problem(problem) { is_exact(problem, runs + [run], circular) }
   } by {
-    if outcome is :problem(problem) { stays_exact(problem, [], runs, [run], circular) }
+    if outcome is :problem(problem) { stays_exact(problem, runs, [run], circular) }
   }
 }
 
+// A failure gives one problem to slots that are circular, or that were waiting for one that has it.
 pub proof fn follow_after_failure<Attribute: Ranked, Value: Owned>(
   before: Answers<Attribute, Value>,
   after: Answers<Attribute, Value>,
@@ -188,16 +190,4 @@ pub proof fn follow_after_failure<Attribute: Ranked, Value: Owned>(
   } by {
     cases before.outcome(slot) is none
   }
-}
-
-pub proof fn problem_is_exact<Attribute: Ranked, Value: Owned>(
-  answers: Answers<Attribute, Value>,
-  runs: [Run<Attribute, Value>],
-  slot: Slot<Attribute>,
-  circular: fn(Attribute) -> Circular<Value>?,
-) {
-  require answers.follow_from(runs, circular)
-  claim if answers.outcome(slot) is some(:problem(problem)) { is_exact(problem, runs, circular) }
-
-  unfold answers.follow_from(runs, circular)
 }

@@ -6,7 +6,7 @@
 pub module
 
 import ./agenda
-import ./answers { Answers, problem_is_exact }
+import ./answers { Answers }
 import ./context
 import ./history { is_exact }
 import ./ranked
@@ -77,7 +77,6 @@ pub fn Evaluator.get(edit self, node: Node, attribute: Attribute) -> Value
 
   goal = Slot<Attribute> { node, attribute }
   solve(edit @answers, @tree, goal, @rule, @circular)
-  proof problem_is_exact(@answers, @answers.runs, goal, @circular)
   outcome = @answers.outcome(goal) else panic("solve answers its goal")
   match outcome {
     :value(value) => value

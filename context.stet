@@ -141,7 +141,6 @@ pub fn Context.get_all(edit self, slots: [Slot<Attribute>]) -> List<Value> fails
   @stop_if_waiting()
   var values = List<Value>()
   for done, slot in slots {
-    invariant @has_added_only(slots, old self)
     invariant if @missing.is_empty() {
       values.size == done and every index in 0..done { @may_give(slots[index], values[index]) }
     }

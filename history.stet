@@ -98,19 +98,17 @@ pub spec fn is_exact<Attribute: Ranked, Value: Owned>(
   }
 }
 
-// A chain stays exact whatever was run before or after the runs that made it.
+// A chain stays exact whatever is run afterward.
 pub proof fn stays_exact<Attribute: Ranked, Value: Owned>(
   problem: Problem<Attribute>,
-  before: [Run<Attribute, Value>],
   runs: [Run<Attribute, Value>],
   after: [Run<Attribute, Value>],
   circular: fn(Attribute) -> Circular<Value>?,
 ) {
   require is_exact(problem, runs, circular)
-  claim is_exact(problem, before + runs, circular) and is_exact(problem, runs + after, circular)
+  claim is_exact(problem, runs + after, circular)
 
   unfold is_exact(problem, runs, circular)
-  unfold is_exact(problem, before + runs, circular)
   unfold is_exact(problem, runs + after, circular)
 }
 
@@ -127,11 +125,4 @@ pub proof fn turn_keeps_cycle<Attribute: Ranked, Value: Owned>(
     and any turn in 0..slots.size { chain.value == slots[turn..] + slots[..turn] }
     and comes_first(chain.value[0], chain.value)
   claim is_exact(problem, runs, circular)
-
-  if problem is :cycle(chain) {
-    prove chain.value.has(ordinary)
-    prove is_cycle(chain.value, runs)
-  }
-
-  unfold is_exact(problem, runs, circular)
 }

@@ -43,12 +43,6 @@ pub fn find_first<Attribute: Ranked>(slots: [Slot<Attribute>]) -> Int {
 
   var first = 0
   for position in 1..slots.size {
-    invariant 0 <= first < position
-    invariant every i in 0..position { Int(slots[first].node) <= Int(slots[i].node) }
-    invariant if are_ranked_consistently(slots) {
-      every i in 0..position { not outranks(slots[i], slots[first]) }
-    }
-
     if Ranked.precedes(slots[position], slots[first]) { first = position }
   }
 

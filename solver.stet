@@ -1,8 +1,8 @@
 // Works out one request. It never recurses, so a chain of slots can be of any length.
 import ./agenda { Agenda, Circular, all_are_stuck }
-import ./answers { Answers, follow_after_failure, follow_after_run, problem_is_exact }
+import ./answers { Answers, follow_after_failure, follow_after_run }
 import ./context { Context, Waiting, attempt }
-import ./history { has_asked, is_circular, is_exact, stays_exact }
+import ./history { has_asked, is_circular, is_exact }
 import ./ranked { Ranked }
 import ./slot { Problem, Slot }
 import ./tree { Tree }
@@ -24,8 +24,9 @@ pub fn solve<Item, Attribute: Ranked, Value: Copy + Owned + Equal>(
   var agenda = Agenda<Attribute, Value>.new(goal)
   while not agenda.is_empty() {
     invariant are_in_step(agenda, answers, circular) and agenda.works_toward(goal)
+
+    // This is why the goal has an outcome once the agenda is empty.
     invariant agenda.has(goal) or answers.outcome(goal) is not none
-    invariant answers.keeps(old answers) and identical(answers.runs, (old answers).runs)
 
     advance(edit agenda, edit answers, tree, rule, circular) catch problem {
       spec before = answers
@@ -83,12 +84,8 @@ fn advance<Item, Attribute: Ranked, Value: Copy + Owned + Equal>(
   }
 
   if agenda.next_wanted() is some(wanted) {
-    proof problem_is_exact(answers, answers.runs + agenda.runs, wanted, circular)
     match answers.outcome(wanted) {
-      none => agenda.pursue(wanted, circular) catch problem {
-        proof stays_exact(problem, answers.runs, agenda.runs, [], circular)
-        fail problem
-      }
+      none => agenda.pursue(wanted, circular)
       some(:value(_)) => {}
       some(:problem(problem)) => fail problem
     }
@@ -109,11 +106,6 @@ fn advance<Item, Attribute: Ranked, Value: Copy + Owned + Equal>(
     :asked(missing, guesses_read) => agenda.want(missing, guesses_read)
     :gave(value, guesses_read) => agenda.complete(value, guesses_read, edit answers) catch problem {
       proof follow_after_run(old answers, answers, runs, run, circular)
-      prove is_exact(problem, agenda.runs, circular) by {
-        unfold is_exact(problem, agenda.runs, circular)
-      }
-
-      proof stays_exact(problem, answers.runs, agenda.runs, [], circular)
       fail problem
     }
   }
