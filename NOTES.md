@@ -16,7 +16,7 @@
 
 ## Other rules
 - An undeclared cycle's chain leaves out the slots that only lead to it. It starts at its lowest node, and there at the attribute that's declared first.
-- An unsettled cycle's chain starts at the slot that went over its limit, and is a shortest cycle through it.
+- An unsettled cycle's chain starts at the slot that went over its limit, and is a shortest cycle through it. That counts every request that was made in computing that slot, even by a rule that's still waiting, but not those of rules that hadn't been run yet.
 - If a slot depends on several failed cycles, it reports the one that its rule asks for first.
 - What a rule asks for while its cycle is still settling counts as needed. It's computed, and can close a cycle or pass on a failure, even if the settled values wouldn't have asked for it.
 - A circular attribute that isn't on a cycle is computed once, and its start and limit aren't used.

@@ -74,17 +74,36 @@ The slots on the cycle begin at `start`, and are recomputed until none changes. 
 Whatever depends on a failed cycle fails with the same Problem. The rest of the tree is unaffected.
 
 ## What's proved
+- **An ordinary attribute is completed at most once at each node,** and has the value from that run.
+- **Only what's needed is computed.** A request runs the rule only for its own slot, and for slots that its earlier runs asked for.
+- **A chain is exact.** Each of its slots asked for the next, the last asked for the first, and none is listed twice. An undeclared cycle has an ordinary attribute on it, and starts at its lowest node. Of its slots at that node, it starts at the first by `Ranked`, provided that `Ranked` is a consistent order.
+- **The order of requests can't change an ordinary attribute's value.** If one evaluator has a value for a slot, another can't have a different value or a problem for it, as long as that's true of the circular attributes. So with none declared, it's true of every slot.
+- An ordinary attribute only fails if it asked for a slot that failed.
+- A rule that isn't on a cycle is only handed final values. Once a rule has caught `Waiting`, its further requests fail and aren't noted.
 - Once a slot has a value or a problem, its rule is never run again, and that outcome never changes.
 - `get` returns the value that `peek` then shows. Requesting a known value changes nothing.
 - If the work for a request ends, its slot has an outcome.
 - A tree's links agree: each child knows its parent and its position, and `previous` and `next` return the siblings on either side.
 
-These are checked for the types and rules in this folder. That a node is in the tree, and is given only one parent, is checked on every call.
+Where the proofs stop:
+- They're about calls that return, for the types in this folder. They don't show that a request ends, or that it doesn't panic.
+- They're stated on a history of the rule's runs (history.stet), which only proofs can read. The solver adds to it on the line after it runs the rule. No claim says that every run is added, so a test also counts the real ones.
+- A proof can't see into your rule. It's proved that `Context.get` and `get_all` note only the slots that they're given, and taken as given that a rule reaches the other slots in no other way. The proof about order also takes as given that a rule does the same when it's handed the same values (`are_of_one_rule` in answers_order.stet).
 
-The rest is only tested, on random definitions whose dependencies change with their values:
-- Values and failures don't depend on the order of requests. agenda.stet gives the reason.
-- Each value is what its rule gives from the final values, and an ordinary attribute is completed at most once.
-- Ordinary attributes compute just what plain recursion does, and find the same cycles. Growing circular ones match plain iteration.
-- Each link in a chain was really asked for.
+## What's checked as it runs
+These are a caller's mistakes, and panic:
+- Passing a node that isn't in the tree, to any call but `has`.
+- Giving a node a second parent, or asking for a child that isn't there.
+- Failing with `Waiting` without having asked for anything.
+
+## What's only tested
+These use random definitions, whose dependencies change with their values:
+- Circular attributes' values don't depend on the order of requests, and nor does which problem a slot gets. agenda.stet gives the reason.
+- Each value is what its rule gives from the final values, so a cycle has really settled.
+- Ordinary attributes compute just what plain recursion does, and find the same cycles.
+- Circular attributes whose values only rise or only fall match plain iteration, from different starts and mixed with ordinary ones.
+- An unsettled chain starts at a slot that ran more often than its limit, has only circular attributes, and is a shortest cycle through that slot.
+
+Examples test that a limit allows exactly that many changes, that a NaN never settles, that the result of a rule that catches `Waiting` is ignored, that `parent`, `next` and the like ask the right nodes, and that `Ranked` follows the order of declaration.
 
 test/large.stet runs deep, wide and circular cases of a million nodes, which take about a second each.
