@@ -3,6 +3,7 @@ import ./tests/grammars {
   Cell, Grammar, Name, Operation, colors_circular, formula, grammars_per_seed, random_grammar,
   shuffled_cells,
 }
+import ./tests/lines { Line, Stage, feedback, highest_value }
 
 // What the rule did for each cell, over all of its runs.
 data Trace { limit: Size, asked: Set<(Cell, Cell)> = Set(), completions: Map<Cell, Int> = Map() }
@@ -89,4 +90,36 @@ test "an unsettled chain is a shortest cycle among all that its first slot led t
       }
     }
   }
+}
+
+// `places` has each node's place in the line.
+fn expect_cost_of_sweeps(line: Line, places: [Int]) {
+  var tree = Tree<Int>.new(), slots = Map<Int, Slot<Int>>()
+  for place in places { slots[place] = Slot { node: tree.add(place), attribute: 0 } }
+
+  var answers = Answers<Int, Int>.new(), reads = 0
+  for _, goal in slots {
+    solve(
+      edit answers,
+      tree,
+      goal,
+      (edit at, _) => line.evaluate(copy at.item(), others => {
+        reads += others.size
+        at.get_all(others.map(other => slots[other]))
+      }),
+      _ => Circular { start: 0, limit: highest_value },
+    )
+  }
+
+  swept = line.settle_by_sweeps()
+  expect places.all(place => answers.value(slots[place]) == swept.values[place])
+  expect reads <= 5 * swept.reads
+}
+
+fn places_in_order() -> List<Int> { List.filled_by(feedback + 1, place => place) }
+
+// Each place has to hear of a change both directly and through the places in between.
+test "a slot that reads a whole line isn't run again for each detour along it" {
+  stage = Stage { distances: each<List<Int>>([1, 3], [3, 1]), blend: :lowest }
+  expect_cost_of_sweeps(Line { stages: [stage] }, places_in_order())
 }
