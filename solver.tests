@@ -3,7 +3,7 @@ import ./tests/grammars {
   Cell, Grammar, Name, Operation, colors_circular, formula, grammars_per_seed, random_grammar,
   shuffled_cells,
 }
-import ./tests/lines { Line, Stage, feedback, highest_value }
+import ./tests/lines { Line, Stage, feedback, highest_value, random_line }
 
 // What the rule did for each cell, over all of its runs.
 data Trace { limit: Size, asked: Set<(Cell, Cell)> = Set(), completions: Map<Cell, Int> = Map() }
@@ -122,4 +122,18 @@ fn places_in_order() -> List<Int> { List.filled_by(feedback + 1, place => place)
 test "a slot that reads a whole line isn't run again for each detour along it" {
   stage = Stage { distances: each<List<Int>>([1, 3], [3, 1]), blend: :lowest }
   expect_cost_of_sweeps(Line { stages: [stage] }, places_in_order())
+}
+
+type Numbering = forward | backward | shuffled
+
+test "a long cycle costs about what sweeping along it does" (seed: u32, numbering: Numbering) {
+  set_time_limit(120s)
+  var rng = random.new(seed), places = places_in_order()
+  match numbering {
+    :forward => {}
+    :backward => places.reverse()
+    :shuffled => rng.shuffle(edit places)
+  }
+
+  expect_cost_of_sweeps(random_line(edit rng), places)
 }

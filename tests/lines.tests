@@ -3,6 +3,7 @@
 // The places are in a line, and each combines a few of those just before it. A last one, the
 // feedback, reads them all and leads back to the first. So sweeping along the line settles it in a
 // few rounds, however long it is.
+import random { Rng }
 
 pub const feedback = 600
 pub const highest_value = 3
@@ -14,6 +15,16 @@ pub data Stage { distances: List<Int>, blend: Blend }
 
 // The stages repeat along the line.
 pub data Line { stages: List<Stage> }
+
+pub fn random_line(edit rng: Rng) -> Line {
+  stages = List.filled_by(1 + rng.below(4), _ => {
+    var distances: List<Int> = [1, 2, 3, 4]
+    rng.shuffle(edit distances)
+    Stage { distances: distances[..1 + rng.below(3)], blend: Blend.all[rng.below(Blend.all.size)] }
+  })
+
+  Line { stages }
+}
 
 pub fn Line.evaluate<E>(self, place: Int, ask: fn([Int]) -> List<Int> fails E) -> Int fails E {
   if place == feedback {
