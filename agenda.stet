@@ -26,13 +26,17 @@ pub data Circular<Value: Owned> { start: Value, limit: Size }
 // A slot's place among the tasks.
 pub type Position = Int
 
-// A group works in passes, and runs each member at most once in a pass. Otherwise a member that
-// reads thousands of others could be run again after each of them.
+// A group works in passes. A member that has changed, or has read many guesses, isn't run again in
+// that pass. Otherwise one that reads thousands of others could be run again after each of them.
+// Any other member may be, so that a change with two routes to it doesn't take a second pass.
 type Status =
   | queued  // It's yet to run in this pass.
-  | ran     // It has run in this pass.
-  | stale   // It has run in this pass, and something that it read has changed since.
-  | idle    // It ran in an earlier pass, and nothing that it read has changed.
+  | ran     // It's done for this pass.
+  | stale   // It's done for this pass, and something that it read has changed since.
+  | idle    // Nothing that it read has changed, and it's queued as soon as something does.
+
+// A member that reads no more guesses than this is cheap enough to run after each of their changes.
+const few_guesses = 16
 
 // A circular slot's value so far. `readers` are the members of its group that have asked for it.
 type Guess<Value: Owned> {
@@ -59,7 +63,7 @@ fn Sequence.of(position: Position) -> Sequence { Sequence { head: position, tail
 
 // Its members are the tasks from `start` up to the next group's. The one at `start` is what the
 // group below is waiting for. `queue` has the members that are yet to run in this pass, and `ran`
-// has those that have, latest first.
+// has those that are done for it, latest first.
 type Group { start: Position, queue: Sequence?, ran: Sequence? = none }
 
 pub type Agenda<Attribute: Ranked, Value: Copy + Owned + Equal> {
@@ -191,8 +195,9 @@ pub fn Agenda.complete(
   }
 
   @add_reader(head, guesses_read)
-  @end_turn()
-  if value != @guess_at(head).value { @revise(head, value) }
+  has_changed = value != @guess_at(head).value
+  @end_turn(if has_changed or guesses_read.size > few_guesses { :ran } else { :idle })
+  if has_changed { @revise(head, value) }
   if @top().queue is none { @start_pass() }
   if @top().queue is none { @finish_settled(edit answers) }
 }
@@ -357,15 +362,15 @@ fn Agenda.enqueue(edit self, position: Position) {
   @top().queue = queue
 }
 
-// Moves the current slot from its group's queue to the members that have run in this pass.
-fn Agenda.end_turn(edit self) {
+// Takes the current slot out of its group's queue, and gives it `status`.
+fn Agenda.end_turn(edit self, status: Status) {
   proved require @is_well_formed()
   claim @is_well_formed() and @has_shape_of(old self)
 
   queue = @top().unsettled_queue()
-  @guess_at(queue.head).status = :ran
+  @guess_at(queue.head).status = status
   next = @guess_at(queue.head).next.take()
-  ran = @join(Sequence.of(queue.head), @top().ran)
+  ran = @join(if status == :ran { Sequence.of(queue.head) } else { none }, @top().ran)
   @top().queue = next.map(head => Sequence { ..queue, head })
   @top().ran = ran
 }
