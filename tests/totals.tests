@@ -1,5 +1,6 @@
 // A running total that depends on its own end, as when each node prints the document's length.
 import attributes { Circular, Context, Evaluator, Node, Tree }
+import random
 
 type Length = before | after | printed
 
@@ -30,5 +31,23 @@ test "a running total doesn't use up its limit by having many terms" {
   for _ in 1..100 { _ = tree.add_child(root, 1) }
 
   var lengths = Evaluator.new(tree, length, circular)
+  expect lengths.get(root, :after) == length_by_hand(tree)
+}
+
+test "one small limit suits a running total over any shape of tree" (seed: u32) {
+  set_time_limit(120s)
+  var rng = random.new(seed), tree = Tree<Int>.new()
+  _ = tree.add(1)
+
+  // Each parent is among the first few nodes or the latest few, so trees run from wide to deep.
+  reach = 1 + rng.below(2.pow(rng.below(9)))
+  is_deep = rng.below(2) == 0
+  for number in 1..1 + rng.below(400) {
+    pick = rng.below(min(reach, number))
+    _ = tree.add_child(Node(if is_deep { number - 1 - pick } else { pick }), rng.below(4))
+  }
+
+  var lengths = Evaluator.new(tree, length, circular)
+  _ = lengths.get(Node(rng.below(tree.size())), Length.all[rng.below(Length.all.size)])
   expect lengths.get(root, :after) == length_by_hand(tree)
 }
