@@ -325,7 +325,9 @@ fn Agenda.add_waiting_readers(edit self) {
   }
 }
 
-// Changes a guess, and sees that the members that have read it are run again.
+// Changes a guess, and sees that the members that have read it are run again. They go first, so
+// that one change is followed to its end before the next. If many set out side by side along a
+// running total, each would change every member after it, and use up their limits.
 fn Agenda.revise(edit self, position: Position, take value: Value) fails Problem<Attribute> {
   proved require @is_well_formed() and @is_in_top(position)
   claim @is_well_formed() and @has_shape_of(old self)
@@ -346,19 +348,25 @@ fn Agenda.revise(edit self, position: Position, take value: Value) fails Problem
     invariant @is_well_formed() and @has_shape_of(old self)
 
     match @guess_at(reader).status {
-      :idle => @enqueue(reader)
+      :idle => @enqueue(reader, :front)
       :ran => @guess_at(reader).status = :stale
       :queued | :stale => {}
     }
   }
 }
 
-fn Agenda.enqueue(edit self, position: Position) {
+type End = front | back
+
+fn Agenda.enqueue(edit self, position: Position, end: End) {
   proved require @is_well_formed() and @is_in_top(position)
   claim @is_well_formed() and @has_shape_of(old self)
 
   @guess_at(position).status = :queued
-  queue = @join(@top().queue, Sequence.of(position))
+  queue = match end {
+    :front => @join(Sequence.of(position), @top().queue)
+    :back => @join(@top().queue, Sequence.of(position))
+  }
+
   @top().queue = queue
 }
 
@@ -388,7 +396,7 @@ fn Agenda.start_pass(edit self) {
 
     next = @guess_at(position).next.take()
     if @guess_at(position).status == :stale {
-      @enqueue(position)
+      @enqueue(position, :back)
     } else {
       @guess_at(position).status = :idle
     }
