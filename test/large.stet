@@ -4,7 +4,18 @@ import attributes { Circular, Context, Evaluator, Node, Tree }
 
 const node_count = 1_000_000
 
-type Fact = size | number | last_number | highest | relay | lap | endless | undeclared
+type Fact =
+  | size
+  | number
+  | last_number
+  | highest
+  | relay
+  | detour
+  | total
+  | term
+  | lap
+  | endless
+  | undeclared
 
 fn rule(edit at: Context<Int, Fact, Int>, attribute: Fact) -> Int {
   match attribute {
@@ -19,6 +30,17 @@ fn rule(edit at: Context<Int, Fact, Int>, attribute: Fact) -> Int {
     :relay =>
       at.previous(:relay) else at.parent(:relay) else min(1 + (at.children(:relay).min() else 0), 3)
 
+    // The same, but a change reaches each child by two routes.
+    :detour => if at.node == Node(0) {
+      min(1 + (at.children(:detour).min() else 0), 3)
+    } else {
+      min(at.get(Node(at.item() - 1), :detour), at.get(Node(max(at.item() - 3, 0)), :detour))
+    }
+
+    // In a wide tree, each child adds the number of digits in the root's total.
+    :total => at.last_child(:total) else ((at.previous(:total) else 0) + at.own(:term))
+    :term => "{at.get(Node(0), :total)}".size
+
     // In a deep tree, each of these is one cycle through every node.
     :lap => at.last_child(:lap) else min(at.get(Node(0), :lap) + 1, 3)
     :endless => at.last_child(:endless) else at.get(Node(0), :endless) + 1
@@ -27,7 +49,8 @@ fn rule(edit at: Context<Int, Fact, Int>, attribute: Fact) -> Int {
 }
 
 fn circular(attribute: Fact) -> Circular<Int>? {
-  if attribute is :highest | :relay | :lap | :endless {
+  if attribute is :total | :term { return Circular { start: 0, limit: 10 } }
+  if attribute is :highest | :relay | :detour | :lap | :endless {
     Circular { start: 0, limit: 3 }
   } else {
     none
@@ -82,6 +105,8 @@ fn main() {
   }
 
   check(:wide, :relay, "3")
+  check(:wide, :detour, "3")
+  check(:wide, :total, "{7 * (node_count - 1)}")
   check(:deep, :lap, "3")
   check(:deep, :endless, "an unsettled cycle of {node_count}")
   check(:deep, :undeclared, "a cycle of {node_count}")
