@@ -55,7 +55,7 @@ demo/main.stet is a larger example, with several types of value, a circular attr
 ## Writing a rule
 - **A rule may be started several times.** If it asks for something that isn't known yet, it's ended by the failure `Waiting`, and run again once that's known. So ask first, and do costly work last.
 - **Ask for many attributes in one call.** A loop that asks n children one by one restarts the rule n times, and takes time in n². `children` and `get_all` restart it once.
-- **An attribute may hold arguments,** as in `type_of(Text)`, and each different one is remembered separately. It can be made of variants, `data` records, lists, text, whole numbers, Decimals and nodes. A record with private fields needs the line `T is Ranked { may read }`.
+- **An attribute may hold arguments,** as in `type_of(Text)`, and each different one is remembered separately. It can be made of variants, `data` records, lists, text, whole numbers, Decimals and nodes. A record with private fields needs the line `T is Ranked { may read }`. If you write its `precedes` yourself, make it a strict total order, or the order of requests can change a cycle's chain and values.
 - **All attributes share one type of value,** so use a variant if they differ. That's also the place for your own errors, such as an unknown name. Put a large value that many nodes pass along in a `Frozen`, so that it isn't copied.
 
 ## Cycles
@@ -92,7 +92,7 @@ Where the proofs stop:
 
 ## What's checked as it runs
 These are a caller's mistakes, and panic:
-- Passing a node that isn't in the tree, to any call but `has`.
+- Passing a node whose number isn't in the tree, to any call but `has`. A node is only a number, so one from another tree isn't noticed if this tree has that number too.
 - Giving a node a second parent, or asking for a child that isn't there.
 - Failing with `Waiting` without having asked for anything.
 

@@ -5,7 +5,8 @@
 
 // Cases go in the order that they're declared, and then by their values, from first to last. A
 // variant or a `data` record needs no line. If you write `precedes` yourself, then of any two
-// different values, exactly one has to come first.
+// different values, exactly one has to come first, and a value that precedes another has to precede
+// all that the other does. Otherwise the order of requests can change a cycle's chain and values.
 pub trait Ranked: Key + Copy + Owned reads { precedes(self, other: Self) -> Bool }
 
 every Index is Ranked {
