@@ -71,6 +71,8 @@ fn circular(attribute: Attribute) -> Circular<Int>? {
 ```
 The slots on the cycle begin at `start`, and are recomputed until none changes. If one changes more than `limit` times, they fail with `:unsettled(chain, limit)`. Values that only grow from `start` settle on the least solution, given a limit of as many times as one can grow. Other rules get the same solution, or the same failure, whichever slot is requested first.
 
+A slot may change more often than it would if you swept the tree by hand, since it can be run between two changes of its inputs. For a running total that depends on its own end, a limit of 20 has been enough at every size tried. But if each node's total combines several earlier ones, or its term reads a nearby total as a jump's size does in an assembler, the limit that's needed and the time for each node can grow with the tree. Give those a generous limit.
+
 Whatever depends on a failed cycle fails with the same Problem. The rest of the tree is unaffected.
 
 ## What's proved
@@ -104,6 +106,8 @@ These use random definitions, whose dependencies change with their values:
 - Circular attributes whose values only rise or only fall match plain iteration, from different starts and mixed with ordinary ones.
 - An unsettled chain starts at a slot that ran more often than its limit, has only circular attributes, and is a shortest cycle through that slot.
 
+Random long cycles test the cost. Those whose values can only grow a few times read at most five times as much as plain sweeps, and a running total settles within a limit of 20 on any shape of tree. No claim is about limits or time.
+
 Examples test that a limit allows exactly that many changes, that a NaN never settles, that the result of a rule that catches `Waiting` is ignored, that `parent`, `next` and the like ask the right nodes, and that `Ranked` follows the order of declaration.
 
-test/large.stet runs deep, wide and circular cases of a million nodes, which take about a second each.
+test/large.stet runs deep, wide and circular cases of a million nodes, which take a few seconds each.
