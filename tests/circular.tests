@@ -167,3 +167,8 @@ test "an unsettled chain takes a short cut that a waiting rule has already got p
   links: List<Batches> = [[[1]], second, [[3]], [[1, 0]], [[5]], [[6]], [[0]]]
   expect unsettled_nodes(links, 0, each(0..7)) == [0, 1, 3]
 }
+
+// Nodes 1 and 2 are both still waiting to ask for 0, which asked for them both.
+test "of two unsettled chains that are as short, the same is reported whatever is requested" {
+  expect unsettled_nodes([[[1, 2]], [[2, 0]], [[3, 0]], [[0]]], 0, each(0..4)) == [0, 1]
+}
