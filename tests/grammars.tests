@@ -79,10 +79,12 @@ pub fn shuffled_cells(grammar: Grammar, edit rng: Rng) -> List<Cell> {
 }
 
 // In a sparse grammar, many formulas ask for nothing. In a tangled one they all ask, so that cycles
-// are long and have short cuts.
+// are long and have short cuts. In a crowded one, some read too many guesses to run twice in a
+// pass.
 pub table Density | fewest_steps: Int | most_cells: Int {
   sparse          | 0                 | 2
   tangled         | 1                 | 3
+  crowded         | 1                 | 20
 }
 
 // The nodes are all roots, since a formula names its cells outright.
