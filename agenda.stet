@@ -319,7 +319,14 @@ fn Agenda.add_waiting_readers(edit self) {
   proved require @is_well_formed()
   claim @is_well_formed() and @has_shape_of(old self)
 
-  for reader in @top().start..@tasks.size {
+  // The order of readers decides between cycles that are as short, so it can't be by position.
+  start = @top().start
+  var readers = List.filled_by(@tasks.size - start, offset => start + offset)
+  readers.retain(reader => not @tasks.value_at(reader).wanted.is_empty())
+  readers.sort_with((a, b) => Ranked.precedes(@tasks.key_at(a), @tasks.key_at(b)))
+  for reader in readers {
+    invariant @is_well_formed() and @has_shape_of(old self)
+
     members = @tasks.value_at(reader).wanted.filter_map(wanted => @guess(wanted)?.0)
     @add_reader(reader, members)
   }
