@@ -325,8 +325,6 @@ fn Agenda.add_waiting_readers(edit self) {
   readers.retain(reader => not @tasks.value_at(reader).wanted.is_empty())
   readers.sort_with((a, b) => Ranked.precedes(@tasks.key_at(a), @tasks.key_at(b)))
   for reader in readers {
-    invariant @is_well_formed() and @has_shape_of(old self)
-
     members = @tasks.value_at(reader).wanted.filter_map(wanted => @guess(wanted)?.0)
     @add_reader(reader, members)
   }

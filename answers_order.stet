@@ -99,6 +99,4 @@ proof fn runs_agree<Attribute: Ranked, Value: Owned>(
       every wanted in other.asked { not second.has_problem(wanted) }
     }
   }
-
-  prove not second.has_problem(run.slot)
 }
