@@ -1,11 +1,5 @@
 # Notes
 
-## Open questions
-- **What does a circular attribute give when it reaches its limit?** The spec says that it repeats until it settles "or reaches a limit". Here the request fails, since the last value isn't a solution and a caller could mistake it for one.
-- **What does the limit count?** Here it's how often the value at one node may change. A count of rounds would depend on how far a change has to travel, so a limit that suits a small tree would fail on a deep one. But the count of changes can grow with the tree too, where each node's total combines several earlier ones: a line of 600 that a few sweeps settle can need a limit of over 100. The alternative is to let the user give the order of a sweep, and to count sweeps.
-- **May an ordinary attribute lie on a cycle with circular ones?** Here it may not, since it would have to be completed more than once. That's reported as an undeclared cycle.
-- **Is a slot needed if only an unsettled value asked for it?** Here it is. It's computed, and can close a cycle or pass on a failure, even if the settled values wouldn't have asked for it. So a cycle that has a solution can fail. The alternative is to carry on past the failure, but the rule that asked then has no value to give.
-
 ## Rules that must always hold
 1. I get the same answer, or the same failure, whatever was requested before.
 2. An answer is what my rule gives from the answers that it asks for.
@@ -16,6 +10,10 @@
 7. No tree is too deep.
 
 ## Other rules
+- Going over the limit is a failure, and gives no value.
+- The limit counts the changes at one slot, and not rounds.
+- An ordinary attribute on a cycle of circular ones is an undeclared cycle.
+- A slot that only an unsettled value asked for is needed, and its failure is passed on.
 - An undeclared cycle's chain leaves out the slots that only lead to it. It starts at its lowest node, and there at the attribute that's declared first.
 - An unsettled cycle's chain starts at the slot that went over its limit, and is a shortest cycle through it. That counts every request that was made in computing that slot, even by a rule that's still waiting, but not those of rules that hadn't been run yet.
 - If a slot depends on several failed cycles, it reports the one that its rule asks for first.

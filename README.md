@@ -73,6 +73,8 @@ The slots on the cycle begin at `start`, and are recomputed until none changes. 
 
 A slot may change more often than it would if you swept the tree by hand, since it can be run between two changes of its inputs. For a running total that depends on its own end, a limit of 20 has been enough at every size tried. But if each node's total combines several earlier ones, or its term reads a nearby total as a jump's size does in an assembler, the limit that's needed and the time for each node can grow with the tree. Give those a generous limit.
 
+**A rule is run on start values too,** and on others that haven't settled. Whatever it asks for then is computed, and if that fails, so does the cycle, even though it has a solution that wouldn't have asked. So choose a start that your rule can safely be given.
+
 Whatever depends on a failed cycle fails with the same Problem. The rest of the tree is unaffected.
 
 ## What's proved

@@ -172,3 +172,26 @@ test "an unsettled chain takes a short cut that a waiting rule has already got p
 test "of two unsettled chains that are as short, the same is reported whatever is requested" {
   expect unsettled_nodes([[[1, 2]], [[2, 0]], [[3, 0]], [[0]]], 0, each(0..4)) == [0, 1]
 }
+
+type Choice = bad | pick
+
+fn choice(edit at: Context<Int, Choice, Int>, attribute: Choice) -> Int {
+  match attribute {
+    :bad => at.own(:bad)
+    :pick => if at.own(:pick) == 0 { at.own(:bad) } else { 1 }
+  }
+}
+
+fn picking_from(attribute: Choice, start: Int) -> Circular<Int>? {
+  if attribute == :pick { Circular { start, limit: 20 } } else { none }
+}
+
+fn pick_from(start: Int) -> Text {
+  var choices = Evaluator.new(facts_of([0]).tree, choice, picking_from(_, start))
+  "{choices.get(root, :pick)}" catch problem { "{problem}" }
+}
+
+test "a slot that only a start value asked for passes on its failure" {
+  expect pick_from(0) == "undeclared cycle: bad at node 0 -> bad at node 0"
+  expect pick_from(1) == "1"
+}
