@@ -4,6 +4,7 @@ import ./tests/grammars {
   shuffled_cells,
 }
 import ./tests/lines { Line, Stage, feedback, highest_value, random_line }
+import ./tree { Node }
 
 // What the rule did for each cell, over all of its runs.
 data Trace { limit: Size, asked: Set<(Cell, Cell)> = Set(), completions: Map<Cell, Int> = Map() }
@@ -136,4 +137,39 @@ test "a long cycle costs about what sweeping along it does" (seed: u32, numberin
   }
 
   expect_cost_of_sweeps(random_line(edit rng), places)
+}
+
+type Check = level | round | errors
+
+// `round` climbs to 3, and each child passes it on. `errors` reads them all, and never changes.
+fn check_levels(edit at: Context<Int, Check, Int>, attribute: Check) -> Int {
+  match attribute {
+    :level => at.previous(:level) else at.get(Node(0), :round)
+    :round => min((at.last_child(:level) else 0) + 1 + at.own(:errors), 3)
+    :errors => at.children(:level).count(level => level > 3)
+  }
+}
+
+test "a slot that reads a whole cycle, and stays the same, isn't run again for each change in it" {
+  var tree = Tree<Int>.new()
+  root = tree.add(0)
+  for _ in 0..each(100, 1_000) { _ = tree.add_child(root, 0) }
+
+  var answers = Answers<Check, Int>.new(), runs = 0
+  solve(
+    edit answers,
+    tree,
+    Slot { node: root, attribute: each<Check>(:round, :errors) },
+    (edit at, attribute) => {
+      if attribute == :errors { runs += 1 }
+      check_levels(edit at, attribute)
+    },
+    _ => Circular { start: 0, limit: 20 },
+  )
+
+  expect answers.value(Slot { node: root, attribute: :round }) == 3
+  expect answers.value(Slot { node: root, attribute: :errors }) == 0
+
+  // By hand it takes four sweeps, and this allows two runs for each.
+  expect runs <= 8
 }

@@ -1,0 +1,42 @@
+// Times cycles through 200,000 siblings. Each takes about a second, or minutes if it's quadratic.
+import attributes { Circular, Context, Evaluator, Node, Tree }
+
+const child_count = 200_000
+const time_allowed = 10s
+const root = Node(0)
+const last = Node(child_count)
+
+type Fact = level | round | errors
+
+fn rule(edit at: Context<Int, Fact, Int>, attribute: Fact) -> Int {
+  match attribute {
+    // The levels change one after another. `errors` reads them all, and stays the same.
+    :level => at.previous(:level) else at.get(root, :round)
+    :round => min(at.get(last, :level) + 1 + at.own(:errors), 3)
+    :errors => at.children(:level).count(level => level > 3)
+  }
+}
+
+fn circular(_attribute: Fact) -> Circular<Int>? { Circular { start: 0, limit: 20 } }
+
+data WrongAnswer { expected: Int, found: Int }
+data TooSlow { took: Duration }
+
+// Makes each request in turn, of one evaluator.
+fn check(requests: [(Node, Fact, Int)]) {
+  var tree = Tree<Int>.new()
+  _ = tree.add(0)
+  for _ in 0..child_count { _ = tree.add_child(root, 0) }
+
+  var facts = Evaluator.new(tree, rule, circular)
+  for (node, attribute, expected) in requests {
+    started = Clock.monotonic()
+    found = facts.get(node, attribute)
+    took = Clock.monotonic() - started
+    Console.print("{attribute}: {found} in {took}")
+    if found != expected { fail WrongAnswer { expected, found } }
+    if took > time_allowed { fail TooSlow { took } }
+  }
+}
+
+fn main() { check([(root, :round, 3), (root, :errors, 0)]) }
