@@ -1,12 +1,12 @@
 // Times cycles through 200,000 siblings. Each takes about a second, or minutes if it's quadratic.
-import attributes { Circular, Context, Evaluator, Node, Tree }
+import attributes { Circular, Context, Evaluator, Node, Slot, Tree }
 
 const child_count = 200_000
 const time_allowed = 10s
 const root = Node(0)
 const last = Node(child_count)
 
-type Fact = level | round | errors
+type Fact = level | round | errors | total | term
 
 fn rule(edit at: Context<Int, Fact, Int>, attribute: Fact) -> Int {
   match attribute {
@@ -14,6 +14,13 @@ fn rule(edit at: Context<Int, Fact, Int>, attribute: Fact) -> Int {
     :level => at.previous(:level) else at.get(root, :round)
     :round => min(at.get(last, :level) + 1 + at.own(:errors), 3)
     :errors => at.children(:level).count(level => level > 3)
+
+    // Each total adds the number of digits in the last one to the higher of the two before it.
+    :total => {
+      earlier = at.tree.children(root)[..at.tree.position(at.node)].last_items(2).reversed()
+      (at.get_all(earlier.map(node => Slot { node, attribute })).max() else 0) + at.own(:term)
+    }
+    :term => "{at.get(last, :total)}".size
   }
 }
 
@@ -39,4 +46,7 @@ fn check(requests: [(Node, Fact, Int)]) {
   }
 }
 
-fn main() { check([(root, :round, 3), (root, :errors, 0)]) }
+fn main() {
+  check([(root, :round, 3), (root, :errors, 0)])
+  check([(last, :total, 1_400_000)])
+}
