@@ -4,6 +4,7 @@ import ./tests/grammars {
   shuffled_cells,
 }
 import ./tests/lines { Line, Stage, feedback, highest_value, random_line }
+import ./tests/schedules { Part, Schedule, random_schedule }
 import ./tree { Node }
 
 // What the rule did for each cell, over all of its runs.
@@ -172,4 +173,60 @@ test "a slot that reads a whole cycle, and stays the same, isn't run again for e
 
   // By hand it takes four sweeps, and this allows two runs for each.
   expect runs <= 8
+}
+
+// Requests `first` and then every total. It also returns how often the rule was completed.
+fn solve_schedule(schedule: Schedule, first: Slot<Part>, limit: Size) -> (Answers<Part, Int>, Int) {
+  tree = schedule.tree()
+  var answers = Answers<Part, Int>.new(), completions = 0
+  for goal in [first] + totals_of(schedule) {
+    solve(
+      edit answers,
+      tree,
+      goal,
+      (edit at, attribute) => {
+        value = schedule.rule(edit at, attribute)
+        completions += 1
+        value
+      },
+      _ => Circular { start: 0, limit },
+    )
+  }
+
+  (answers, completions)
+}
+
+fn totals_of(schedule: Schedule) -> List<Slot<Part>> {
+  schedule.nodes.map(node => Slot { node, attribute: Part.total })
+}
+
+fn random_slot(edit rng: random.Rng, schedule: Schedule) -> Slot<Part> {
+  attribute: Part = if rng.below(2) == 0 { :total } else { :term }
+  Slot { node: Node(rng.below(schedule.nodes.size)), attribute }
+}
+
+test "any line of totals settles within a limit of 20, for about the cost of sweeps" (seed: u32) {
+  set_time_limit(120s)
+  var rng = random.new(seed)
+  length = 1 + rng.below(400)
+  schedule = random_schedule(edit rng, length)
+  (answers, completions) = solve_schedule(schedule, random_slot(edit rng, schedule), 20)
+  swept = schedule.settle_by_sweeps()
+  for place, slot in totals_of(schedule) { expect answers.value(slot) == swept.totals[place] }
+
+  // A place has at most three slots that a sweep would run.
+  expect completions <= 3 * swept.sweeps * (3 * length)
+}
+
+// The limit is about what the line needs, so that any change in the order of its runs shows.
+test "whether a line of totals settles, and its chain if not, don't depend on the request" (
+  seed: u32,
+) {
+  set_time_limit(120s)
+  var rng = random.new(seed)
+  schedule = random_schedule(edit rng, 60)
+  limit = 3 + rng.below(4)
+  (one, _) = solve_schedule(schedule, random_slot(edit rng, schedule), limit)
+  (other, _) = solve_schedule(schedule, random_slot(edit rng, schedule), limit)
+  for slot in totals_of(schedule) { expect one.outcome(slot) == other.outcome(slot) }
 }

@@ -10,6 +10,14 @@ pub const highest_value = 3
 
 pub type Blend = lowest | highest | mean
 
+pub fn Blend.apply(self, inputs: [Int]) -> Int {
+  match self {
+    :lowest => inputs.min() else panic("a stage asks for something")
+    :highest => inputs.max() else panic("a stage asks for something")
+    :mean => inputs.sum() / inputs.size
+  }
+}
+
 // A place asks for those that are `distances` before it, in that order.
 pub data Stage { distances: List<Int>, blend: Blend }
 
@@ -33,11 +41,7 @@ pub fn Line.evaluate<E>(self, place: Int, ask: fn([Int]) -> List<Int> fails E) -
 
   stage = @stages[place % @stages.size]
   inputs = ask(stage.distances.map(back => if back <= place { place - back } else { feedback }))
-  match stage.blend {
-    :lowest => inputs.min() else panic("a stage asks for something")
-    :highest => inputs.max() else panic("a stage asks for something")
-    :mean => inputs.sum() / inputs.size
-  }
+  stage.blend.apply(inputs)
 }
 
 // `reads` counts the values that were asked for.
