@@ -1,0 +1,136 @@
+// Finds the order in which you'd sweep along a cycle by hand, from who reads whom.
+//
+// A cycle has no first member, so it's cut open: a cut is a member that goes before something that
+// it reads. Every other member goes after all that it reads, so one run of it is enough. That only
+// works with few cuts, since a change waits for the next sweep at each cut that it comes to.
+//
+// The members are numbered from 0, and `readers` has an edge from each to the others that read it.
+import graph { Graph }
+
+// Any more cuts than this and a cycle isn't a line, and nor is a small one that's mostly cuts.
+const most_cuts = 8
+const members_per_cut = 8
+
+// A member with more readers than this is likely to be a line's end, which every term reads.
+const few_readers = 16
+
+pub data Sweep { order: List<Int>, cuts: List<Int> }
+
+// Returns a sweep with few cuts, if it finds one. If some member is on every cycle, it always does,
+// and with no other cut. That's member 0 if it can be.
+pub fn find_sweep(readers: Graph) -> Sweep? {
+  // No member is left out, or listed twice.
+  claim if result is some(sweep) { lists_each_once(sweep.order, readers.node_count) }
+
+  rough = sweep_cutting(readers, [])
+  if rough.cuts.size <= 1 { return rough }
+
+  // In cutting all the way around, the last cuts that are needed are at the line's end. Trying
+  // those first leaves out the rest, and turning them again puts them in the line's order.
+  lap = sweep_cutting(readers, likely_cuts(readers, rough.cuts[rough.cuts.size - 1]))
+  end = sweep_cutting(readers, lap.cuts.reversed())
+  sweep = sweep_cutting(readers, end.cuts.reversed())
+  cuts_allowed = min(most_cuts, 1 + readers.node_count / members_per_cut)
+  if sweep.cuts.size <= cuts_allowed { sweep } else { none }
+}
+
+// Puts each member after all that it reads. Whenever none can go next, it cuts the first of
+// `preferred` that's left, or else the lowest member.
+fn sweep_cutting(readers: Graph, preferred: [Int]) -> Sweep {
+  claim lists_each_once(result.order, readers.node_count)
+
+  var awaited = List.filled(readers.node_count, 0)
+  for reader in readers.targets { awaited[reader] += 1 }
+
+  members = members_of(readers)
+  var order = members.filter(member => awaited[member] <= 0), cuts = List<Int>()
+  add_ready(readers, 0, edit order, edit awaited)
+  for done, member in preferred + members {
+    invariant lists_the_ready(order, awaited)
+    invariant every earlier in 0..done - preferred.size { awaited[earlier] <= 0 }
+
+    if awaited[member] <= 0 { continue }
+    awaited[member] = 0
+    cuts.push(member)
+    order.push(member)
+    add_ready(readers, order.size - 1, edit order, edit awaited)
+  }
+
+  Sweep { order, cuts }
+}
+
+// Adds the members that only waited for `order[first..]`, and those that only waited for them.
+// `awaited` counts what each member is still waiting for.
+fn add_ready(readers: Graph, first: Int, edit order: List<Int>, edit awaited: [Int]) {
+  proved require lists_the_ready(order, awaited)
+  claim lists_the_ready(order, awaited)
+  claim every member, count in awaited { count <= (old awaited)[member] }
+
+  var next = first
+  while next < order.size {
+    invariant lists_the_ready(order, awaited)
+
+    for reader in readers.successors(order[next]) {
+      invariant lists_the_ready(order, awaited)
+
+      awaited[reader] -= 1
+      if awaited[reader] == 0 { order.push(reader) }
+    }
+
+    next += 1
+  }
+}
+
+// Returns the members to cut in going around from `start`, which has to be on a cycle.
+fn likely_cuts(readers: Graph, start: Int) -> List<Int> {
+  much_read = members_of(readers).filter(member => readers.successors(member).size > few_readers)
+
+  // allow(slow-guard): it checks a list of one.
+  nearest_first = readers.reachable([start]).map(member => Int(member))
+  bottlenecks(readers, start) + much_read + nearest_first
+}
+
+// Returns the members that are on every cycle through `start`, in order from it.
+//
+// If any member is on all of the graph's cycles, it's among these. Then so is the last of these
+// that has to be cut, since each cycle goes from that one or an earlier one to that member.
+fn bottlenecks(readers: Graph, start: Int) -> List<Int> {
+  cycle = readers.shortest_path(start, member => member == start) else {
+    panic("a sweep's last cut is on a cycle")
+  }
+
+  // `start` is at both ends of the cycle, so a place of 0 means that a member is off it.
+  var places = List.filled(readers.node_count, 0)
+  for place, member in cycle { places[member] = place }
+
+  var is_seen = List.filled(readers.node_count, false), found = List<Int>(), furthest = 0
+  for place, member in cycle[..cycle.size - 1] {
+    // It's a bottleneck if no detour from an earlier place rejoins the cycle after it.
+    if furthest == place { found.push(member) }
+
+    // allow(slow-guard): it checks a list of one.
+    for passed in readers.mark_reached(edit is_seen, [member], (_, other) => places[other] == 0) {
+      for reader in readers.successors(passed) { furthest = max(furthest, places[reader]) }
+    }
+  }
+
+  found
+}
+
+fn members_of(readers: Graph) -> List<Int> { List.filled_by(readers.node_count, member => member) }
+
+spec fn lists_each_once(order: [Int], count: Int) -> Bool {
+  has_no_repeats(order) and every member: Int { order.has(member) == (0 <= member < count) }
+}
+
+spec fn lists_the_ready(order: [Int], awaited: [Int]) -> Bool {
+  has_no_repeats(order) and every member: Int {
+    order.has(member) == (0 <= member < awaited.size and awaited[member] <= 0)
+  }
+}
+
+spec fn has_no_repeats(order: [Int]) -> Bool {
+  every j in 0..order.size {
+    every i in 0..j { order[i] != order[j] }
+  }
+}
