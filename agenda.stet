@@ -12,12 +12,14 @@
 // All that a request chooses is where a cycle is entered, and `merge` takes no notice of that.
 part agenda_rules
 
+import graph { Graph }
 import ./answers { Answers }
 import ./history {
   Run, are_needed, has_asked, is_circular, is_cycle, is_exact, is_needed, turn_keeps_cycle,
 }
 import ./ranked { Ranked }
 import ./slot { Problem, Slot, find_first, undeclared_cycle }
+import ./sweep { find_sweep }
 
 // Declares an attribute circular. On a cycle, it's `start` until its rule gives something else. At
 // each node, its value may change `limit` times, and one more change is a failure.
@@ -29,20 +31,36 @@ pub type Position = Int
 // A group works in passes. A member that has changed, or has read many guesses, isn't run again in
 // that pass. Otherwise one that reads thousands of others could be run again after each of them.
 // Any other member may be, so that a change with two routes to it doesn't take a second pass.
+//
+// Most cycles settle in a few passes that just follow the changes. But that can run a total between
+// two changes of its inputs, all along a line, and in pass after pass. So once a member has changed
+// a few times, a pass is a sweep where possible: its members are queued after all that they read.
 type Status =
-  | queued  // It's yet to run in this pass.
-  | ran     // It's done for this pass.
-  | stale   // It's done for this pass, and something that it read has changed since.
-  | idle    // Nothing that it read has changed, and it's queued as soon as something does.
+  | queued   // It's yet to run in this pass.
+  | planned  // It's in the queue, but is skipped unless something that it read changes first.
+  | ran      // It's done for this pass.
+  | stale    // It's done for this pass, and something that it read has changed since.
+  | idle     // Nothing that it read has changed, and it's queued as soon as something does.
 
 // A member that reads no more guesses than this is cheap enough to run after each of their changes.
 const few_guesses = 16
 
+// A pass that follows no more links than this is too small to be worth putting in order.
+const little_work = 16
+
+// Planning a sweep may follow this many links for each that the last pass did. So it sees somewhat
+// beyond the members that ran, but small passes in a large group stay cheap.
+const planning_per_work = 4
+
 // A circular slot's value so far. `readers` are the members of its group that have asked for it.
+// `work` is how many links its last run followed, to what it read and to the readers of a change.
+// It `is_cut` if this pass is a sweep that has it before something that it reads.
 type Guess<Value: Owned> {
   value: Value,
   limit: Size,
   changes: Size = 0,
+  work: Size = 0,
+  is_cut: Bool = false,
   readers: Set<Position> = Set(),
   status: Status = :queued,
   next: Position? = none,
@@ -63,8 +81,9 @@ fn Sequence.of(position: Position) -> Sequence { Sequence { head: position, tail
 
 // Its members are the tasks from `start` up to the next group's. The one at `start` is what the
 // group below is waiting for. `queue` has the members that are yet to run in this pass, and `ran`
-// has those that are done for it, latest first.
-type Group { start: Position, queue: Sequence?, ran: Sequence? = none }
+// has those that are done for it, latest first. It only looks for a sweep if one of those has
+// changed `sweep_after` times.
+type Group { start: Position, queue: Sequence?, ran: Sequence? = none, sweep_after: Size = 3 }
 
 pub type Agenda<Attribute: Ranked, Value: Copy + Owned + Equal> {
   tasks: Map<Slot<Attribute>, Task<Attribute, Value>>,
@@ -196,8 +215,11 @@ pub fn Agenda.complete(
 
   @add_reader(head, guesses_read)
   has_changed = value != @guess_at(head).value
-  @end_turn(if has_changed or guesses_read.size > few_guesses { :ran } else { :idle })
+  readers_told = if has_changed { @guess_at(head).readers.size } else { 0 }
+  @guess_at(head).work = guesses_read.size + readers_told
+  @end_turn(is_done: has_changed or guesses_read.size > few_guesses)
   if has_changed { @revise(head, value) }
+  @skip_unaffected()
   if @top().queue is none { @start_pass() }
   if @top().queue is none { @finish_settled(edit answers) }
 }
@@ -354,6 +376,7 @@ fn Agenda.revise(edit self, position: Position, take value: Value) fails Problem
 
     match @guess_at(reader).status {
       :idle => @enqueue(reader, :front)
+      :planned => @guess_at(reader).status = :queued
       :ran => @guess_at(reader).status = :stale
       :queued | :stale => {}
     }
@@ -362,11 +385,11 @@ fn Agenda.revise(edit self, position: Position, take value: Value) fails Problem
 
 type End = front | back
 
-fn Agenda.enqueue(edit self, position: Position, end: End) {
+fn Agenda.enqueue(edit self, position: Position, end: End, status: Status = :queued) {
   proved require @is_well_formed() and @is_in_top(position)
   claim @is_well_formed() and @has_shape_of(old self)
 
-  @guess_at(position).status = :queued
+  @guess_at(position).status = status
   queue = match end {
     :front => @join(Sequence.of(position), @top().queue)
     :back => @join(@top().queue, Sequence.of(position))
@@ -375,12 +398,14 @@ fn Agenda.enqueue(edit self, position: Position, end: End) {
   @top().queue = queue
 }
 
-// Takes the current slot out of its group's queue, and gives it `status`.
-fn Agenda.end_turn(edit self, status: Status) {
+// Takes the current slot out of its group's queue, and says whether it's done for this pass. A cut
+// always is, so that a change that comes around to it waits for the next sweep.
+fn Agenda.end_turn(edit self, is_done: Bool) {
   proved require @is_well_formed()
   claim @is_well_formed() and @has_shape_of(old self)
 
   queue = @top().unsettled_queue()
+  status: Status = if is_done or @guess_at(queue.head).is_cut { :ran } else { :idle }
   @guess_at(queue.head).status = status
   next = @guess_at(queue.head).next.take()
   ran = @join(if status == :ran { Sequence.of(queue.head) } else { none }, @top().ran)
@@ -388,24 +413,121 @@ fn Agenda.end_turn(edit self, status: Status) {
   @top().ran = ran
 }
 
-// Queues the members that went stale in the pass that has just ended. They go in the opposite
-// order, since each is stale because of a member that ran no earlier than it did.
+// Ends the turns at the front of the queue that have nothing to do.
+fn Agenda.skip_unaffected(edit self) {
+  proved require @is_well_formed()
+  claim @is_well_formed() and @has_shape_of(old self)
+
+  while @top().queue is some(queue) and @guess_at(queue.head).status == :planned {
+    invariant @is_well_formed() and @has_shape_of(old self)
+
+    @guess_at(queue.head).work = 0
+    @end_turn(is_done: false)
+  }
+}
+
+// Queues the members that went stale in the pass that has just ended. Unless there's a sweep, they
+// go in the opposite order, since each is stale because of a member that ran no earlier than it
+// did.
 fn Agenda.start_pass(edit self) {
   proved require @is_well_formed()
   claim @is_well_formed() and @has_shape_of(old self)
 
-  var next = @top().ran.take()?.head
-  while next is some(position) {
+  ran = @end_pass()
+  stale = ran.filter(member => @guess_at(member).status == :stale)
+  if stale.is_empty() { return }
+  order = @plan_sweep(stale, ran) else stale
+  for member in order {
     invariant @is_well_formed() and @has_shape_of(old self)
+
+    @enqueue(member, :back, if @guess_at(member).status == :stale { :queued } else { :planned })
+  }
+
+  @skip_unaffected()
+}
+
+// Returns the members that were done for the pass, latest first, and leaves each stale or idle.
+fn Agenda.end_pass(edit self) -> List<Position> {
+  proved require @is_well_formed()
+  claim @is_well_formed() and @has_shape_of(old self) and @are_in_top(result)
+
+  var ran = List<Position>(), next = @top().ran.take()?.head
+  while next is some(position) {
+    invariant @is_well_formed() and @has_shape_of(old self) and @are_in_top(ran)
     invariant if next is some(member) { @is_in_top(member) }
 
-    next = @guess_at(position).next.take()
-    if @guess_at(position).status == :stale {
-      @enqueue(position, :back)
-    } else {
-      @guess_at(position).status = :idle
-    }
+    ran.push(position)
+    edit guess = @guess_at(position)
+    next = guess.next.take()
+    guess.is_cut = false
+    if guess.status == :ran { guess.status = :idle }
   }
+
+  ran
+}
+
+// Returns the order of a sweep and marks its cuts, if the next pass is to be one.
+fn Agenda.plan_sweep(edit self, stale: [Position], ran: [Position]) -> List<Position>? {
+  proved require @is_well_formed() and @are_in_top(stale) and @are_in_top(ran)
+  claim @is_well_formed() and @has_shape_of(old self)
+
+  // A stale member that was left out would keep a value that's still changing.
+  claim if result is some(order) {
+    @are_in_top(order) and every member in stale { order.has(member) }
+  }
+
+  var work = 0, changes = 0
+  for member in ran {
+    work += @guess_at(member).work
+    changes = max(changes, @guess_at(member).changes)
+  }
+
+  if work <= little_work or changes < @top().sweep_after { return none }
+
+  // If each had one link in and one out, following the changes is already the best order.
+  if work == 2 * ran.size { return none }
+
+  // With the stale ones first, a sweep starts where the last one stopped.
+  (members, readers) = @readers_from(stale + ran, planning_per_work * work)
+  sweep = find_sweep(readers) else {
+    // It's likely to be no different next time, so it looks less and less often.
+    @top().sweep_after = changes + 1 + changes / 8
+    return none
+  }
+
+  for cut in sweep.cuts {
+    invariant @is_well_formed() and @has_shape_of(old self)
+
+    @guess_at(members[cut]).is_cut = true
+  }
+
+  sweep.order.map(number => members[number])
+}
+
+// Returns `starts` and the members that their changes can reach by `most_links` links in all, and a
+// graph of those links. They're numbered as they're met, since positions depend on the request.
+fn Agenda.readers_from(self, starts: [Position], most_links: Int) -> (List<Position>, Graph) {
+  proved require @is_well_formed() and @are_in_top(starts)
+  claim @are_in_top(result.0) and every member in starts { result.0.has(member) }
+  claim result.0.size <= result.1.node_count
+
+  var members = Set.of(starts), readers = Graph.new()
+  while readers.node_count < members.size {
+    member = copy members.key_at(readers.node_count)
+    guess = @guess_at(member)
+    if readers.targets.size + guess.readers.size <= most_links {
+      for reader in guess.readers {
+        if reader == member { continue }
+        number = members.position(reader) else members.size
+        if number == members.size { members.add(reader) }
+        readers.add(number)
+      }
+    }
+
+    readers.end_node()
+  }
+
+  (members.into_list(), readers)
 }
 
 fn Agenda.join(edit self, front: Sequence?, back: Sequence?) -> Sequence? {

@@ -112,6 +112,10 @@ spec fn Agenda.is_in_top(self, position: Int) -> Bool {
   @groups.size > 0 and @groups[@groups.size - 1].start <= position < @tasks.size
 }
 
+spec fn Agenda.are_in_top(self, positions: [Position]) -> Bool {
+  every position in positions { @is_in_top(position) }
+}
+
 spec fn Agenda.top_holds(self, sequence: Sequence?) -> Bool {
   if sequence is some(ends) { @is_in_top(ends.head) and @is_in_top(ends.tail) }
 }

@@ -2,11 +2,12 @@
 import attributes { Circular, Context, Evaluator, Node, Slot, Tree }
 
 const child_count = 200_000
+const last_count = 50_000
 const time_allowed = 10s
 const root = Node(0)
 const last = Node(child_count)
 
-type Fact = level | round | errors | total | term
+type Fact = level | round | errors | total | term | count | is_over | spread | gathered
 
 fn rule(edit at: Context<Int, Fact, Int>, attribute: Fact) -> Int {
   match attribute {
@@ -21,10 +22,23 @@ fn rule(edit at: Context<Int, Fact, Int>, attribute: Fact) -> Int {
       (at.get_all(earlier.map(node => Slot { node, attribute })).max() else 0) + at.own(:term)
     }
     :term => "{at.get(last, :total)}".size
+
+    // The first 20 children take a pass for each step of their `count`. They're on a cycle with
+    // `gathered` and every child's `spread`, which soon settle, and mustn't slow those passes.
+    :count => if at.node == root {
+      min(at.get(Node(20), :count) + min(at.own(:gathered), 1), last_count)
+    } else {
+      max(at.previous(:count) else 0, at.get(root, :count))
+    }
+    :is_over => if at.own(:count) > last_count { 1 } else { 0 }
+    :spread => at.get(root, :gathered)
+    :gathered => min((at.children(:spread).max() else 0) + 1 + at.own(:is_over), 5)
   }
 }
 
-fn circular(_attribute: Fact) -> Circular<Int>? { Circular { start: 0, limit: 20 } }
+fn circular(attribute: Fact) -> Circular<Int>? {
+  Circular { start: 0, limit: if attribute == :count { last_count } else { 20 } }
+}
 
 data WrongAnswer { expected: Int, found: Int }
 data TooSlow { took: Duration }
@@ -49,4 +63,5 @@ fn check(requests: [(Node, Fact, Int)]) {
 fn main() {
   check([(root, :round, 3), (root, :errors, 0)])
   check([(last, :total, 1_400_000)])
+  check([(root, :count, last_count), (root, :gathered, 5)])
 }
