@@ -513,10 +513,16 @@ fn Agenda.readers_from(self, starts: [Position], most_links: Int) -> (List<Posit
 
   var members = Set.of(starts), readers = Graph.new()
   while readers.node_count < members.size {
+    invariant every met in members { @is_in_top(met) }
+    invariant every start in starts { members.has(start) }
+
     member = copy members.key_at(readers.node_count)
     guess = @guess_at(member)
     if readers.targets.size + guess.readers.size <= most_links {
       for reader in guess.readers {
+        invariant every met in members { @is_in_top(met) }
+        invariant every start in starts { members.has(start) }
+
         if reader == member { continue }
         number = members.position(reader) else members.size
         if number == members.size { members.add(reader) }
@@ -527,7 +533,7 @@ fn Agenda.readers_from(self, starts: [Position], most_links: Int) -> (List<Posit
     readers.end_node()
   }
 
-  (members.into_list(), readers)
+  (members.keys(), readers)
 }
 
 fn Agenda.join(edit self, front: Sequence?, back: Sequence?) -> Sequence? {
