@@ -71,11 +71,21 @@ fn circular(attribute: Attribute) -> Circular<Int>? {
 ```
 The slots on the cycle begin at `start`, and are recomputed until none changes. If one changes more than `limit` times, they fail with `:unsettled(chain, limit)`. Values that only grow from `start` settle on the least solution, given a limit of as many times as one can grow. Other rules get the same solution, or the same failure, whichever slot is requested first.
 
-A slot may change more often than it would if you swept the tree by hand, since it can be run between two changes of its inputs. For a running total that depends on its own end, a limit of 20 has been enough at every size tried. But if each node's total combines several earlier ones, or its term reads a nearby total as a jump's size does in an assembler, the limit that's needed and the time for each node can grow with the tree. Give those a generous limit.
-
 **A rule is run on start values too,** and on others that haven't settled. Whatever it asks for then is computed, and if that fails, so does the cycle, even though it has a solution that wouldn't have asked. So choose a start that your rule can safely be given.
 
 Whatever depends on a failed cycle fails with the same Problem. The rest of the tree is unaffected.
+
+### Choosing a limit
+A slot may change more often than it would if you swept the tree by hand, since it can be run between two changes of its inputs. Once one has changed three times, the package looks for the order of a sweep. It goes by what your rule has asked for, so you don't give an order, and the nodes' numbers don't matter.
+
+**For totals along a line, 20 is enough** if a few sweeps settle them, and the time is about in proportion to the length. Each total may combine a few of those before it with a term that depends on the line's end, as in page breaks and schedules. The line may run either way, along siblings or ancestors.
+
+**These still need a generous limit,** since the limit that's needed and the time for each node can grow with the tree:
+- A line with feedback all along it, as when a jump's size in an assembler depends on an offset a little further on.
+- Values that flow both ways between neighbors, if they can change many times.
+- One cycle with more than a few ends, such as sections that each depend on their own length and on the whole document's.
+
+The first passes can give a line's end a value that no sweep by hand would. That's harmless if the totals only rise with the end, or only fall. A term that does both may be led to another solution, or swing between two values until it fails, even though sweeps from `start` would settle.
 
 ## What's proved
 - **An ordinary attribute is completed at most once at each node,** and has the value from that run.
@@ -108,8 +118,8 @@ These use random definitions, whose dependencies change with their values:
 - Circular attributes whose values only rise or only fall match plain iteration, from different starts and mixed with ordinary ones.
 - An unsettled chain starts at a slot that ran more often than its limit, has only circular attributes, and is a shortest cycle through that slot.
 
-Random long cycles test the cost. Those whose values can only grow a few times read at most five times as much as plain sweeps, and a running total settles within a limit of 20 on any shape of tree. No claim is about limits or time.
+Random long cycles test the cost. Those whose values can only grow a few times read at most five times as much as plain sweeps, and a running total settles within a limit of 20 on any shape of tree. So do lines of up to 400 totals that combine several earlier ones, which get the values of plain sweeps. An example counts the runs of a slot that reads a whole cycle. No claim is about limits or time.
 
 Examples test that a limit allows exactly that many changes, that a NaN never settles, that the result of a rule that catches `Waiting` is ignored, that `parent`, `next` and the like ask the right nodes, and that `Ranked` follows the order of declaration.
 
-test/large.stet runs deep, wide and circular cases of a million nodes, which take a few seconds each.
+test/large.stet runs deep, wide and circular cases of a million nodes, which take a few seconds each. test/long_lines.stet times cycles through 200,000 siblings, including such a line of totals.
