@@ -205,8 +205,7 @@ fn random_slot(edit rng: random.Rng, schedule: Schedule) -> Slot<Part> {
   Slot { node: Node(rng.below(schedule.nodes.size)), attribute }
 }
 
-test "any line of totals settles within a limit of 20, for about the cost of sweeps" (seed: u32) {
-  set_time_limit(120s)
+fn expect_line_settles(seed: u32) {
   var rng = random.new(seed)
   length = 1 + rng.below(400)
   schedule = random_schedule(edit rng, length)
@@ -216,6 +215,20 @@ test "any line of totals settles within a limit of 20, for about the cost of swe
 
   // A place has at most three slots that a sweep would run.
   expect completions <= 3 * swept.sweeps * (3 * length)
+}
+
+test "any line of totals settles within a limit of 20, for about the cost of sweeps" (seed: u32) {
+  set_time_limit(120s)
+  expect_line_settles(seed)
+}
+
+// These two kinds are seldom drawn. In this one, only the first totals read the last two.
+test "a line settles though it could be cut anywhere, and nowhere at just one slot" {
+  expect_line_settles(each<u32>(196_707, 216_973, 321_729, 329_940))
+}
+
+test "a line settles though much of it is only asked for once the terms have grown" {
+  expect_line_settles(each<u32>(100_180, 215_422))
 }
 
 // The limit is about what the line needs, so that any change in the order of its runs shows.

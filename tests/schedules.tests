@@ -18,7 +18,8 @@ type Route =
   | passed_back  // Its term is that of the place after, and the last reads the end.
 
 // A total asks for `part` at the places that are `distances` before it, in that order. It's never
-// less than `earliest`, and doesn't ask for its term if `weight` is 0.
+// less than `earliest`, and doesn't ask for its term if `weight` is 0. Once its term is over
+// `joins_above`, it's no less than the total just before it either, and only then asks for that.
 data Stage {
   distances: List<Int>,
   part: Part,
@@ -26,6 +27,7 @@ data Stage {
   weight: Int,
   asks_term_first: Bool,
   asks_one_by_one: Bool,
+  joins_above: Int?,
   earliest: Int = 0,
 }
 
@@ -73,6 +75,7 @@ fn random_stage(edit rng: Rng) -> Stage {
     weight: rng.below(4),
     asks_term_first: rng.below(2) == 0,
     asks_one_by_one: rng.below(3) == 0,
+    joins_above: if rng.below(4) == 0 { rng.below(16) } else { none },
   }
 }
 
@@ -96,7 +99,10 @@ pub fn Schedule.rule(self, edit at: Context<Int, Part, Int>, attribute: Part) ->
         for slot in earlier { _ = at.get(slot.node, slot.attribute) }
       }
 
-      stage.combine(at.get_all(earlier)) + @ask_term(edit at, stage)
+      combined = stage.combine(at.get_all(earlier))
+      term = @ask_term(edit at, stage)
+      if not stage.joins(place, term) { return combined + term }
+      max(combined, at.get(@nodes[place - 1], :relayed)) + term
     }
     :relayed => at.own(:total)
     :term => match @route {
@@ -125,6 +131,10 @@ fn Stage.inputs(self, place: Int) -> List<Int> {
   @distances.filter(back => back <= place).map(back => place - back)
 }
 
+fn Stage.joins(self, place: Int, term: Int) -> Bool {
+  place > 0 and @joins_above is some(level) and term > level
+}
+
 fn Stage.combine(self, totals: [Int]) -> Int {
   if totals.is_empty() { @earliest } else { max(@earliest, @blend.apply(totals)) }
 }
@@ -136,10 +146,12 @@ pub fn Schedule.settle_by_sweeps(self) -> Swept {
   var totals = List.filled(@stages.size, 0), sweeps = 0
   loop {
     before = copy totals
-    term = @digits(Blend.highest.apply(totals.last_items(@end_size)))
+    digits = @digits(Blend.highest.apply(totals.last_items(@end_size)))
     for place, stage in @stages {
-      totals[place] =
-        stage.combine(stage.inputs(place).map(other => totals[other])) + stage.weight * term
+      term = stage.weight * digits
+      var combined = stage.combine(stage.inputs(place).map(other => totals[other]))
+      if stage.joins(place, term) { combined = max(combined, totals[place - 1]) }
+      totals[place] = combined + term
     }
 
     sweeps += 1
