@@ -433,10 +433,9 @@ fn Agenda.start_pass(edit self) {
   proved require @is_well_formed()
   claim @is_well_formed() and @has_shape_of(old self)
 
-  ran = @end_pass()
-  stale = ran.filter(member => @guess_at(member).status == :stale)
-  if stale.is_empty() { return }
-  order = @plan_sweep(stale, ran) else stale
+  last = @end_pass()
+  if last.stale.is_empty() { return }
+  order = @plan_sweep(last) else last.stale
   for member in order {
     invariant @is_well_formed() and @has_shape_of(old self)
 
@@ -446,52 +445,59 @@ fn Agenda.start_pass(edit self) {
   @skip_unaffected()
 }
 
-// Returns the members that were done for the pass, latest first, and leaves each stale or idle.
-fn Agenda.end_pass(edit self) -> List<Position> {
-  proved require @is_well_formed()
-  claim @is_well_formed() and @has_shape_of(old self) and @are_in_top(result)
-
-  var ran = List<Position>(), next = @top().ran.take()?.head
-  while next is some(position) {
-    invariant @is_well_formed() and @has_shape_of(old self) and @are_in_top(ran)
-    invariant if next is some(member) { @is_in_top(member) }
-
-    ran.push(position)
-    edit guess = @guess_at(position)
-    next = guess.next.take()
-    guess.is_cut = false
-    if guess.status == :ran { guess.status = :idle }
-  }
-
-  ran
+// What a pass came to. `ran` has the members that were done for it, latest first, and the rest is
+// about those.
+type Pass {
+  ran: List<Position> = [],
+  stale: List<Position> = [],
+  cuts: List<Position> = [],
+  work: Size = 0,
+  most_changes: Size = 0,
 }
 
-// Returns the order of a sweep and marks its cuts, if the next pass is to be one.
-fn Agenda.plan_sweep(edit self, stale: [Position], ran: [Position]) -> List<Position>? {
-  proved require @is_well_formed() and @are_in_top(stale) and @are_in_top(ran)
+// Leaves each member stale or idle.
+fn Agenda.end_pass(edit self) -> Pass {
+  proved require @is_well_formed()
+  claim @is_well_formed() and @has_shape_of(old self) and @is_of_top(result)
+
+  var pass = Pass {}, next = @top().ran.take()?.head
+  while next is some(position) {
+    invariant @is_well_formed() and @has_shape_of(old self) and @is_of_top(pass)
+    invariant if next is some(member) { @is_in_top(member) }
+
+    edit guess = @guess_at(position)
+    next = guess.next.take()
+    pass.ran.push(position)
+    if guess.status == :stale { pass.stale.push(position) } else { guess.status = :idle }
+    if replace(edit guess.is_cut, false) { pass.cuts.push(position) }
+    pass.work += guess.work
+    pass.most_changes = max(pass.most_changes, guess.changes)
+  }
+
+  pass
+}
+
+// Returns the order of a sweep and marks its cuts, if the pass after `last` is to be one.
+fn Agenda.plan_sweep(edit self, last: Pass) -> List<Position>? {
+  proved require @is_well_formed() and @is_of_top(last)
   claim @is_well_formed() and @has_shape_of(old self)
 
   // A stale member that was left out would keep a value that's still changing.
   claim if result is some(order) {
-    @are_in_top(order) and every member in stale { order.has(member) }
+    @are_in_top(order) and every member in last.stale { order.has(member) }
   }
 
-  var work = 0, changes = 0
-  for member in ran {
-    work += @guess_at(member).work
-    changes = max(changes, @guess_at(member).changes)
-  }
-
-  if work <= little_work or changes < @top().sweep_after { return none }
+  if last.work <= little_work or last.most_changes < @top().sweep_after { return none }
 
   // If each had one link in and one out, following the changes is already the best order.
-  if work == 2 * ran.size { return none }
+  if last.work == 2 * last.ran.size { return none }
 
-  // With the stale ones first, a sweep starts where the last one stopped.
-  (members, readers) = @readers_from(stale + ran, planning_per_work * work)
-  sweep = find_sweep(readers) else {
+  // With these first, a sweep starts where the last pass stopped.
+  starts = last.cuts.reversed() + last.stale + last.ran
+  (members, readers) = @readers_from(starts, planning_per_work * last.work)
+  sweep = find_sweep(readers, last.cuts.size) else {
     // It's likely to be no different next time, so it looks less and less often.
-    @top().sweep_after = changes + 1 + changes / 8
+    @top().sweep_after = last.most_changes + 1 + last.most_changes / 8
     return none
   }
 

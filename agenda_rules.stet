@@ -116,6 +116,10 @@ spec fn Agenda.are_in_top(self, positions: [Position]) -> Bool {
   every position in positions { @is_in_top(position) }
 }
 
+spec fn Agenda.is_of_top(self, pass: Pass) -> Bool {
+  @are_in_top(pass.ran) and @are_in_top(pass.stale) and @are_in_top(pass.cuts)
+}
+
 spec fn Agenda.top_holds(self, sequence: Sequence?) -> Bool {
   if sequence is some(ends) { @is_in_top(ends.head) and @is_in_top(ends.tail) }
 }

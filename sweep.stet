@@ -16,22 +16,31 @@ const few_readers = 16
 
 pub data Sweep { order: List<Int>, cuts: List<Int> }
 
-// Returns a sweep with few cuts, if it finds one. If some member is on every cycle, it always does,
-// and with no other cut. That's member 0 if it can be.
-pub fn find_sweep(readers: Graph) -> Sweep? {
+// Returns a sweep with few cuts, if it finds one.
+//
+// The first `old_cuts` members were the last sweep's cuts. They're kept if they'll still do, since
+// cuts that moved along a line would stop one change again and again. Failing that, if some member
+// is on every cycle, there's only one cut.
+pub fn find_sweep(readers: Graph, old_cuts: Size = 0) -> Sweep? {
   // No member is left out, or listed twice.
   claim if result is some(sweep) { lists_each_once(sweep.order, readers.node_count) }
 
   rough = sweep_cutting(readers, [])
-  if rough.cuts.size <= 1 { return rough }
+  if rough.cuts.size <= 1 or rough.cuts.all(cut => cut < old_cuts) { return rough }
 
   // In cutting all the way around, the last cuts that are needed are at the line's end. Trying
   // those first leaves out the rest, and turning them again puts them in the line's order.
   lap = sweep_cutting(readers, likely_cuts(readers, rough.cuts[rough.cuts.size - 1]))
   end = sweep_cutting(readers, lap.cuts.reversed())
-  sweep = sweep_cutting(readers, end.cuts.reversed())
+  fewest = sweep_cutting(readers, end.cuts.reversed())
+  if fewest.cuts.size == 1 { return fewest }
+
+  // A change gets past several cuts in one sweep if there's no gap between them. That's worth a few
+  // more, so it tries a stretch from the middle of that order.
+  gapless = sweep_cutting(readers, fewest.order[fewest.order.size / 2..])
   cuts_allowed = min(most_cuts, 1 + readers.node_count / members_per_cut)
-  if sweep.cuts.size <= cuts_allowed { sweep } else { none }
+  if gapless.cuts.size <= cuts_allowed { return gapless }
+  if fewest.cuts.size <= cuts_allowed { fewest } else { none }
 }
 
 // Puts each member after all that it reads. Whenever none can go next, it cuts the first of

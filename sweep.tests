@@ -47,6 +47,10 @@ test "a wide ring has as many cuts as it's wide" {
   expect_only_cuts_read_ahead(sweep, ring(100, width))
 }
 
+test "the last sweep's cuts are kept if they'll still do" {
+  expect find_sweep(graph_of(100, ring(100, 3)), old_cuts: 3)?.cuts == [0, 1, 2]
+}
+
 test "a line whose neighbors read each other has no sweep" {
   size = each(6, 200)
   onward = List.filled_by(size - 1, member => (member, member + 1))
