@@ -82,8 +82,15 @@ fn Sequence.of(position: Position) -> Sequence { Sequence { head: position, tail
 // Its members are the tasks from `start` up to the next group's. The one at `start` is what the
 // group below is waiting for. `queue` has the members that are yet to run in this pass, and `ran`
 // has those that are done for it, latest first. It only looks for a sweep if one of those has
-// changed `sweep_after` times.
-type Group { start: Position, queue: Sequence?, ran: Sequence? = none, sweep_after: Size = 3 }
+// changed `sweep_after` times. It `is_repeating` once it, or a group that merged into it, has begun
+// a second pass.
+type Group {
+  start: Position,
+  queue: Sequence?,
+  ran: Sequence? = none,
+  sweep_after: Size = 3,
+  is_repeating: Bool = false,
+}
 
 pub type Agenda<Attribute: Ranked, Value: Copy + Owned + Equal> {
   tasks: Map<Slot<Attribute>, Task<Attribute, Value>>,
@@ -435,6 +442,7 @@ fn Agenda.start_pass(edit self) {
 
   last = @end_pass()
   if last.stale.is_empty() { return }
+  @top().is_repeating = true
   order = @plan_sweep(last) else last.stale
   for member in order {
     invariant @is_well_formed() and @has_shape_of(old self)
@@ -578,7 +586,8 @@ fn Agenda.merge(edit self, cycle: [Link]) {
   claim @is_well_formed() and @has_slots_of(old self) and @has_no_new_guesses(old self)
 
   @groups.truncate(@groups.size - cycle.size)
-  @groups.push(Group { start: cycle[0].group.start, queue: none })
+  is_repeating = cycle.any(link => link.group.is_repeating)
+  @groups.push(Group { start: cycle[0].group.start, queue: none, is_repeating })
   spec merged = self
   prove every link in cycle {
     @is_in_top(link.entry)
@@ -593,9 +602,8 @@ fn Agenda.merge(edit self, cycle: [Link]) {
     @add_reader(link.exit, [cycle[(index + 1) % cycle.size].entry])
   }
 
-  // The lead is chosen by its slot, and never by its position, which depends on the request. Each
-  // of the others follows the one that it asked for, so a change goes around in one pass.
-  lead = find_first(cycle.map(link => copy @tasks.key_at(link.exit)))
+  // After the lead, each follows the one that it asked for, so a change goes around in one pass.
+  lead = @find_lead(cycle)
   for steps_back in 0..cycle.size {
     invariant @is_well_formed() and @has_shape_of(merged)
 
@@ -605,6 +613,20 @@ fn Agenda.merge(edit self, cycle: [Link]) {
     @top().queue = queue
     @top().ran = ran
   }
+}
+
+// Returns which link of a cycle goes first. It's chosen by its slot, and never by its position,
+// which depends on the request.
+//
+// It's one that asked for a repeating group if there is one, so that new members run before the
+// old one that wants them. Otherwise it could take a pass to find each one along a line.
+fn Agenda.find_lead(self, cycle: [Link]) -> Int {
+  var leads = List.filled_by(cycle.size, index => index)
+  if cycle.any(link => link.group.is_repeating) {
+    leads.retain(index => cycle[(index + 1) % cycle.size].group.is_repeating)
+  }
+
+  leads[find_first(leads.map(index => copy @tasks.key_at(cycle[index].exit)))]
 }
 
 // Returns the slots along a path that leads back to its start.
