@@ -83,7 +83,7 @@ A slot may change more often than it would if you swept the tree by hand, since 
 **These still need a generous limit,** since the limit that's needed and the time for each node can grow with the tree:
 - A line with feedback all along it, as when a jump's size in an assembler depends on an offset a little further on.
 - Values that flow both ways between neighbors, if they can change many times.
-- One cycle with more than a few ends, such as sections that each depend on their own length and on the whole document's.
+- Several lines in one cycle, each with an end of its own, such as sections that each depend on their own length and on the whole document's.
 
 The first passes can give a line's end a value that no sweep by hand would. That's harmless if the totals only rise with the end, or only fall. A term that does both may be led to another solution, or swing between two values until it fails, even though sweeps from `start` would settle.
 

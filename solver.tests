@@ -222,13 +222,19 @@ test "any line of totals settles within a limit of 20, for about the cost of swe
   expect_line_settles(seed)
 }
 
-// These two kinds are seldom drawn. In this one, only the first totals read the last two.
+// These three kinds are seldom drawn. In this one, only the first totals read the last two.
 test "a line settles though it could be cut anywhere, and nowhere at just one slot" {
-  expect_line_settles(each<u32>(196_707, 216_973, 321_729, 329_940))
+  expect_line_settles(
+    each<u32>(196_707, 216_973, 321_729, 329_940, 1_008_377, 1_101_346, 2_010_604)
+  )
 }
 
 test "a line settles though much of it is only asked for once the terms have grown" {
   expect_line_settles(each<u32>(100_180, 215_422))
+}
+
+test "a short line whose terms all read its last two totals is swept too" {
+  expect_line_settles(3_109_620)
 }
 
 // The limit is about what the line needs, so that any change in the order of its runs shows.

@@ -12,7 +12,7 @@ const most_cuts = 8
 const members_per_cut = 8
 
 // A member with more readers than this is likely to be a line's end, which every term reads.
-const few_readers = 16
+const few_readers = 8
 
 pub data Sweep { order: List<Int>, cuts: List<Int> }
 
@@ -28,19 +28,23 @@ pub fn find_sweep(readers: Graph, old_cuts: Size = 0) -> Sweep? {
   rough = sweep_cutting(readers, [])
   if rough.cuts.size <= 1 or rough.cuts.all(cut => cut < old_cuts) { return rough }
 
-  // In cutting all the way around, the last cuts that are needed are at the line's end. Trying
-  // those first leaves out the rest, and turning them again puts them in the line's order.
+  // In cutting all the way around, the last cuts that are needed lie across the line. Trying those
+  // first leaves out the rest.
   lap = sweep_cutting(readers, likely_cuts(readers, rough.cuts[rough.cuts.size - 1]))
-  end = sweep_cutting(readers, lap.cuts.reversed())
-  fewest = sweep_cutting(readers, end.cuts.reversed())
-  if fewest.cuts.size == 1 { return fewest }
+  across = sweep_cutting(readers, lap.cuts.reversed())
+  if across.cuts.size == 1 { return across }
 
   // A change gets past several cuts in one sweep if there's no gap between them. That's worth a few
   // more, so it tries a stretch from the middle of that order.
-  gapless = sweep_cutting(readers, fewest.order[fewest.order.size / 2..])
+  gapless = sweep_cutting(readers, across.order[across.order.size / 2..])
   cuts_allowed = min(most_cuts, 1 + readers.node_count / members_per_cut)
   if gapless.cuts.size <= cuts_allowed { return gapless }
-  if fewest.cuts.size <= cuts_allowed { fewest } else { none }
+
+  // The line's narrowest place may be hidden among the cuts of one of those, but not of both.
+  here = narrowest_place(readers, across)
+  there = narrowest_place(readers, gapless)
+  narrow = sweep_cutting(readers, if there.size < here.size { there } else { here })
+  if narrow.cuts.size <= cuts_allowed { narrow } else { none }
 }
 
 // Puts each member after all that it reads. Whenever none can go next, it cuts the first of
@@ -124,6 +128,37 @@ fn bottlenecks(readers: Graph, start: Int) -> List<Int> {
   }
 
   found
+}
+
+// Returns the fewest members that carry a sweep on at any turn after its cuts: those that have had
+// their turn, and have a reader whose turn is yet to come, or won't until the next sweep.
+fn narrowest_place(readers: Graph, sweep: Sweep) -> List<Int> {
+  size = sweep.order.size
+  var turns = List.filled(size, 0)
+  for turn, member in sweep.order { turns[member] = turn }
+
+  // `ending` counts the members that are read for the last time at each turn.
+  var last_read = copy turns, ending = List.filled(size + 1, 0)
+  for turn, member in sweep.order {
+    for reader in readers.successors(member) {
+      read_at = if turns[reader] > turn { turns[reader] } else { size }
+      last_read[member] = max(last_read[member], read_at)
+    }
+
+    ending[last_read[member]] += 1
+  }
+
+  last_cut = turns[sweep.cuts[sweep.cuts.size - 1]]
+  var width = 0, best_width = size, best_turn = last_cut
+  for turn in 0..size {
+    width += 1 - ending[turn]
+    if turn >= last_cut and width < best_width {
+      best_width = width
+      best_turn = turn
+    }
+  }
+
+  sweep.order[..best_turn + 1].filter(member => last_read[member] > best_turn)
 }
 
 fn members_of(readers: Graph) -> List<Int> { List.filled_by(readers.node_count, member => member) }

@@ -47,6 +47,17 @@ test "a wide ring has as many cuts as it's wide" {
   expect_only_cuts_read_ahead(sweep, ring(100, width))
 }
 
+test "a line that's too wide to cut anywhere else is cut at its end" {
+  var links = ring(200, 12).filter(((member, reader)) => member < reader)
+  links.extend([(198, 0), (199, 0), (198, 1), (199, 1)])
+
+  // This puts member 0 in the middle of the line.
+  turned = links.map(((member, reader)) => ((member + 100) % 200, (reader + 100) % 200))
+  sweep = try find_sweep(graph_of(200, turned))
+  expect sweep.cuts.size == 2
+  expect_only_cuts_read_ahead(sweep, turned)
+}
+
 test "the last sweep's cuts are kept if they'll still do" {
   expect find_sweep(graph_of(100, ring(100, 3)), old_cuts: 3)?.cuts == [0, 1, 2]
 }
