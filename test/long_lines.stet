@@ -7,7 +7,7 @@ const time_allowed = 10s
 const root = Node(0)
 const last = Node(child_count)
 
-type Fact = level | round | errors | total | term | count | is_over | spread | gathered
+type Fact = level | round | errors | total | term | share | count | is_over | spread | gathered
 
 fn rule(edit at: Context<Int, Fact, Int>, attribute: Fact) -> Int {
   match attribute {
@@ -23,6 +23,9 @@ fn rule(edit at: Context<Int, Fact, Int>, attribute: Fact) -> Int {
     }
     :term => "{at.get(last, :total)}".size
 
+    // This is ordinary, and only reads the line: it's the percentage that a child has reached.
+    :share => 100 * at.own(:total) / at.get(last, :total)
+
     // The first 20 children take a pass for each step of their `count`. They're on a cycle with
     // `gathered` and every child's `spread`, which soon settle, and mustn't slow those passes.
     :count => if at.node == root {
@@ -37,6 +40,7 @@ fn rule(edit at: Context<Int, Fact, Int>, attribute: Fact) -> Int {
 }
 
 fn circular(attribute: Fact) -> Circular<Int>? {
+  if attribute == :share { return none }
   Circular { start: 0, limit: if attribute == :count { last_count } else { 20 } }
 }
 
@@ -63,5 +67,6 @@ fn check(requests: [(Node, Fact, Int)]) {
 fn main() {
   check([(root, :round, 3), (root, :errors, 0)])
   check([(last, :total, 1_400_000)])
+  check([(Node(child_count / 2), :share, 50), (last, :total, 1_400_000)])
   check([(root, :count, last_count), (root, :gathered, 5)])
 }
