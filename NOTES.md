@@ -1,7 +1,7 @@
 # Notes
 
 ## Open questions
-- **Must a line settle if it only does so from exactly its start values?** Here it may fail, since the passes that find a cycle give its end values that no sweep would. Take 2,000 totals whose term is 2 if the last is 0 or 4,000, and else 3 below that and 1 above. One sweep settles it, but here it swings between 2,000 and 6,000. The alternative is to go back to the start values once the order is known. Then either some changes wouldn't count toward the limit, or values that only grow would need a higher one.
+- **Must a line settle if it only does so from exactly its start values?** Here it may fail, since the passes that find a cycle give its end values that no sweep would. Take 2,000 totals whose term is 2 if the last is 0 or 4,000, and else 3 below that and 1 above. One sweep settles it, but here it swings between 2,000 and 6,000. Short lines fail this way as often as long ones. The alternative is to go back to the start values once the order is known. Then either some changes wouldn't count toward the limit, or values that only grow would need a higher one.
 
 ## Rules that must always hold
 1. I get the same answer, or the same failure, whatever was requested before.
