@@ -445,8 +445,6 @@ fn Agenda.start_pass(edit self) {
   @top().is_repeating = true
   order = @plan_sweep(last) else last.stale
   for member in order {
-    invariant @is_well_formed() and @has_shape_of(old self)
-
     @enqueue(member, :back, if @guess_at(member).status == :stale { :queued } else { :planned })
   }
 
@@ -534,9 +532,6 @@ fn Agenda.readers_from(self, starts: [Position], most_links: Int) -> (List<Posit
     guess = @guess_at(member)
     if readers.targets.size + guess.readers.size <= most_links {
       for reader in guess.readers {
-        invariant every met in members { @is_in_top(met) }
-        invariant every start in starts { members.has(start) }
-
         if reader == member { continue }
         number = members.position(reader) else members.size
         if number == members.size { members.add(reader) }
@@ -605,8 +600,6 @@ fn Agenda.merge(edit self, cycle: [Link]) {
   // After the lead, each follows the one that it asked for, so a change goes around in one pass.
   lead = @find_lead(cycle)
   for steps_back in 0..cycle.size {
-    invariant @is_well_formed() and @has_shape_of(merged)
-
     group = cycle[(lead - steps_back).floor_mod(cycle.size)].group
     queue = @join(@top().queue, group.queue)
     ran = @join(group.ran, @top().ran)

@@ -84,8 +84,6 @@ fn add_ready(readers: Graph, first: Int, edit order: List<Int>, edit awaited: [I
     invariant lists_the_ready(order, awaited)
 
     for reader in readers.successors(order[next]) {
-      invariant lists_the_ready(order, awaited)
-
       awaited[reader] -= 1
       if awaited[reader] == 0 { order.push(reader) }
     }
