@@ -1,19 +1,22 @@
 # Notes
 
 ## Open questions
-- **Must a line settle if it only does so from exactly its start values?** Here it may fail, since the passes that find a cycle give its end values that no sweep would. Take 2,000 totals whose term is 2 if the last is 0 or 4,000, and else 3 below that and 1 above. One sweep settles it, but here it swings between 2,000 and 6,000. Short lines fail this way as often as long ones. The alternative is to go back to the start values once the order is known. Then either some changes wouldn't count toward the limit, or values that only grow would need a higher one.
+None.
 
 ## Rules that must always hold
 1. I get the same answer, or the same failure, whatever was requested before.
 2. An answer is what my rule gives from the answers that it asks for.
-3. An ordinary attribute is completed at most once at each node.
-4. Nothing is computed unless my request needs it.
+3. An ordinary attribute is completed at most once at each node between two edits.
+4. Nothing is computed unless my request needs it on the tree as it is now. An edit runs no rule.
 5. An undeclared cycle is reported with exactly the nodes and attributes on it, in order.
 6. A circular attribute settles or fails at its limit. I never see a value that was still changing.
-7. No tree is too deep.
-8. A line of totals that a few sweeps settle doesn't fail for being long. Each may combine a few of those before it with a term that depends on the line's end.
+7. No tree is too deep, to evaluate or to edit.
+8. A line of totals that a few sweeps settle doesn't fail for being long. Each may combine a few of those before it with a term that only rises with the line's end, or only falls.
+9. After any edits and requests, I get what a new evaluator would give me, and never see a stale value. That covers all that a rule reads of the tree, even that a sibling or a parent isn't there.
+10. An edit doesn't cost me the answers that don't depend on it.
 
 ## Other rules
+- A line whose term both rises and falls with its end may fail, though sweeps by hand would settle it.
 - Going over the limit is a failure, and gives no value.
 - The limit counts the changes at one slot, and not rounds.
 - An ordinary attribute on a cycle of circular ones is an undeclared cycle.
@@ -27,3 +30,8 @@
 - If a rule catches `Waiting`, its result and its further requests are ignored, and it's run again.
 - A tree may have several roots, and they aren't siblings.
 - There's no limit on the number of slots, so a rule that asks for ever new attributes runs out of memory.
+- A slot that had a value, and is on no cycle before or after, is run again only if something that it read has changed. A value that comes out equal is no change, and a replaced item always is one.
+- A settled cycle is run again only if an input has changed or joined it, and then from its start values, with its whole limit. Its inputs include what was read on values that hadn't settled.
+- The time for an edit and the next request goes by what depends on the edit. Attaching and detaching may also go through the siblings and ancestors.
+- Changing items back and forth doesn't make memory grow.
+- A program that never edits takes at most twice the time and memory that it did before there were edits.
