@@ -56,7 +56,7 @@ pub fn Tree.add(edit self, take item: Item, children: [Node] = []) -> Node {
 
   node = Node(@entries.size)
   @entries.push(Entry { item, parent: none, position: 0, children: [] })
-  for child in children { @attach(node, child) }
+  for position, child in children { @attach(node, position, child) }
   node
 }
 
@@ -65,15 +65,50 @@ pub fn Tree.add_child(edit self, parent: Node, take item: Item) -> Node {
   require @has(parent)
 
   node = @add(item)
-  @attach(parent, node)
+  @attach(parent, @children(parent).size, node)
   node
 }
 
-fn Tree.attach(edit self, parent: Node, child: Node) {
-  if @entries[child].parent is not none { panic("a node can have only one parent") }
+// Gives a node another item.
+pub fn Tree.replace(edit self, node: Node, take item: Item) { @entries[node].item = item }
+
+// Puts a root, with all that's below it, among the children of `parent`. `position` is how many of
+// them come before it.
+pub fn Tree.attach(edit self, parent: Node, position: Int, child: Node) {
+  require 0 <= position <= @children(parent).size
+
+  if @parent(child) is not none { panic("a node can have only one parent") }
+  if @is_at_or_below(parent, child) { panic("a node can't be attached to itself, or below itself") }
   @entries[child].parent = parent
-  @entries[child].position = @entries[parent].children.size
-  @entries[parent].children.push(child)
+  @entries[parent].children.insert(position, child)
+  renumber(edit @entries, parent, position)
+}
+
+// Makes a node a root, with all that's below it. It does nothing to one that's a root already.
+pub fn Tree.detach(edit self, child: Node) {
+  parent = @parent(child) else return
+  position = @position(child)
+  @entries[child].parent = none
+  @entries[child].position = 0
+  @entries[parent].children.remove(position)
+  renumber(edit @entries, parent, position)
+}
+
+// Tells each child of `parent` its position, from `first` on.
+fn renumber<Item>(edit entries: List<Entry<Item>>, parent: Node, first: Int) {
+  for position in first..entries[Int(parent)].children.size {
+    child = Int(entries[Int(parent)].children[position])
+    entries[child].position = position
+  }
+}
+
+fn Tree.is_at_or_below(self, node: Node, top: Node) -> Bool {
+  // Without this, building a deep tree from the root down would take time in n².
+  if @children(top).is_empty() { return node == top }
+
+  var above = node
+  while above != top { above = @parent(above) else return false }
+  true
 }
 
 pub fn Tree.size(self) -> Size { @entries.size }

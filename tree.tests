@@ -32,6 +32,41 @@ test "a node can't be given a second parent" {
   }) fails tasks.StopReport { .. }
 }
 
+// The tree is 0(1, 2(3)), and 4(5) is another root.
+fn two_roots() -> Tree<Text> {
+  var tree = Tree<Text>.new()
+  _ = tree.add("0")
+  for parent in [0, 0, 2] { _ = tree.add_child(Node(parent), "{tree.size()}") }
+  _ = tree.add_child(tree.add("4"), "5")
+  tree
+}
+
+test "a root can be attached at any position, with all that's below it" {
+  var tree = two_roots(), expected: List<Node> = [Node(1), Node(2)]
+  position = each(0..=2)
+  tree.attach(Node(0), position, Node(4))
+  expected.insert(position, Node(4))
+  expect tree.children(Node(0)) == expected and tree.children(Node(4)) == [Node(5)]
+  for place, node in expected {
+    expect tree.parent(node) == Node(0) and tree.position(node) == place
+  }
+}
+
+test "a detached node is a root, and its siblings close the gap" {
+  var tree = two_roots()
+  tree.attach(Node(0), 2, Node(4))
+  for _ in 0..each(1, 2) { tree.detach(Node(2)) }
+  expect tree.parent(Node(2)) is none and tree.position(Node(2)) == 0
+  expect tree.children(Node(2)) == [Node(3)] and tree.children(Node(0)) == [Node(1), Node(4)]
+  expect tree.previous(Node(4)) == Node(1) and tree.position(Node(4)) == 1
+}
+
+test "replacing an item leaves the others alone" {
+  var tree = two_roots()
+  tree.replace(Node(2), "two")
+  expect tree.nodes().map(node => tree.item(node)) == ["0", "1", "two", "3", "4", "5"]
+}
+
 data Outline { title: Text, parts: List<Outline> = [] }
 
 test "a nested structure is unfolded in document order" {

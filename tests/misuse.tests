@@ -59,13 +59,25 @@ test "a rule can't wait without asking, since it would be run forever" {
   expect panics(() => request(root, :waits_for_nothing))
 }
 
-type Call = add | add_child | item | parent | children | position | previous | next
+type Call =
+  | add
+  | add_child
+  | replace
+  | detach
+  | item
+  | parent
+  | children
+  | position
+  | previous
+  | next
 
 fn call_tree(call: Call, node: Node) {
   var tree = lone_root()
   match call {
     :add => _ = tree.add("new", [node])
     :add_child => _ = tree.add_child(node, "new")
+    :replace => tree.replace(node, "new")
+    :detach => tree.detach(node)
     :item => _ = tree.item(node)
     :parent => _ = tree.parent(node)
     :children => _ = tree.children(node)
@@ -79,4 +91,34 @@ test "a tree only takes its own nodes, so a new one can't be its own parent" {
   call = each(Call.all)
   expect not panics(() => call_tree(call, root))
   expect panics(() => call_tree(call, stranger))
+}
+
+// The tree is 0(1(2)), and 3 is another root.
+fn attach(parent: Int, position: Int, child: Int) {
+  var tree = lone_root()
+  _ = tree.add_child(tree.add_child(root, "1"), "2")
+  _ = tree.add("3")
+  tree.attach(Node(parent), position, Node(child))
+}
+
+test "only a root is attached, within the children of a node that isn't at or below it" {
+  expect not panics(() => attach(0, 1, 3)) and not panics(() => attach(3, 0, 0))
+  (parent, position, child) = each(
+    // A foreign node.
+    (4, 0, 3),
+    (0, 0, 4),
+    // A position that's out of range.
+    (0, -1, 3),
+    (0, 2, 3),
+    // A second parent.
+    (3, 0, 1),
+    (0, 0, 1),
+    // A node at or below itself.
+    (3, 0, 3),
+    (0, 0, 0),
+    (1, 0, 0),
+    (2, 0, 0),
+  )
+
+  expect panics(() => attach(parent, position, child))
 }
