@@ -13,10 +13,12 @@ import ./ranked
 import ./slot
 import ./solver { solve }
 import ./tree
+import ./tree_view
 
 pub trait Ranked = ranked.Ranked
 pub type Node = tree.Node
 pub type Tree<Item> = tree.Tree<Item>
+pub type TreeView<Item> = tree_view.TreeView<Item>
 pub type Slot<Attribute: Ranked> = slot.Slot<Attribute>
 pub type Chain<Attribute: Ranked> = slot.Chain<Attribute>
 pub type Problem<Attribute: Ranked> = slot.Problem<Attribute>

@@ -5,6 +5,7 @@ import ./history { Run }
 import ./ranked { Ranked }
 import ./slot { Slot }
 import ./tree { Node, Tree }
+import ./tree_view { TreeView }
 
 // Ends a rule that asked for something that isn't known yet. The rule is run again from its start
 // once that's known. Catching this gains nothing, since the rule's result is then thrown away.
@@ -12,7 +13,7 @@ pub data Waiting {}
 
 // It's unique so that a rule can't ask through a copy, and learn what has been computed so far.
 pub unique type Context<Item, Attribute: Ranked, Value: Copy + Owned + Equal> {
-  pub readonly tree: read Tree<Item>,
+  pub tree: TreeView<Item>,
   pub readonly node: Node,
   answers: read Answers<Attribute, Value>,
   agenda: read Agenda<Attribute, Value>,
@@ -62,7 +63,13 @@ pub fn attempt<Item, Attribute: Ranked, Value: Copy + Owned + Equal>(
   proved require answers.outcome(agenda.current()) is none
 
   slot = agenda.current()
-  var context = Context<Item, Attribute, Value> { tree, node: slot.node, answers, agenda }
+  var context = Context<Item, Attribute, Value> {
+    tree: TreeView.new(tree, false),
+    node: slot.node,
+    answers,
+    agenda,
+  }
+
   value = rule(edit context, slot.attribute) catch _ {
     if context.missing.is_empty() { panic("a rule may fail with Waiting only by asking") }
     return :asked(context.missing, context.guesses_read)
@@ -76,7 +83,7 @@ pub fn attempt<Item, Attribute: Ranked, Value: Copy + Owned + Equal>(
 }
 
 // Returns the item at this node.
-pub fn Context.item(self) -> read Item { @tree.item(@node) }
+pub fn Context.item(edit self) -> read Item { @tree.item(@node) }
 
 // Asks for another attribute of this node.
 pub fn Context.own(edit self, attribute: Attribute) -> read Value fails Waiting {
@@ -100,14 +107,12 @@ pub fn Context.next(edit self, attribute: Attribute) -> read Value? fails Waitin
 
 // Asks for an attribute of one child, counting from 0. To ask all of them, use `children`.
 pub fn Context.child(edit self, position: Int, attribute: Attribute) -> read Value fails Waiting {
-  require 0 <= position < @tree.children(@node).size
-
-  @get(@tree.children(@node)[position], attribute)
+  @get(@tree.child(@node, position), attribute)
 }
 
 // Asks for an attribute of the last child. Returns none at a leaf.
 pub fn Context.last_child(edit self, attribute: Attribute) -> read Value? fails Waiting {
-  @get(try @tree.children(@node).last(), attribute)
+  @get(try @tree.last_child(@node), attribute)
 }
 
 // Asks for an attribute of every child at once, and returns the values in the children's order.
@@ -158,8 +163,7 @@ fn Context.stop_if_waiting(self) fails Waiting {
 }
 
 fn Context.look_up(edit self, take slot: Slot<Attribute>) -> read Value? {
-  require @tree.has(slot.node)
-
+  if not @tree.has(slot.node) { panic("a rule may only ask about a node in the tree") }
   if @answers.value(slot) is some(value) { return value }
   if @agenda.guess(slot) is some((position, value)) {
     @guesses_read.push(position)

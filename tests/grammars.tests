@@ -49,7 +49,7 @@ pub fn formula(grammar: Grammar, cell: Cell) -> read Formula {
 }
 
 pub fn rule(edit at: Context<List<Formula>, Name, Int>, attribute: Name) -> Int {
-  formula(at.tree, Slot { node: at.node, attribute }).evaluate(cells => {
+  at.item()[Int(attribute)].evaluate(cells => {
     if cells is [cell] { [at.get(cell.node, cell.attribute)] } else { at.get_all(cells) }
   })
 }
