@@ -25,6 +25,8 @@ import ./sweep { find_sweep }
 // each node, its value may change `limit` times, and one more change is a failure.
 pub data Circular<Value: Owned> { start: Value, limit: Size }
 
+pub fn all_ordinary<Attribute, Value: Owned>(_attribute: Attribute) -> Circular<Value>? { none }
+
 // A slot's place among the tasks.
 pub type Position = Int
 

@@ -29,6 +29,16 @@ pub fn Answers.value(self, slot: Slot<Attribute>) -> read Value? {
   if @outcomes.get(slot) is some(:value(value)) { value } else { none }
 }
 
+// Returns the value of a slot that has an outcome, or fails with its problem.
+pub fn Answers.solved<Attribute: Ranked, Value: Copy + Owned>(self, slot: Slot<Attribute>) -> Value
+    fails Problem<Attribute> {
+  outcome = @outcome(slot) else panic("solve answers its goal")
+  match outcome {
+    :value(value) => value
+    :problem(problem) => fail problem
+  }
+}
+
 pub fn Answers.record(
   edit self,
   take slot: Slot<Attribute>,
@@ -39,6 +49,11 @@ pub fn Answers.record(
   claim every other, _ in @outcomes { other == old slot or (old @outcomes).has(other) }
 
   _ = @outcomes.put(slot, outcome)
+}
+
+// Removes and returns a slot's outcome, if it has one.
+pub fn Answers.forget(edit self, slot: Slot<Attribute>) -> Outcome<Attribute, Value>? {
+  @outcomes.swap_remove(slot)
 }
 
 // Adds the runs of a request that has ended.

@@ -5,10 +5,12 @@
 
 pub module
 
-import ./agenda
+import ./agenda { all_ordinary }
 import ./answers { Answers }
 import ./context
+import ./editor
 import ./history { is_exact }
+import ./journal { Journal }
 import ./ranked
 import ./slot
 import ./solver { solve }
@@ -27,6 +29,9 @@ pub type Waiting = context.Waiting
 
 pub type Context<Item, Attribute: Ranked, Value: Copy + Owned + Equal> =
   context.Context<Item, Attribute, Value>
+
+pub type Editor<Item, Attribute: Ranked, Value: Copy + Owned + Equal> =
+  editor.Editor<Item, Attribute, Value>
 
 // It owns its tree, so that no answer can go stale.
 pub type Evaluator<Item, Attribute: Ranked, Value: Copy + Owned + Equal> {
@@ -48,8 +53,6 @@ pub fn Evaluator.new(
 ) -> Evaluator<Item, Attribute, Value> {
   Evaluator { tree, rule, circular, answers: Answers.new() }
 }
-
-fn all_ordinary<Attribute, Value: Owned>(_attribute: Attribute) -> Circular<Value>? { none }
 
 // Returns an attribute of a node, after computing whatever it needs that isn't known yet. It fails
 // if that leads to a cycle that's undeclared or doesn't settle. Attributes that don't depend on
@@ -78,12 +81,9 @@ pub fn Evaluator.get(edit self, node: Node, attribute: Attribute) -> Value
   claim if (old self).peek(node, attribute) is not none { succeeds and identical(self, old self) }
 
   goal = Slot<Attribute> { node, attribute }
-  solve(edit @answers, @tree, goal, @rule, @circular)
-  outcome = @answers.outcome(goal) else panic("solve answers its goal")
-  match outcome {
-    :value(value) => value
-    :problem(problem) => fail problem
-  }
+  var no_journal = Journal<Attribute>.new(is_kept: false)
+  solve(edit @answers, edit no_journal, @tree, goal, @rule, @circular)
+  @answers.solved(goal)
 }
 
 // Returns an attribute's value if it has been computed. It computes and copies nothing.

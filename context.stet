@@ -5,7 +5,7 @@ import ./history { Run }
 import ./ranked { Ranked }
 import ./slot { Slot }
 import ./tree { Node, Tree }
-import ./tree_view { TreeView }
+import ./tree_view { Fact, TreeView }
 
 // Ends a rule that asked for something that isn't known yet. The rule is run again from its start
 // once that's known. Catching this gains nothing, since the rule's result is then thrown away.
@@ -19,7 +19,12 @@ pub unique type Context<Item, Attribute: Ranked, Value: Copy + Owned + Equal> {
   agenda: read Agenda<Attribute, Value>,
   missing: List<Slot<Attribute>> = [],
   guesses_read: List<Position> = [],
+  steps: List<Step<Attribute>> = [],
 }
+
+// A rule's read of the tree, or its request for a batch of slots. A run that has to wait has no
+// steps after the batch that it waits for.
+pub type Step<Attribute: Ranked> = fact(Fact) | batch(List<Slot<Attribute>>)
 
 // What came of running a rule once. The positions are those of the guesses that it read.
 pub type Attempt<Attribute: Ranked, Value: Owned> =
@@ -52,34 +57,31 @@ spec fn slots_at<Attribute: Ranked, Value: Copy + Owned + Equal>(
   members.filter_map(member => agenda.slot_at(member))
 }
 
-// Runs the rule once for the agenda's current slot.
+// Runs the rule once for the agenda's current slot. It also returns its steps, if it `is_noting`.
 pub fn attempt<Item, Attribute: Ranked, Value: Copy + Owned + Equal>(
   tree: Tree<Item>,
   answers: Answers<Attribute, Value>,
   agenda: Agenda<Attribute, Value>,
   rule: fn(edit Context<Item, Attribute, Value>, Attribute) -> Value fails Waiting,
-) -> Attempt<Attribute, Value> {
+  is_noting: Bool,
+) -> (Attempt<Attribute, Value>, List<Step<Attribute>>) {
   // A rule is never run for a slot that already has a value or a problem.
   proved require answers.outcome(agenda.current()) is none
 
   slot = agenda.current()
-  var context = Context<Item, Attribute, Value> {
-    tree: TreeView.new(tree, false),
-    node: slot.node,
-    answers,
-    agenda,
-  }
-
+  view = TreeView.new(tree, is_noting)
+  var context = Context<Item, Attribute, Value> { tree: view, node: slot.node, answers, agenda }
   value = rule(edit context, slot.attribute) catch _ {
     if context.missing.is_empty() { panic("a rule may fail with Waiting only by asking") }
-    return :asked(context.missing, context.guesses_read)
+    return (:asked(context.missing, context.guesses_read), context.steps)
   }
 
-  if context.missing.is_empty() {
-    :gave(value, context.guesses_read)
-  } else {
-    :asked(context.missing, context.guesses_read)
+  if not context.missing.is_empty() {
+    return (:asked(context.missing, context.guesses_read), context.steps)
   }
+
+  context.note_facts()
+  (:gave(value, context.guesses_read), context.steps)
 }
 
 // Returns the item at this node.
@@ -127,6 +129,7 @@ pub fn Context.get(edit self, node: Node, attribute: Attribute) -> read Value fa
   claim if not (old @missing).is_empty() { fails and identical(self, old self) }
 
   @stop_if_waiting()
+  if @tree.is_noting { @note_batch([Slot { node, attribute }]) }
   value = @look_up(Slot { node, attribute }) else fail Waiting {}
   value
 }
@@ -144,6 +147,7 @@ pub fn Context.get_all(edit self, slots: [Slot<Attribute>]) -> List<Value> fails
   claim if not (old @missing).is_empty() { fails and identical(self, old self) }
 
   @stop_if_waiting()
+  if @tree.is_noting { @note_batch(slots) }
   var values = List<Value>()
   for done, slot in slots {
     invariant if @missing.is_empty() {
@@ -160,6 +164,15 @@ pub fn Context.get_all(edit self, slots: [Slot<Attribute>]) -> List<Value> fails
 // If a rule catches Waiting and asks for more, it's asking on a guess, so that isn't computed.
 fn Context.stop_if_waiting(self) fails Waiting {
   if not @missing.is_empty() { fail Waiting {} }
+}
+
+fn Context.note_batch(edit self, take slots: List<Slot<Attribute>>) {
+  @note_facts()
+  @steps.push(:batch(slots))
+}
+
+fn Context.note_facts(edit self) {
+  for fact in @tree.take_facts() { @steps.push(:fact(fact)) }
 }
 
 fn Context.look_up(edit self, take slot: Slot<Attribute>) -> read Value? {

@@ -1,8 +1,9 @@
 // Works out one request. It never recurses, so a chain of slots can be of any length.
 import ./agenda { Agenda, Circular, all_are_stuck }
 import ./answers { Answers, follow_after_failure, follow_after_run }
-import ./context { Context, Waiting, attempt }
+import ./context { Attempt, Context, Waiting, attempt }
 import ./history { has_asked, is_circular, is_exact }
+import ./journal { Journal }
 import ./ranked { Ranked }
 import ./slot { Problem, Slot }
 import ./tree { Tree }
@@ -10,6 +11,7 @@ import ./tree { Tree }
 // Records an outcome for `goal`, and for each slot that it needs.
 pub fn solve<Item, Attribute: Ranked, Value: Copy + Owned + Equal>(
   edit answers: Answers<Attribute, Value>,
+  edit journal: Journal<Attribute>,
   tree: Tree<Item>,
   goal: Slot<Attribute>,
   rule: fn(edit Context<Item, Attribute, Value>, Attribute) -> Value fails Waiting,
@@ -28,7 +30,7 @@ pub fn solve<Item, Attribute: Ranked, Value: Copy + Owned + Equal>(
     // This is why the goal has an outcome once the agenda is empty.
     invariant agenda.has(goal) or answers.outcome(goal) is not none
 
-    advance(edit agenda, edit answers, tree, rule, circular) catch problem {
+    advance(edit agenda, edit answers, edit journal, tree, rule, circular) catch problem {
       spec before = answers
       prove agenda.has(goal) or answers.outcome(goal) is not none
       spec stuck = agenda
@@ -68,6 +70,7 @@ spec fn are_in_step<Attribute: Ranked, Value: Copy + Owned + Equal>(
 fn advance<Item, Attribute: Ranked, Value: Copy + Owned + Equal>(
   edit agenda: Agenda<Attribute, Value>,
   edit answers: Answers<Attribute, Value>,
+  edit journal: Journal<Attribute>,
   tree: Tree<Item>,
   rule: fn(edit Context<Item, Attribute, Value>, Attribute) -> Value fails Waiting,
   circular: fn(Attribute) -> Circular<Value>?,
@@ -93,7 +96,7 @@ fn advance<Item, Attribute: Ranked, Value: Copy + Owned + Equal>(
     return
   }
 
-  attempted = attempt(tree, answers, agenda, rule)
+  attempted = attempt_current(edit journal, tree, answers, agenda, rule)
   spec run = attempted.as_run(agenda.current(), answers, agenda)
   spec runs = answers.runs + agenda.runs
   agenda.note(proof_only(run))
@@ -111,4 +114,18 @@ fn advance<Item, Attribute: Ranked, Value: Copy + Owned + Equal>(
   }
 
   proof follow_after_run(old answers, answers, runs, run, circular)
+}
+
+fn attempt_current<Item, Attribute: Ranked, Value: Copy + Owned + Equal>(
+  edit journal: Journal<Attribute>,
+  tree: Tree<Item>,
+  answers: Answers<Attribute, Value>,
+  agenda: Agenda<Attribute, Value>,
+  rule: fn(edit Context<Item, Attribute, Value>, Attribute) -> Value fails Waiting,
+) -> Attempt<Attribute, Value> {
+  proved require answers.outcome(agenda.current()) is none
+
+  (attempted, steps) = attempt(tree, answers, agenda, rule, is_noting: journal.is_kept)
+  if journal.is_kept { journal.record(agenda.current(), steps) }
+  attempted
 }

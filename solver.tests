@@ -7,13 +7,25 @@ import ./tests/lines { Line, Stage, feedback, highest_value, random_line }
 import ./tests/schedules { Part, Schedule, random_schedule }
 import ./tree { Node }
 
+// Solves as an Evaluator does.
+fn solve_plainly<Item, Attribute: Ranked>(
+  edit answers: Answers<Attribute, Int>,
+  tree: Tree<Item>,
+  goal: Slot<Attribute>,
+  rule: fn(edit Context<Item, Attribute, Int>, Attribute) -> Int fails Waiting,
+  circular: fn(Attribute) -> Circular<Int>?,
+) {
+  var no_journal = Journal<Attribute>.new(is_kept: false)
+  solve(edit answers, edit no_journal, tree, goal, rule, circular)
+}
+
 // What the rule did for each cell, over all of its runs.
 data Trace { limit: Size, asked: Set<(Cell, Cell)> = Set(), completions: Map<Cell, Int> = Map() }
 
 // An Evaluator's rule can't keep a count, so this drives the solver with a closure that does.
 fn solve_traced(edit answers: Answers<Name, Int>, grammar: Grammar, goal: Cell, edit trace: Trace) {
   limit = trace.limit
-  solve(
+  solve_plainly(
     edit answers,
     grammar,
     goal,
@@ -101,7 +113,7 @@ fn expect_cost_of_sweeps(line: Line, places: [Int]) {
 
   var answers = Answers<Int, Int>.new(), reads = 0
   for _, goal in slots {
-    solve(
+    solve_plainly(
       edit answers,
       tree,
       goal,
@@ -157,7 +169,7 @@ test "a slot that reads a whole cycle, and stays the same, isn't run again for e
   for _ in 0..each(100, 1_000) { _ = tree.add_child(root, 0) }
 
   var answers = Answers<Check, Int>.new(), runs = 0
-  solve(
+  solve_plainly(
     edit answers,
     tree,
     Slot { node: root, attribute: each<Check>(:round, :errors) },
@@ -180,7 +192,7 @@ fn solve_schedule(schedule: Schedule, first: Slot<Part>, limit: Size) -> (Answer
   tree = schedule.tree()
   var answers = Answers<Part, Int>.new(), completions = 0
   for goal in [first] + totals_of(schedule) {
-    solve(
+    solve_plainly(
       edit answers,
       tree,
       goal,

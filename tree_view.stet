@@ -14,7 +14,11 @@ pub type Fact =
 
 // It has a Tree's calls for reading. While it `is_noting`, each adds what it gave to `facts`. It's
 // unique so that a rule can't read through a copy, whose notes would be lost.
-pub unique type TreeView<Item> { whole: read Tree<Item>, is_noting: Bool, facts: List<Fact> = [] }
+pub unique type TreeView<Item> {
+  whole: read Tree<Item>,
+  pub readonly is_noting: Bool,
+  facts: List<Fact> = [],
+}
 
 internal fn TreeView.new(whole: read Tree<Item>, is_noting: Bool) -> TreeView<Item> {
   TreeView { whole, is_noting }

@@ -16,6 +16,15 @@ pub const value_count = 4
 
 pub type Operation = highest | lowest | sum | flip
 
+pub fn Operation.apply(self, value: Int, other: Int) -> Int {
+  match self {
+    :highest => max(value, other)
+    :lowest => min(value, other)
+    :sum => (value + other) % value_count
+    :flip => value_count - 1 - other
+  }
+}
+
 // Asks for `cells` at once, and combines them with the value so far. It's skipped if that's below
 // `needs`.
 pub data Step { needs: Int, cells: List<Cell>, operation: Operation }
@@ -29,14 +38,7 @@ pub fn Formula.evaluate<E>(self, ask: fn([Cell]) -> List<Int> fails E) -> Int fa
   var value = @initial
   for step in @steps {
     if value < step.needs { continue }
-    for other in ask(step.cells) {
-      value = match step.operation {
-        :highest => max(value, other)
-        :lowest => min(value, other)
-        :sum => (value + other) % value_count
-        :flip => value_count - 1 - other
-      }
-    }
+    for other in ask(step.cells) { value = step.operation.apply(value, other) }
   }
 
   value

@@ -1,0 +1,175 @@
+// What an Editor answers after edits.
+import attributes { Circular, Context, Editor, Evaluator, Node, Problem, Tree }
+import random
+import ./grammars { Name, all_cells, colors_circular }
+import ./pages { pages_per_seed, random_style, rule }
+
+const root = Node(0)
+
+fn with_children<Item: Copy + Owned>(top: Item, children: [Item]) -> Tree<Item> {
+  var tree = Tree<Item>.new()
+  _ = tree.add(top)
+  for item in children { _ = tree.add_child(root, item) }
+  tree
+}
+
+type Count = words | word_offset
+
+fn count(edit at: Context<Text, Count, Int>, attribute: Count) -> Int {
+  match attribute {
+    :words => at.item().words().count() + at.children(:words).sum()
+    :word_offset => {
+      before = at.previous(:word_offset) else return at.parent(:word_offset) else 0
+      before + (at.previous(:words) else 0)
+    }
+  }
+}
+
+test "replacing an item hides the values that depend on it, and no others" {
+  var facts = Editor.new(with_children<Text>("", ["It was a dark night", "The end"]), count)
+  expect facts.get(Node(2), :word_offset) == 5 and facts.get(root, :words) == 7
+
+  facts.replace(Node(1), "It rained")
+  expect facts.peek(Node(2), :word_offset) is none and facts.peek(root, :words) is none
+  expect facts.peek(Node(2), :words) == 2 and facts.peek(Node(1), :word_offset) == 0
+  expect facts.get(Node(2), :word_offset) == 2 and facts.get(root, :words) == 4
+}
+
+fn counts(edit facts: Editor<Text, Count, Int>) -> List<Int> {
+  [facts.get(Node(3), :word_offset), facts.get(Node(1), :word_offset), facts.get(root, :words)]
+}
+
+test "nodes can be added, attached and detached" {
+  var facts = Editor.new(with_children<Text>("", ["a", "b b", "c c c"]), count)
+  expect counts(edit facts) == [3, 0, 6]
+  expect facts.add("x x x x") == Node(4)
+  facts.attach(root, 1, Node(4))
+  expect counts(edit facts) == [7, 0, 10]
+  facts.detach(Node(1))
+  expect counts(edit facts) == [6, 0, 9]
+  facts.attach(Node(2), 0, Node(1))
+  expect counts(edit facts) == [7, 4, 10]
+}
+
+type End = first | last
+
+fn end(edit at: Context<Text, End, Int>, attribute: End) -> Int {
+  if at.node != root { return Int(at.node) }
+  if attribute == :first { at.child(0, :first) } else { at.last_child(:last) else 0 }
+}
+
+test "a rule that asks one child doesn't depend on the others, or on an item that it didn't read" {
+  var facts = Editor.new(with_children<Text>("", ["a", "b", "c"]), end)
+  expect facts.get(root, :first) == 1 and facts.get(root, :last) == 3
+  facts.detach(Node(2))
+  facts.replace(root, "root")
+  expect facts.peek(root, :first) == 1 and facts.peek(root, :last) == 3
+
+  facts.attach(root, 0, Node(2))
+  expect facts.peek(root, :last) == 3 and facts.get(root, :first) == 2
+  facts.detach(Node(2))
+  expect facts.get(root, :first) == 1
+  facts.attach(root, 2, Node(2))
+  expect facts.peek(root, :first) == 1 and facts.get(root, :last) == 2
+}
+
+type Constant = value
+
+// An item is "a = 1" or "a = b + 1".
+fn constant(edit at: Context<Text, Constant, Int>, _attribute: Constant) -> Int {
+  parts = at.item().words().list()
+  number = parts[parts.size - 1].to_int() else panic("a definition ends with a number")
+  [_, _, used, _, _] = parts else return number
+  for child in at.tree.children(root) {
+    if at.tree.item(child).words().first() == used { return number + at.get(child, :value) }
+  }
+
+  number
+}
+
+test "a rule depends on the items that it searched, and an edit can make a cycle or mend one" {
+  var facts = Editor.new(with_children<Text>("", ["a = b + 1", "b = 2"]), constant)
+  expect facts.get(Node(1), :value) == 3
+  facts.replace(Node(2), "b = a + 1")
+  expect facts.get(Node(1), :value) fails problem
+    and "{problem}" == "undeclared cycle: value at node 1 -> value at node 2 -> value at node 1"
+
+  facts.replace(Node(2), "b = 5")
+  expect facts.get(Node(1), :value) == 6
+  facts.replace(Node(2), "c = 5")
+  expect facts.get(Node(1), :value) == 1
+  facts.attach(root, 2, facts.add("b = 9"))
+  expect facts.get(Node(1), :value) == 10
+}
+
+type Choice = flag | share | pick
+
+fn choice(edit at: Context<Int, Choice, Int>, attribute: Choice) -> Int {
+  match attribute {
+    :flag => at.item()
+    :share => 100 / at.item()
+    :pick => if at.own(:flag) == 0 { 0 } else { at.own(:share) }
+  }
+}
+
+test "a slot that's no longer asked for isn't computed" {
+  var facts = Editor.new(with_children(5, []), choice)
+  expect facts.get(root, :pick) == 20
+  facts.replace(root, 0)
+  expect facts.get(root, :pick) == 0
+  facts.replace(root, 4)
+  expect facts.get(root, :pick) == 25
+}
+
+type Ring = reach
+
+fn reach(edit at: Context<Int, Ring, Int>, _attribute: Ring) -> Int {
+  max(at.item(), at.previous(:reach) else at.get(Node(3), :reach))
+}
+
+fn from_zero(_attribute: Ring) -> Circular<Int>? { Circular { start: 0, limit: 3 } }
+
+test "a cycle begins again from its start values, with its whole limit" {
+  var facts = Editor.new(with_children(0, [1, 9, 2]), reach, from_zero)
+  for _ in 0..100 {
+    for highest in [9, 3] {
+      facts.replace(Node(2), highest)
+      expect [1, 2, 3].all(number => facts.get(Node(number), :reach) == highest)
+    }
+  }
+}
+
+type Outcome = value(Int) | problem(Problem<Name>)
+
+fn outcome_of(request: fn() -> Int fails Problem<Name>) -> Outcome {
+  :value(request() catch problem { return :problem(problem) })
+}
+
+test "after any edits and requests, an Editor gives and shows what a new Evaluator would" (
+  seed: u32,
+) {
+  set_time_limit(120s)
+  var rng = random.new(seed)
+  for _ in 0..pages_per_seed {
+    style = random_style(edit rng)
+    limit = rng.below(8)
+    var facts = Editor.new(style.tree(edit rng), rule, colors_circular(_, 1, limit))
+    for _ in 0..20 {
+      var fresh = Evaluator.new(facts.tree, rule, colors_circular(_, 1, limit))
+      var cells = all_cells(facts.tree.size())
+      rng.shuffle(edit cells)
+
+      // The rest are only looked at, so that some go unrequested through several edits.
+      request_count = rng.below(cells.size + 1)
+      for turn, cell in cells {
+        expected = outcome_of(() => fresh.get(cell.node, cell.attribute))
+        if facts.peek(cell.node, cell.attribute) is some(shown) { expect expected == :value(shown) }
+        if turn < request_count {
+          expect outcome_of(() => facts.get(cell.node, cell.attribute)) == expected
+        }
+      }
+
+      for _ in 0..1 + rng.below(2) { style.change(edit rng, facts.tree).apply(edit facts) }
+    }
+  }
+}
