@@ -110,6 +110,12 @@ pub fn Agenda.new(take goal: Slot<Attribute>) -> Agenda<Attribute, Value> {
 
 pub fn Agenda.is_empty(self) -> Bool { @tasks.is_empty() }
 
+// Returns how many slots are unfinished.
+pub fn Agenda.size(self) -> Size { @tasks.size }
+
+// Returns the current slot's position.
+pub fn Agenda.head(self) -> Position { @top().unsettled_queue().head }
+
 // Returns the slot to work on.
 pub fn Agenda.current(self) -> read Slot<Attribute> { @tasks.key_at(@head()) }
 
@@ -316,8 +322,6 @@ fn Agenda.pop_task(edit self) -> (Slot<Attribute>, Task<Attribute, Value>) {
 }
 
 fn Agenda.top(self) -> edit Group { @groups[@groups.size - 1] }
-
-fn Agenda.head(self) -> Position { @top().unsettled_queue().head }
 
 fn Group.unsettled_queue(self) -> Sequence {
   @queue else panic("a group is removed when it settles")

@@ -81,7 +81,7 @@ pub fn Evaluator.get(edit self, node: Node, attribute: Attribute) -> Value
   claim if (old self).peek(node, attribute) is not none { succeeds and identical(self, old self) }
 
   goal = Slot<Attribute> { node, attribute }
-  var no_journal = Journal<Attribute>.new(is_kept: false)
+  var no_journal = Journal<Attribute, Value>.new(is_kept: false)
   solve(edit @answers, edit no_journal, @tree, goal, @rule, @circular)
   @answers.solved(goal)
 }

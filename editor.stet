@@ -18,7 +18,7 @@ pub type Editor<Item, Attribute: Ranked, Value: Copy + Owned + Equal> {
   rule: fn(edit Context<Item, Attribute, Value>, Attribute) -> Value fails Waiting,
   circular: fn(Attribute) -> Circular<Value>?,
   answers: Answers<Attribute, Value>,
-  journal: Journal<Attribute>,
+  journal: Journal<Attribute, Value>,
 }
 
 // Takes the same arguments as `Evaluator.new`, and computes nothing yet.

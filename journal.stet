@@ -1,85 +1,100 @@
 // What each slot's rule has read, so that an edit can find the answers that depend on it.
+//
+// An edit puts those answers in doubt, and takes them out of the Answers. So a request works them
+// out as a new evaluator would, except that it may recall a run and not make it (recall.stet).
+part recall
+
+import ./agenda { Agenda, Position }
 import ./answers { Answers }
-import ./context { Step }
+import ./context { Attempt, Step }
 import ./ranked { Ranked }
 import ./slot { Slot }
 import ./tree_view { Fact }
 
 // A slot's position among the entries, which never changes.
-type Id = Int
+type Id = Size
 
-// A fact's position among the facts, or a slot.
-type Source = fact(Int) | slot(Id)
+// Stands for one value of a slot, so that a reader needn't keep a copy. None is used twice.
+type Stamp = Size
 
-// `place` is where it's listed among its source's readers. It has none once that source is in
-// doubt.
-type Read { source: Source, place: Size? = none }
+// A fact's position among the facts, or a slot and the value that it had.
+type Source = fact(Size) | slot(Id, Stamp)
+
+// `batch_end` is the index after the last read that was asked for along with this one. `place` is
+// where it's listed among its source's readers. It isn't listed while it's in doubt.
+type Read { source: Source, batch_end: Size, place: Size? = none }
 
 // One of a slot's reads, by its index.
 type Reader { slot: Id, index: Size }
 
-// `reads` has those of every run that led to the slot's outcome, even one on unsettled values.
-type Entry { reads: List<Read> = [], readers: List<Reader> = [] }
-
-// Only an Editor's `is_kept`. Any other stays empty.
-pub type Journal<Attribute: Ranked> {
-  pub readonly is_kept: Bool,
-  entries: Map<Slot<Attribute>, Entry>,
-  facts: Map<Fact, List<Reader>>,
+// `reads` has those of every run that led to the slot's outcome, even one on unsettled values, and
+// `doubts` has the indexes of those in doubt. `stamp` is for its last final value. That's in the
+// Answers, or in `earlier` while it's in doubt.
+type Entry<Value: Owned> {
+  stamp: Stamp,
+  earlier: Value? = none,
+  reads: List<Read> = [],
+  doubts: List<Size> = [],
+  readers: List<Reader> = [],
+  can_recall: Bool = false,
 }
 
-pub fn Journal.new(is_kept: Bool) -> Journal<Attribute> {
+// Only an Editor's `is_kept`. Any other stays empty. During a request, `progress` has one for each
+// of the agenda's tasks, at the same position.
+pub type Journal<Attribute: Ranked, Value: Copy + Owned + Equal> {
+  pub readonly is_kept: Bool,
+  entries: Map<Slot<Attribute>, Entry<Value>>,
+  facts: Map<Fact, List<Reader>>,
+  progress: List<Progress> = [],
+  last_stamp: Stamp = 0,
+}
+
+pub fn Journal.new(is_kept: Bool) -> Journal<Attribute, Value> {
   Journal { is_kept, entries: Map(), facts: Map() }
 }
 
-// Takes each outcome that depends on the `changed` facts out of `answers`.
-pub fn Journal.doubt<Attribute: Ranked, Value: Owned>(
-  edit self,
-  changed: [Fact],
-  edit answers: Answers<Attribute, Value>,
-) {
-  var unvisited = List<Reader>(), doubted = List<Id>()
+// Takes each outcome that depends on the `changed` facts out of `answers`. It never goes through a
+// read that's in doubt already, so answers that nobody requests again cost later edits nothing.
+pub fn Journal.doubt(edit self, changed: [Fact], edit answers: Answers<Attribute, Value>) {
+  var unvisited = List<Reader>()
   for fact in changed {
     if edit @facts.get(fact) is some(readers) { unvisited.append(readers.take()) }
   }
 
   while unvisited.pop() is some(reader) {
-    @entry(reader.slot).reads[reader.index].place = none
-    if answers.forget(@entries.key_at(reader.slot)) is none { continue }
-    doubted.push(reader.slot)
-    unvisited.append(@entry(reader.slot).readers.take())
-  }
-
-  for id in doubted { @keep_reads(id, 0) }
-}
-
-// Adds what a run of the slot's rule has read.
-pub fn Journal.record(edit self, slot: Slot<Attribute>, steps: [Step<Attribute>]) {
-  id = @id_of(slot)
-  for step in steps {
-    match step {
-      :fact(fact) => @add_read(id, :fact(@facts.position_or_insert(fact, [])))
-      :batch(batch) => for wanted in batch { @add_read(id, :slot(@id_of(wanted))) }
-    }
+    outcome = answers.forget(@entries.key_at(reader.slot))
+    edit entry = @entry(reader.slot)
+    entry.reads[reader.index].place = none
+    entry.doubts.push(reader.index)
+    if outcome is not none { unvisited.append(entry.readers.take()) }
+    if take outcome is some(:value(value)) { entry.earlier = value }
   }
 }
 
 fn Journal.id_of(edit self, slot: Slot<Attribute>) -> Id {
-  @entries.position_or_insert(slot, Entry {})
+  @entries.position(slot) else @entries.position_or_insert(slot, Entry { stamp: @new_stamp() })
 }
 
-fn Journal.entry(self, id: Id) -> edit Entry { @entries.value_at(id) }
+fn Journal.new_stamp(edit self) -> Stamp {
+  @last_stamp += 1
+  @last_stamp
+}
+
+fn Journal.entry(self, id: Id) -> edit Entry<Value> { @entries.value_at(id) }
 
 fn Journal.readers_of(self, source: Source) -> edit List<Reader> {
   match source {
     :fact(position) => @facts.value_at(position)
-    :slot(id) => @entries.value_at(id).readers
+    :slot(id, _) => @entries.value_at(id).readers
   }
 }
 
-fn Journal.add_read(edit self, id: Id, source: Source) {
-  @entry(id).reads.push(Read { source })
-  @list(Reader { slot: id, index: @entry(id).reads.size - 1 })
+fn Journal.add_batch(edit self, id: Id, sources: [Source]) {
+  batch_end = @entry(id).reads.size + sources.size
+  for source in sources {
+    @entry(id).reads.push(Read { source, batch_end })
+    @list(Reader { slot: id, index: @entry(id).reads.size - 1 })
+  }
 }
 
 // Lists a read among its source's readers.
@@ -89,8 +104,13 @@ fn Journal.list(edit self, reader: Reader) {
   @readers_of(source).push(reader)
 }
 
-// Removes all but the first `count` of a slot's reads.
+// Removes all but the first `count` of a slot's reads, which have to hold on the tree as it is now.
+// So those are no longer in doubt.
 fn Journal.keep_reads(edit self, id: Id, count: Size) {
+  for index in @entry(id).doubts.take() {
+    if index < count { @list(Reader { slot: id, index }) }
+  }
+
   while @entry(id).reads.size > count and @entry(id).reads.pop() is some(removed) {
     place = removed.place else continue
     @readers_of(removed.source).swap_remove(place)

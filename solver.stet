@@ -11,7 +11,7 @@ import ./tree { Tree }
 // Records an outcome for `goal`, and for each slot that it needs.
 pub fn solve<Item, Attribute: Ranked, Value: Copy + Owned + Equal>(
   edit answers: Answers<Attribute, Value>,
-  edit journal: Journal<Attribute>,
+  edit journal: Journal<Attribute, Value>,
   tree: Tree<Item>,
   goal: Slot<Attribute>,
   rule: fn(edit Context<Item, Attribute, Value>, Attribute) -> Value fails Waiting,
@@ -30,6 +30,7 @@ pub fn solve<Item, Attribute: Ranked, Value: Copy + Owned + Equal>(
     // This is why the goal has an outcome once the agenda is empty.
     invariant agenda.has(goal) or answers.outcome(goal) is not none
 
+    journal.follow(answers, agenda)
     advance(edit agenda, edit answers, edit journal, tree, rule, circular) catch problem {
       spec before = answers
       prove agenda.has(goal) or answers.outcome(goal) is not none
@@ -51,6 +52,7 @@ pub fn solve<Item, Attribute: Ranked, Value: Copy + Owned + Equal>(
     }
   }
 
+  journal.follow(answers, agenda)
   answers.remember(agenda.runs)
 }
 
@@ -70,7 +72,7 @@ spec fn are_in_step<Attribute: Ranked, Value: Copy + Owned + Equal>(
 fn advance<Item, Attribute: Ranked, Value: Copy + Owned + Equal>(
   edit agenda: Agenda<Attribute, Value>,
   edit answers: Answers<Attribute, Value>,
-  edit journal: Journal<Attribute>,
+  edit journal: Journal<Attribute, Value>,
   tree: Tree<Item>,
   rule: fn(edit Context<Item, Attribute, Value>, Attribute) -> Value fails Waiting,
   circular: fn(Attribute) -> Circular<Value>?,
@@ -116,8 +118,9 @@ fn advance<Item, Attribute: Ranked, Value: Copy + Owned + Equal>(
   proof follow_after_run(old answers, answers, runs, run, circular)
 }
 
+// Runs the rule for the current slot, unless the journal can tell what it would do.
 fn attempt_current<Item, Attribute: Ranked, Value: Copy + Owned + Equal>(
-  edit journal: Journal<Attribute>,
+  edit journal: Journal<Attribute, Value>,
   tree: Tree<Item>,
   answers: Answers<Attribute, Value>,
   agenda: Agenda<Attribute, Value>,
@@ -125,7 +128,8 @@ fn attempt_current<Item, Attribute: Ranked, Value: Copy + Owned + Equal>(
 ) -> Attempt<Attribute, Value> {
   proved require answers.outcome(agenda.current()) is none
 
+  if journal.is_kept and journal.recall(answers, agenda) is some(recalled) { return recalled }
   (attempted, steps) = attempt(tree, answers, agenda, rule, is_noting: journal.is_kept)
-  if journal.is_kept { journal.record(agenda.current(), steps) }
+  if journal.is_kept { journal.record(steps, attempted, agenda) }
   attempted
 }

@@ -15,7 +15,7 @@ fn solve_plainly<Item, Attribute: Ranked>(
   rule: fn(edit Context<Item, Attribute, Int>, Attribute) -> Int fails Waiting,
   circular: fn(Attribute) -> Circular<Int>?,
 ) {
-  var no_journal = Journal<Attribute>.new(is_kept: false)
+  var no_journal = Journal<Attribute, Int>.new(is_kept: false)
   solve(edit answers, edit no_journal, tree, goal, rule, circular)
 }
 

@@ -6,16 +6,16 @@ import ./pages { pages_per_seed, random_style, rule }
 
 const root = Node(0)
 
-fn with_children<Item: Copy + Owned>(top: Item, children: [Item]) -> Tree<Item> {
+pub fn with_children<Item: Copy + Owned>(top: Item, children: [Item]) -> Tree<Item> {
   var tree = Tree<Item>.new()
   _ = tree.add(top)
   for item in children { _ = tree.add_child(root, item) }
   tree
 }
 
-type Count = words | word_offset
+pub type Count = words | word_offset
 
-fn count(edit at: Context<Text, Count, Int>, attribute: Count) -> Int {
+pub fn count(edit at: Context<Text, Count, Int>, attribute: Count) -> Int {
   match attribute {
     :words => at.item().words().count() + at.children(:words).sum()
     :word_offset => {

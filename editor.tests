@@ -1,0 +1,145 @@
+// Which runs an Editor makes.
+import random
+import ./tests/edits { Count, count, with_children }
+import ./tests/grammars { Cell, Name, all_cells, colors_circular }
+import ./tests/pages { Action, Page, evaluate, pages_per_seed, random_style, rule }
+import ./tests/traces { Trace }
+
+const root = Node(0)
+
+// A stored rule can't keep a count, so this drives the solver with a closure that does. It returns
+// the slots whose rule was run.
+fn Editor.runs_for(edit self, node: Node, attribute: Attribute) -> Set<Slot<Attribute>> {
+  var ran = Set<Slot<Attribute>>()
+  solve(edit @answers, edit @journal, @tree, Slot { node, attribute }, (edit at, wanted) => {
+    ran.add(Slot { node: at.node, attribute: wanted })
+    @rule(edit at, wanted)
+  }, @circular)
+
+  ran
+}
+
+fn request_all(edit facts: Editor<Text, Count, Int>) -> List<Slot<Count>> {
+  facts.tree.nodes().flat_map(node => {
+    Count.all.flat_map(attribute => facts.runs_for(node, attribute).keys())
+  })
+}
+
+test "a value that comes out equal is no change for its readers" {
+  var facts = Editor.new(with_children<Text>("", List.filled<Text>(1_000, "a b")), count)
+  expect request_all(edit facts).size == 2 * 1_001
+  facts.replace(Node(500), "c d")
+  expect request_all(edit facts) == [Slot { node: Node(500), attribute: Count.words }]
+
+  facts.replace(Node(500), "c")
+  recounted = request_all(edit facts).filter(slot => slot.attribute == :words)
+  expect Set.of(recounted.map(slot => slot.node)) == Set.of([root, Node(500)])
+  expect facts.peek(Node(1_000), :word_offset) == 1_997 and facts.peek(root, :words) == 1_999
+}
+
+type Gauge = measured | undefined | doubled
+
+fn gauge(edit at: Context<Int, Gauge, F64>, attribute: Gauge) -> F64 {
+  match attribute {
+    :measured => F64(at.item())
+    :undefined => at.own(:measured) + 0.0 / 0.0
+    :doubled => 2.0 * at.own(:undefined)
+  }
+}
+
+test "a NaN that isn't run again hasn't changed, though it isn't equal to itself" {
+  var facts = Editor.new(with_children(1, []), gauge)
+  expect facts.runs_for(root, :doubled).size == 3
+  facts.replace(root, 1)
+  expect facts.runs_for(root, :doubled).map(slot => slot.attribute) == [:measured]
+  expect facts.get(root, :doubled).is_nan()
+}
+
+type Facts = Editor<Page, Name, Int>
+
+// Requests a cell, and adds what its runs did to `trace`.
+fn request(edit facts: Facts, goal: Cell, edit trace: Trace) {
+  solve(edit facts.answers, edit facts.journal, facts.tree, goal, (edit at, attribute) => {
+    cell = Cell { node: at.node, attribute }
+    trace.start(cell)
+    value = evaluate(edit at, attribute, action => trace.note(cell, action, facts.tree))
+    trace.completions.increment(cell)
+    value
+  }, facts.circular)
+
+  trace.values[goal] = facts.peek(goal.node, goal.attribute)
+}
+
+// Returns what's run for `goals` with nothing to recall.
+fn trace_afresh(facts: Facts, goals: [Cell]) -> Trace {
+  var fresh = Editor.new(facts.tree, facts.rule, facts.circular), trace = Trace {}
+  for goal in goals { request(edit fresh, goal, edit trace) }
+  trace
+}
+
+fn some_cells(facts: Facts, edit rng: random.Rng) -> List<Cell> {
+  var cells = all_cells(facts.tree.size())
+  rng.shuffle(edit cells)
+  cells.truncate(rng.below(cells.size + 1))
+  cells
+}
+
+test "a request only runs what a new evaluator would, and completes an ordinary slot once" (
+  seed: u32,
+) {
+  set_time_limit(120s)
+  var rng = random.new(seed)
+  for _ in 0..pages_per_seed {
+    style = random_style(edit rng)
+    var facts = Editor.new(style.tree(edit rng), rule, colors_circular(_, 1, rng.below(8)))
+    for _ in 0..10 {
+      var completed = List<Cell>()
+      for goal in some_cells(facts, edit rng).first_items(4) {
+        var trace = Trace {}
+        request(edit facts, goal, edit trace)
+        expect trace_afresh(facts, [goal]).ran().has_all(trace.ran())
+        for cell, times in trace.completions { completed.grow_by(times, cell) }
+      }
+
+      completed.retain(cell => cell.attribute == :plain)
+      expect Set.of(completed).size == completed.size
+      style.change(edit rng, facts.tree).apply(edit facts)
+    }
+  }
+}
+
+test "an edit hides only what depends on it, and a slot is run again only for a change" (
+  seed: u32,
+) {
+  set_time_limit(120s)
+  var rng = random.new(seed)
+  for _ in 0..pages_per_seed {
+    style = random_style(edit rng)
+    var facts = Editor.new(style.tree(edit rng), rule, colors_circular(_, 1, 2 + rng.below(8)))
+    for _ in 0..10 {
+      cells = all_cells(facts.tree.size())
+      var ignored = Trace {}
+      for goal in cells { request(edit facts, goal, edit ignored) }
+
+      before = trace_afresh(facts, cells)
+      change = style.change(edit rng, facts.tree)
+      change.apply(edit facts)
+      edited = before.edited_by(change, facts.tree)
+      for cell in cells {
+        is_in_doubt = before.reached_from(cell).has_any(edited)
+        expect is_in_doubt or facts.peek(cell.node, cell.attribute) == before.values[cell]
+      }
+
+      after = trace_afresh(facts, all_cells(facts.tree.size()))
+      var trace = Trace {}
+      for goal in some_cells(facts, edit rng) { request(edit facts, goal, edit trace) }
+      for cell in trace.ran() {
+        if before.values.get(cell) is not some(some(_)) { continue }
+        expect before.is_on_cycle(cell)
+          or after.is_on_cycle(cell)
+          or edited.has(cell)
+          or before.asked[cell].any(input => before.values[input] != after.values[input])
+      }
+    }
+  }
+}

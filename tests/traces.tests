@@ -1,0 +1,87 @@
+// What a page's rule has read and asked for, worked out from the plain tree and not by the package.
+import attributes { Node, Slot, Tree }
+import ./grammars { Cell }
+import ./pages { Action, Change, Page, Way, listed, numbers }
+
+// `seen` has what each of a cell's actions learned from the tree, over all of its runs. `values`
+// has those of the cells that were requested, with none for a failure.
+pub data Trace {
+  asked: Map<Cell, Set<Cell>> = Map(),
+  seen: List<(Cell, Action, List<Int>)> = [],
+  completions: Map<Cell, Int> = Map(),
+  values: Map<Cell, Int?> = Map(),
+}
+
+pub fn Trace.start(edit self, cell: Cell) { _ = @asked.get_or_insert(cell, Set()) }
+
+pub fn Trace.note(edit self, cell: Cell, action: Action, tree: Tree<Page>) {
+  @asked[cell].extend(cells_of(action, tree, cell.node))
+  @seen.push((cell, action, sight_of(action, tree, cell.node)))
+}
+
+pub fn Trace.ran(self) -> Set<Cell> { Set.of(@asked.keys()) }
+
+// Returns the cells that read something that `change` has changed. Every page reads its own item.
+pub fn Trace.edited_by(self, change: Change, tree: Tree<Page>) -> Set<Cell> {
+  replaced: Node? = if change is :replace(node, _) { node } else { none }
+  var edited = Set.of(@asked.keys().filter(cell => cell.node == replaced))
+  for (cell, action, sight) in @seen {
+    is_of_item = action is :look(:item, node) and node == replaced
+    if is_of_item or sight != sight_of(action, tree, cell.node) { edited.add(cell) }
+  }
+
+  edited
+}
+
+// Returns `cell` and all that it leads to.
+pub fn Trace.reached_from(self, cell: Cell) -> Set<Cell> {
+  var reached = Set.of([cell]), unvisited: List<Cell> = [cell]
+  while unvisited.pop() is some(next) {
+    for other in @asked[next] {
+      if reached.add(other) { unvisited.push(other) }
+    }
+  }
+
+  reached
+}
+
+pub fn Trace.is_on_cycle(self, cell: Cell) -> Bool {
+  @asked[cell].any(other => @reached_from(other).has(cell))
+}
+
+fn cells_of(action: Action, tree: Tree<Page>, node: Node) -> List<Cell> {
+  match action {
+    :follow(way, attribute) =>
+      nodes_of(way, tree, node).map(other => Slot { node: other, attribute })
+    :ask(cells) => cells.filter(cell => tree.has(cell.node))
+    :look(_, _) => []
+  }
+}
+
+fn nodes_of(way: Way, tree: Tree<Page>, node: Node) -> List<Node> {
+  match way {
+    :own => [node]
+    :parent => listed(tree.parent(node))
+    :previous => listed(tree.previous(node))
+    :next => listed(tree.next(node))
+    :first_child => tree.children(node).first_items(1)
+    :last_child => tree.children(node).last_items(1)
+    :children => tree.children(node)
+  }
+}
+
+// Returns all that an action learns from the tree, apart from items.
+fn sight_of(action: Action, tree: Tree<Page>, node: Node) -> List<Int> {
+  match action {
+    :follow(:first_child, _) => numbers(tree.children(node))
+    :follow(_, _) | :ask(_) => numbers(cells_of(action, tree, node).map(cell => cell.node))
+    :look(_, other) if not tree.has(other) => [-1]
+    :look(:item, _) => []
+    :look(:parent, other) => numbers(listed(tree.parent(other)))
+    :look(:children, other) => numbers(tree.children(other))
+    :look(:position, other) => [tree.position(other)]
+    :look(:previous, other) => numbers(listed(tree.previous(other)))
+    :look(:next, other) => numbers(listed(tree.next(other)))
+    :look(:size | :nodes, _) => [tree.size()]
+  }
+}
