@@ -1,6 +1,6 @@
 // Which runs an Editor makes.
 import random
-import ./tests/edits { Count, count, with_children }
+import ./tests/edits { Count, count, from_zero, reach, with_children }
 import ./tests/grammars { Cell, Name, all_cells, colors_circular }
 import ./tests/pages { Action, Page, evaluate, pages_per_seed, random_style, rule }
 import ./tests/traces { Trace }
@@ -53,6 +53,38 @@ test "a NaN that isn't run again hasn't changed, though it isn't equal to itself
   facts.replace(root, 1)
   expect facts.runs_for(root, :doubled).map(slot => slot.attribute) == [:measured]
   expect facts.get(root, :doubled).is_nan()
+}
+
+test "a cycle isn't run again for an edit that it doesn't depend on" {
+  var facts = Editor.new(with_children(0, [1, 9, 2]), reach, from_zero)
+  expect facts.runs_for(Node(1), :reach).size == 3
+  other = facts.add(5)
+  facts.replace(other, 6)
+  for node in [Node(1), Node(2), Node(3)] {
+    expect facts.runs_for(node, :reach).is_empty() and facts.get(node, :reach) == 9
+  }
+}
+
+type Climb = first_step | height
+
+// `height` only asks for `first_step` while it has its start value.
+fn climb(edit at: Context<Int, Climb, Int>, attribute: Climb) -> Int {
+  match attribute {
+    :first_step => at.item() % 10
+    :height => if at.own(:height) == 0 { at.own(:first_step) } else { at.own(:height) }
+  }
+}
+
+fn from_the_ground(_attribute: Climb) -> Circular<Int>? { Circular { start: 0, limit: 1 } }
+
+test "a cycle is run again only if an input comes out different, even one that a start read" {
+  var facts = Editor.new(with_children(1, []), climb, from_the_ground)
+  expect facts.get(root, :height) == 1
+  facts.replace(root, 11)
+  expect facts.runs_for(root, :height).map(slot => slot.attribute) == [:first_step]
+  expect facts.get(root, :height) == 1
+  facts.replace(root, 2)
+  expect facts.peek(root, :height) is none and facts.get(root, :height) == 2
 }
 
 type Facts = Editor<Page, Name, Int>
@@ -108,7 +140,7 @@ test "a request only runs what a new evaluator would, and completes an ordinary 
   }
 }
 
-test "an edit hides only what depends on it, and a slot is run again only for a change" (
+test "an edit hides only what depends on it, and a slot or a cycle is run again only for a change" (
   seed: u32,
 ) {
   set_time_limit(120s)
@@ -135,10 +167,11 @@ test "an edit hides only what depends on it, and a slot is run again only for a 
       for goal in some_cells(facts, edit rng) { request(edit facts, goal, edit trace) }
       for cell in trace.ran() {
         if before.values.get(cell) is not some(some(_)) { continue }
-        expect before.is_on_cycle(cell)
-          or after.is_on_cycle(cell)
-          or edited.has(cell)
-          or before.asked[cell].any(input => before.values[input] != after.values[input])
+        knot = before.knot_of(cell)
+        inputs = knot.keys().flat_map(member => before.asked[member].difference(knot).keys())
+        expect knot.has_any(edited)
+          or inputs.any(input => before.values[input] != after.values[input])
+          or inputs.any(input => after.knot_of(cell).has(input))
       }
     }
   }

@@ -14,8 +14,12 @@ import ./tree_view { Fact }
 // A slot's position among the entries, which never changes.
 type Id = Size
 
-// Stands for one value of a slot, so that a reader needn't keep a copy. None is used twice.
+// Stands for one value of a slot, so that a reader needn't keep a copy. A guess never has the same
+// one as a final value.
 type Stamp = Size
+
+// Stands for the value that a circular slot starts from.
+const start_stamp = 0
 
 // A fact's position among the facts, or a slot and the value that it had.
 type Source = fact(Size) | slot(Id, Stamp)
@@ -27,16 +31,24 @@ type Read { source: Source, batch_end: Size, place: Size? = none }
 // One of a slot's reads, by its index.
 type Reader { slot: Id, index: Size }
 
+type Ending<Value: Owned> =
+  | waited
+  | guessed(Value, Stamp)  // It was on a cycle.
+  | answered               // It gave the slot's final value, which needn't be kept twice.
+
+// One run of a slot's rule. Its reads follow those of the run before, up to `end`.
+type Run<Value: Owned> { end: Size, ending: Ending<Value> }
+
 // `reads` has those of every run that led to the slot's outcome, even one on unsettled values, and
 // `doubts` has the indexes of those in doubt. `stamp` is for its last final value. That's in the
 // Answers, or in `earlier` while it's in doubt.
 type Entry<Value: Owned> {
   stamp: Stamp,
   earlier: Value? = none,
+  runs: List<Run<Value>> = [],
   reads: List<Read> = [],
   doubts: List<Size> = [],
   readers: List<Reader> = [],
-  can_recall: Bool = false,
 }
 
 // Only an Editor's `is_kept`. Any other stays empty. During a request, `progress` has one for each
@@ -46,7 +58,7 @@ pub type Journal<Attribute: Ranked, Value: Copy + Owned + Equal> {
   entries: Map<Slot<Attribute>, Entry<Value>>,
   facts: Map<Fact, List<Reader>>,
   progress: List<Progress> = [],
-  last_stamp: Stamp = 0,
+  last_stamp: Stamp = start_stamp,
 }
 
 pub fn Journal.new(is_kept: Bool) -> Journal<Attribute, Value> {

@@ -130,6 +130,6 @@ fn attempt_current<Item, Attribute: Ranked, Value: Copy + Owned + Equal>(
 
   if journal.is_kept and journal.recall(answers, agenda) is some(recalled) { return recalled }
   (attempted, steps) = attempt(tree, answers, agenda, rule, is_noting: journal.is_kept)
-  if journal.is_kept { journal.record(steps, attempted, agenda) }
+  if journal.is_kept { journal.record(steps, attempted, answers, agenda) }
   attempted
 }

@@ -121,13 +121,13 @@ test "a slot that's no longer asked for isn't computed" {
   expect facts.get(root, :pick) == 25
 }
 
-type Ring = reach
+pub type Ring = reach
 
-fn reach(edit at: Context<Int, Ring, Int>, _attribute: Ring) -> Int {
+pub fn reach(edit at: Context<Int, Ring, Int>, _attribute: Ring) -> Int {
   max(at.item(), at.previous(:reach) else at.get(Node(3), :reach))
 }
 
-fn from_zero(_attribute: Ring) -> Circular<Int>? { Circular { start: 0, limit: 3 } }
+pub fn from_zero(_attribute: Ring) -> Circular<Int>? { Circular { start: 0, limit: 3 } }
 
 test "a cycle begins again from its start values, with its whole limit" {
   var facts = Editor.new(with_children(0, [1, 9, 2]), reach, from_zero)

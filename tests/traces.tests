@@ -45,8 +45,9 @@ pub fn Trace.reached_from(self, cell: Cell) -> Set<Cell> {
   reached
 }
 
-pub fn Trace.is_on_cycle(self, cell: Cell) -> Bool {
-  @asked[cell].any(other => @reached_from(other).has(cell))
+// Returns `cell` and those that share a cycle with it.
+pub fn Trace.knot_of(self, cell: Cell) -> Set<Cell> {
+  @reached_from(cell).filter(other => @reached_from(other).has(cell))
 }
 
 fn cells_of(action: Action, tree: Tree<Page>, node: Node) -> List<Cell> {
