@@ -10,6 +10,10 @@
 // does next depends only on its own state and on answers that are final. So no group is on two
 // cycles, and neither finishing one group nor merging one cycle changes what any other will do.
 // All that a request chooses is where a cycle is entered, and `merge` takes no notice of that.
+//
+// A member that waits stays ahead of the rest of its group, even through a merge. So no guess that
+// it has read changes meanwhile, and its next run begins with the same steps. recall.stet relies on
+// that, and solver.tests checks it.
 part agenda_rules
 
 import graph { Graph }

@@ -3,6 +3,7 @@ import random
 import ./tests/edits { Count, count, from_zero, reach, with_children }
 import ./tests/grammars { Cell, Name, all_cells, colors_circular }
 import ./tests/pages { Action, Page, evaluate, pages_per_seed, random_style, rule }
+import ./tests/schedules { Part, Schedule, random_schedule }
 import ./tests/traces { Trace }
 
 const root = Node(0)
@@ -85,6 +86,33 @@ test "a cycle is run again only if an input comes out different, even one that a
   expect facts.get(root, :height) == 1
   facts.replace(root, 2)
   expect facts.peek(root, :height) is none and facts.get(root, :height) == 2
+}
+
+// Each of the line's slots ends by asking for one at a node of its own, which is always 0.
+fn line_with_input(edit at: Context<Int, Part, Int>, attribute: Part, schedule: Schedule) -> Int {
+  input = Node(schedule.nodes.size)
+  if at.node == input { return 0 * at.item() }
+  schedule.rule(edit at, attribute) + at.get(input, :term)
+}
+
+fn within_twenty(_attribute: Part) -> Circular<Int>? { Circular { start: 0, limit: 20 } }
+
+test "a line that took sweeps to settle is recalled whole, wherever a request enters it" (
+  seed: u32,
+) {
+  set_time_limit(120s)
+  var rng = random.new(seed)
+  schedule = random_schedule(edit rng, 60)
+  var facts = Editor.new(schedule.tree(), line_with_input(_, _, schedule), within_twenty)
+  input = facts.add(0)
+  totals = schedule.nodes.map(node => facts.get(node, :total))
+  for item in 1..4 {
+    facts.replace(input, item)
+    entry = schedule.nodes[rng.below(totals.size)]
+    ran = ([entry] + schedule.nodes).flat_map(node => facts.runs_for(node, :total).keys())
+    expect ran == [Slot { node: input, attribute: Part.term }]
+    expect schedule.nodes.map(node => facts.get(node, :total)) == totals
+  }
 }
 
 type Facts = Editor<Page, Name, Int>

@@ -31,13 +31,9 @@ type Read { source: Source, batch_end: Size, place: Size? = none }
 // One of a slot's reads, by its index.
 type Reader { slot: Id, index: Size }
 
-type Ending<Value: Owned> =
-  | waited
-  | guessed(Value, Stamp)  // It was on a cycle.
-  | answered               // It gave the slot's final value, which needn't be kept twice.
-
-// One run of a slot's rule. Its reads follow those of the run before, up to `end`.
-type Run<Value: Owned> { end: Size, ending: Ending<Value> }
+// A completed run of a slot's rule. Its reads follow those of the run before, up to `end`. It has a
+// `guess` if it was on a cycle. Otherwise it gave the final value, which needn't be kept twice.
+type Run<Value: Owned> { end: Size, guess: (Value, Stamp)? = none }
 
 // `reads` has those of every run that led to the slot's outcome, even one on unsettled values, and
 // `doubts` has the indexes of those in doubt. `stamp` is for its last final value. That's in the

@@ -10,9 +10,9 @@
 // failure it meets first, depend on where the request enters the cycle and on its guesses so far.
 part of journal
 
-// How far a request has got with a slot. A new evaluator would have made its first `run_count` runs
-// and its first `reached` reads. Its first `checked` doubts needn't be looked at again. `stamp` is
-// for its guess, if it's on a cycle.
+// How far a request has got with a slot. A new evaluator would have completed its first `run_count`
+// runs, and made its first `reached` reads. Its first `checked` doubts needn't be looked at again.
+// `stamp` is for its guess, if it's on a cycle.
 type Progress {
   slot: Id,
   run_count: Size = 0,
@@ -40,28 +40,16 @@ pub fn Journal.follow(
 }
 
 fn Journal.finish(edit self, progress: Progress, answers: Answers<Attribute, Value>) {
-  @keep_reached(progress)
   id = progress.slot
+  @keep_reads(id, progress.reached)
 
-  // A failed slot may have asked for some that have no value and yet aren't in doubt, which
-  // `recall` would skip. So only its reads are kept.
+  // A failed slot keeps only its reads, which say when to try it again.
   value = answers.value(@entries.key_at(id)) else return @entry(id).runs.clear()
+  @entry(id).runs.truncate(progress.run_count)
   if @entry(id).earlier.take() is some(earlier) and earlier != value {
     stamp = @new_stamp()
     @entry(id).stamp = stamp
   }
-}
-
-// Drops the runs and reads that this request hasn't come to. A run that was only recalled as far as
-// a wait now ends there.
-fn Journal.keep_reached(edit self, progress: Progress) {
-  edit entry = @entry(progress.slot)
-  entry.runs.truncate(progress.run_count)
-  if progress.reached > (entry.runs.last()?.end else 0) {
-    entry.runs.push(Run { end: progress.reached, ending: :waited })
-  }
-
-  @keep_reads(progress.slot, progress.reached)
 }
 
 // Returns what the current slot's rule would do, or none if it has to be run to find out. It only
@@ -78,41 +66,42 @@ pub fn Journal.recall(
   var missing = List<Slot<Attribute>>(), guesses_read = List<Position>()
   var end = run.end, next = progress.checked
   while entry.doubts.get(next) is some(index) and index < end {
-    doubted = entry.reads[index]
-    :slot(source, stamp) = doubted.source else return none
+    // A fact is only in doubt if it has changed.
+    :slot(source, stamp) = entry.reads[index].source else return none
     if @look_up(source, answers, agenda) is some((now, member)) {
-      if now != stamp and not run.waited_for(doubted) { return none }
+      if now != stamp { return none }
       if member is some(position) { guesses_read.push(position) }
     } else {
       missing.push(@entries.key_at(source))
-      end = doubted.batch_end
+      end = entry.reads[index].batch_end
     }
 
     next += 1
+
+    // The agenda has to hear of the guesses again after a wait, as it would from a real run.
     if missing.is_empty() and guesses_read.is_empty() { progress.checked = next }
   }
 
-  // What a run would do after the place where it waited isn't known.
-  has_waited = run.ending is :waited
-  if has_waited and missing.is_empty() { return none }
-
   progress.reached = end
-  if missing.is_empty() or (has_waited and end == run.end) {
-    progress.run_count += 1
-    progress.checked = next
+  if not missing.is_empty() {
+    @progress[agenda.head()] = progress
+    return :asked(missing, guesses_read)
   }
 
-  attempted: Attempt<Attribute, Value> = if not missing.is_empty() {
-    :asked(missing, guesses_read)
-  } else if run.ending is :guessed(value, stamp) {
+  value = if run.guess is some((guess, stamp)) {
     progress.stamp = stamp
-    :gave(value, guesses_read)
+    copy guess
   } else {
-    :gave(@entry(progress.slot).earlier.take() else panic("it had a value"), guesses_read)
+    @entry(progress.slot).earlier.take() else panic("a slot that gave a final value keeps it")
   }
 
-  @progress[agenda.head()] = progress
-  attempted
+  @progress[agenda.head()] = Progress {
+    ..progress,
+    run_count: progress.run_count + 1,
+    checked: next,
+  }
+
+  :gave(value, guesses_read)
 }
 
 // Returns the stamp of the value that the current slot's rule would be given for a slot, and that
@@ -139,8 +128,10 @@ pub fn Journal.record(
 ) {
   var progress = copy @progress[agenda.head()]
   id = progress.slot
-  @keep_reached(progress)
-  @drop_repeated_wait(id, answers, agenda)
+
+  // This drops the reads of a run that waited too, since the next one repeats them (agenda.stet).
+  @entry(id).runs.truncate(progress.run_count)
+  @keep_reads(id, @entry(id).runs.last()?.end else 0)
   for step in steps {
     match step {
       :fact(fact) => @add_batch(id, [:fact(@facts.position_or_insert(fact, []))])
@@ -148,45 +139,20 @@ pub fn Journal.record(
     }
   }
 
-  ending: Ending<Value> = match attempted {
-    :asked(_, _) => :waited
-    :gave(_, _) if agenda.guess(agenda.current()) is none => :answered
-    :gave(value, _) => {
+  progress.reached = @entry(id).reads.size
+  progress.checked = 0
+  if attempted is :gave(value, _) {
+    var run = Run<Value> { end: progress.reached }
+    if agenda.guess(agenda.current()) is not none {
       progress.stamp = @new_stamp()
-      :guessed(value, progress.stamp)
+      run.guess = (value, progress.stamp)
     }
+
+    @entry(id).runs.push(run)
+    progress.run_count += 1
   }
 
-  edit entry = @entry(id)
-  entry.runs.push(Run { end: entry.reads.size, ending })
-  @progress[agenda.head()] = Progress {
-    slot: id,
-    run_count: entry.runs.size,
-    reached: entry.reads.size,
-    stamp: progress.stamp,
-  }
-}
-
-// Drops a slot's last run if it waited, and the next one begins with the same steps. That's so
-// unless it read a guess that has changed since, and then it may be all that links two members.
-fn Journal.drop_repeated_wait(
-  edit self,
-  id: Id,
-  answers: Answers<Attribute, Value>,
-  agenda: Agenda<Attribute, Value>,
-) {
-  runs = @entry(id).runs
-  if runs.last()?.ending is not some(:waited) { return }
-  start = runs.get(runs.size - 2)?.end else 0
-  for done in @entry(id).reads[start..] {
-    if runs[runs.size - 1].waited_for(done) { break }
-    if done.source is :slot(source, stamp) and @look_up(source, answers, agenda)?.0 != stamp {
-      return
-    }
-  }
-
-  _ = @entry(id).runs.pop()
-  @keep_reads(id, start)
+  @progress[agenda.head()] = progress
 }
 
 fn Journal.source_of(
@@ -200,6 +166,3 @@ fn Journal.source_of(
   // If it has no value yet, the run waits for it, and so its stamp is never compared.
   :slot(id, @look_up(id, answers, agenda)?.0 else start_stamp)
 }
-
-// Whether a read is in the batch that ended this run, whose values the rule never saw.
-fn Run.waited_for(self, asked: Read) -> Bool { @ending is :waited and asked.batch_end == @end }

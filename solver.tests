@@ -1,7 +1,7 @@
 import random
 import ./tests/grammars {
-  Cell, Grammar, Name, Operation, colors_circular, formula, grammars_per_seed, random_grammar,
-  shuffled_cells,
+  Cell, Density, Grammar, Name, Operation, colors_circular, formula, grammars_per_seed,
+  random_grammar, shuffled_cells,
 }
 import ./tests/lines { Line, Stage, feedback, highest_value, random_line }
 import ./tests/schedules { Part, Schedule, random_schedule }
@@ -73,6 +73,40 @@ test "an ordinary attribute is completed at most once, and every chain was reall
     }
 
     expect trace.completions.all((cell, count) => cell.attribute != :plain or count == 1)
+  }
+}
+
+test "a run that waited is repeated by the next, which is given the same values" (
+  seed: u32,
+  density: Density,
+) {
+  var rng = random.new(seed)
+  for _ in 0..grammars_per_seed {
+    grammar = random_grammar(edit rng, Operation.all, density)
+    var answers = Answers<Name, Int>.new(), given_before_wait = Map<Cell, List<Int>>()
+    for goal in shuffled_cells(grammar, edit rng) {
+      solve_plainly(
+        edit answers,
+        grammar,
+        goal,
+        (edit at, attribute) => {
+          cell = Cell { node: at.node, attribute }
+          earlier = given_before_wait.swap_remove(cell) else []
+          var given = List<Int>()
+          value = formula(grammar, cell).evaluate(cells => {
+            given_before_wait[cell] = given
+            values = at.get_all(cells)
+            given.extend(values)
+            expect given.first_items(earlier.size) == earlier.first_items(given.size)
+            values
+          })
+
+          given_before_wait.swap_remove(cell)
+          value
+        },
+        attribute => colors_circular(attribute, 1, 8),
+      )
+    }
   }
 }
 

@@ -82,8 +82,15 @@ pub fn listed(node: Node?) -> List<Node> {
 
 pub fn numbers(nodes: [Node]) -> List<Int> { nodes.map(node => Int(node)) }
 
-// How the pages of one tree are drawn. Where few terms ask for plain, large cycles get to settle.
-pub data Style { most_nodes: Int, most_terms: Int, most_cells: Int, names: List<Name> }
+// How the pages of one tree are drawn. Large cycles get to settle where no term asks for plain, or
+// where values only grow.
+pub data Style {
+  most_nodes: Int,
+  most_terms: Int,
+  most_cells: Int,
+  names: List<Name>,
+  operations: List<Operation>,
+}
 
 pub fn random_style(edit rng: Rng) -> Style {
   Style {
@@ -91,6 +98,7 @@ pub fn random_style(edit rng: Rng) -> Style {
     most_terms: 1 + rng.below(4),
     most_cells: if rng.below(8) == 0 { 20 } else { 3 },
     names: if rng.below(2) == 0 { Name.all } else { [:red, :green] },
+    operations: if rng.below(3) == 0 { [:highest] } else { Operation.all },
   }
 }
 
@@ -108,7 +116,7 @@ fn Style.terms(self, edit rng: Rng) -> List<Term> {
         Slot { node: @node(edit rng), attribute: pick(edit rng, @names) }
       }))
     },
-    operation: pick(edit rng, Operation.all),
+    operation: pick(edit rng, @operations),
   })
 }
 
