@@ -38,6 +38,24 @@ test "a value that comes out equal is no change for its readers" {
   expect facts.peek(Node(1_000), :word_offset) == 1_997 and facts.peek(root, :words) == 1_999
 }
 
+test "replacing one leaf among a million runs the rule at seven nodes" {
+  set_time_limit(120s)
+  first_leaf = 111_111
+  var tree = with_children<Text>("", [])
+  for number in 1..first_leaf + 1_000_000 {
+    _ = tree.add_child(Node((number - 1) / 10), if number < first_leaf { "" } else { "a" })
+  }
+
+  var facts = Editor.new(tree, count)
+  expect facts.get(root, :words) == 1_000_000
+  for done in 0..10_000 {
+    facts.replace(Node(first_leaf + 97 * done), "a b")
+    expect facts.runs_for(root, :words).size == 7
+  }
+
+  expect facts.peek(root, :words) == 1_010_000
+}
+
 type Gauge = measured | undefined | doubled
 
 fn gauge(edit at: Context<Int, Gauge, F64>, attribute: Gauge) -> F64 {

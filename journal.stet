@@ -109,7 +109,13 @@ fn Journal.add_batch(edit self, id: Id, sources: [Source]) {
 fn Journal.list(edit self, reader: Reader) {
   source = copy @entry(reader.slot).reads[reader.index].source
   @entry(reader.slot).reads[reader.index].place = @readers_of(source).size
-  @readers_of(source).push(reader)
+  push_sparingly(edit @readers_of(source), reader)
+}
+
+// There are several lists for each slot, and most have one item, so they start with no spare room.
+fn push_sparingly<T: Owned>(edit items: List<T>, take item: T) {
+  if items.is_empty() { items.reserve_exact(1) }
+  items.push(item)
 }
 
 // Removes all but the first `count` of a slot's reads, which have to hold on the tree as it is now.

@@ -148,7 +148,7 @@ pub fn Journal.record(
       run.guess = (value, progress.stamp)
     }
 
-    @entry(id).runs.push(run)
+    push_sparingly(edit @entry(id).runs, run)
     progress.run_count += 1
   }
 

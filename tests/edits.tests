@@ -1,6 +1,8 @@
 // What an Editor answers after edits.
 import attributes { Circular, Context, Editor, Evaluator, Node, Problem, Tree }
 import random
+import sim
+import tasks
 import ./grammars { Name, all_cells, colors_circular }
 import ./pages { pages_per_seed, random_style, rule }
 
@@ -49,6 +51,12 @@ test "nodes can be added, attached and detached" {
   expect counts(edit facts) == [6, 0, 9]
   facts.attach(Node(2), 0, Node(1))
   expect counts(edit facts) == [7, 4, 10]
+
+  sim.allow_panics(1)
+  expect tasks.isolated(() => {
+    var mistaken = copy facts
+    mistaken.attach(Node(1), 0, root)
+  }) fails tasks.StopReport { reason: :panic, .. }
 }
 
 type End = first | last

@@ -1,5 +1,5 @@
 // A caller's mistakes, which have to panic and not give an answer.
-import attributes { Context, Evaluator, Node, Slot, Tree, Waiting }
+import attributes { Context, Editor, Evaluator, Node, Slot, Tree, Waiting }
 import sim
 import tasks
 
@@ -121,4 +121,25 @@ test "only a root is attached, within the children of a node that isn't at or be
   )
 
   expect panics(() => attach(parent, position, child))
+}
+
+type EditorCall = get | peek | replace | detach | attach_to | attach
+
+fn call_editor(call: EditorCall, node: Node) {
+  var facts = Editor.new(lone_root(), answer)
+  other = facts.add("other")
+  match call {
+    :get => _ = facts.get(node, :constant) catch _ { return }
+    :peek => _ = facts.peek(node, :constant)
+    :replace => facts.replace(node, "new")
+    :detach => facts.detach(node)
+    :attach_to => facts.attach(node, 0, other)
+    :attach => facts.attach(other, 0, node)
+  }
+}
+
+test "an Editor only takes its own nodes" {
+  call = each(EditorCall.all)
+  expect not panics(() => call_editor(call, root))
+  expect panics(() => call_editor(call, Node(2)))
 }

@@ -1,5 +1,5 @@
 // The kinds of item, attribute and value that a user may bring.
-import attributes { Chain, Context, Evaluator, Node, Ranked, Tree }
+import attributes { Chain, Context, Editor, Evaluator, Node, Ranked, Tree }
 
 type Markup = text(Text) | group(List<Markup>)
 
@@ -38,4 +38,15 @@ test "a tree can borrow its items, and an attribute can hold a user's own types"
   expect views.get(Node(0), :joined(Separator { text: "-" })).value == "a-b-c"
   expect views.get(Node(0), :priced(1.50, '$')) fails :cycle(chain)
     and attributes_on(chain) == [:priced(-1.50, '$'), :priced(1.50, '$')]
+}
+
+test "an Editor can be given borrowed items too" {
+  page = Markup.group([:text("a"), :text("b")])
+  other = Markup.text("c")
+  tree = Tree<read Markup>.unfold<read Markup>(page, (take markup) => split(markup))
+  var views = Editor.new(tree, view)
+  joined = View.joined(Separator { text: "-" })
+  expect views.get(Node(0), joined).value == "a-b"
+  views.replace(Node(2), other)
+  expect views.get(Node(0), joined).value == "a-c"
 }

@@ -120,7 +120,7 @@ fn Style.terms(self, edit rng: Rng) -> List<Term> {
   })
 }
 
-fn Style.page(self, edit rng: Rng) -> Page {
+pub fn Style.page(self, edit rng: Rng) -> Page {
   Page { number: rng.below(value_count), terms: Name.all.map(_ => @terms(edit rng)) }
 }
 
