@@ -8,7 +8,6 @@ pub module
 import ./agenda { all_ordinary }
 import ./answers { Answers }
 import ./context
-import ./editor
 import ./history { is_exact }
 import ./journal { Journal }
 import ./ranked
@@ -30,10 +29,7 @@ pub type Waiting = context.Waiting
 pub type Context<Item, Attribute: Ranked, Value: Copy + Owned + Equal> =
   context.Context<Item, Attribute, Value>
 
-pub type Editor<Item, Attribute: Ranked, Value: Copy + Owned + Equal> =
-  editor.Editor<Item, Attribute, Value>
-
-// It owns its tree, so that no answer can go stale.
+// It owns its tree, so that no answer can go stale. To edit a tree, use an Editor (editor.stet).
 pub type Evaluator<Item, Attribute: Ranked, Value: Copy + Owned + Equal> {
   pub readonly tree: Tree<Item>,
   rule: fn(edit Context<Item, Attribute, Value>, Attribute) -> Value fails Waiting,

@@ -2,14 +2,17 @@
 //
 // It has to remember all that each rule has read, and a rule may read any amount. So it's a type of
 // its own, and a program that never edits doesn't pay for that.
-import ./agenda { Circular, all_ordinary }
+//
+// It's a module of its own too. A program that imported it unused couldn't prove its claims, since
+// those depend on the functions that it's given.
+
+pub module
+
+import ./agenda { all_ordinary }
 import ./answers { Answers }
-import ./context { Context, Waiting }
+import ./attributes { Circular, Context, Node, Problem, Ranked, Slot, Tree, Waiting }
 import ./journal { Journal }
-import ./ranked { Ranked }
-import ./slot { Problem, Slot }
 import ./solver { solve }
-import ./tree { Node, Tree }
 import ./tree_view { Fact, facts_of_link }
 
 // `answers` has only those that hold on the tree as it is now.

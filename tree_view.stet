@@ -16,7 +16,7 @@ pub type Fact =
 // unique so that a rule can't read through a copy, whose notes would be lost.
 pub unique type TreeView<Item> {
   whole: read Tree<Item>,
-  pub readonly is_noting: Bool,
+  internal readonly is_noting: Bool,
   facts: List<Fact> = [],
 }
 

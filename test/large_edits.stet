@@ -1,6 +1,7 @@
 // Edits trees of a million nodes. Anything that recursed would overflow the stack, and edits whose
 // time went by the tree's size would take minutes.
-import attributes { Circular, Context, Editor, Node, Tree }
+import attributes { Circular, Context, Evaluator, Node, Tree }
+import attributes/editor { Editor }
 
 const million = 1_000_000
 const edit_count = 10_000
@@ -89,6 +90,8 @@ fn edit_siblings() {
   })
 
   facts.attach(root, 0, facts.add("first"))
+  var fresh = Evaluator.new(facts.tree, rule, circular)
+  check(edit facts, root, :words, fresh.get(root, :words))
   check(edit facts, root, :words, million + 1)
 }
 

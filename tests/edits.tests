@@ -1,8 +1,9 @@
 // What an Editor answers after edits.
-import attributes { Circular, Context, Editor, Evaluator, Node, Problem, Tree }
+import attributes { Circular, Context, Evaluator, Node, Problem, Tree }
 import random
 import sim
 import tasks
+import attributes/editor { Editor }
 import ./grammars { Name, all_cells, colors_circular }
 import ./pages { pages_per_seed, random_style, rule }
 

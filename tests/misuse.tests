@@ -1,7 +1,8 @@
 // A caller's mistakes, which have to panic and not give an answer.
-import attributes { Context, Editor, Evaluator, Node, Slot, Tree, Waiting }
+import attributes { Context, Evaluator, Node, Slot, Tree, Waiting }
 import sim
 import tasks
+import attributes/editor { Editor }
 
 // This is the number that the next node would get.
 const stranger = Node(1)

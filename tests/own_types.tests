@@ -1,5 +1,6 @@
 // The kinds of item, attribute and value that a user may bring.
-import attributes { Chain, Context, Editor, Evaluator, Node, Ranked, Tree }
+import attributes { Chain, Context, Evaluator, Node, Ranked, Tree }
+import attributes/editor { Editor }
 
 type Markup = text(Text) | group(List<Markup>)
 

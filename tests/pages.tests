@@ -1,8 +1,9 @@
 // Random definitions that read the tree in every way, and random edits to them.
 //
 // As in grammars.tests, what a formula reads depends on what it has seen, and needn't be monotone.
-import attributes { Context, Editor, Node, Slot, Tree }
+import attributes { Context, Node, Slot, Tree }
 import random { Rng }
+import attributes/editor { Editor }
 import ./grammars { Cell, Name, Operation, value_count }
 
 pub const pages_per_seed = 10
