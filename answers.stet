@@ -10,9 +10,11 @@ import ./slot { Problem, Slot }
 
 pub type Outcome<Attribute: Ranked, Value: Owned> = value(Value) | problem(Problem<Attribute>)
 
+// `runs` are those since the last edit, and `kept` has the outcomes that it left alone.
 pub type Answers<Attribute: Ranked, Value: Owned> {
   outcomes: Map<Slot<Attribute>, Outcome<Attribute, Value>>,
   pub readonly runs: ProofOnly<List<Run<Attribute, Value>>> = proof_only([]),
+  kept: ProofOnly<SpecMap<Slot<Attribute>, Outcome<Attribute, Value>>> = proof_only(SpecMap()),
 }
 
 pub fn Answers.new() -> Answers<Attribute, Value> { Answers { outcomes: Map() } }
@@ -54,6 +56,12 @@ pub fn Answers.record(
 // Removes and returns a slot's outcome, if it has one.
 pub fn Answers.forget(edit self, slot: Slot<Attribute>) -> Outcome<Attribute, Value>? {
   @outcomes.swap_remove(slot)
+}
+
+// Begins the history again after an edit, from the outcomes that are left.
+pub fn Answers.start_over(edit self) {
+  @runs = proof_only([])
+  @kept = proof_only(@snapshot())
 }
 
 // Adds the runs of a request that has ended.

@@ -57,13 +57,15 @@ pub proof fn ordinary_values_agree<Attribute: Ranked, Value: Owned>(
   runs_agree(first, second, first.runs.size, circular)
 }
 
-// Every Evaluator claims that its answers follow from its runs.
+// Every Evaluator claims that its answers are all new, and follow from its runs.
 spec fn are_comparable<Attribute: Ranked, Value: Owned>(
   first: Answers<Attribute, Value>,
   second: Answers<Attribute, Value>,
   circular: fn(Attribute) -> Circular<Value>?,
 ) -> Bool {
-  first.follow_from(first.runs, circular)
+  first.are_all_new()
+    and second.are_all_new()
+    and first.follow_from(first.runs, circular)
     and second.follow_from(second.runs, circular)
     and are_of_one_rule(first.runs, second.runs, circular)
     and every slot: Slot<Attribute> {

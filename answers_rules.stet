@@ -1,7 +1,7 @@
 // What stays true of the Answers, given the history of runs. None of this runs.
 part of answers
 
-// Whether `runs` account for these outcomes.
+// Whether `runs` account for these outcomes, apart from those that were kept through an edit.
 pub spec fn Answers.follow_from(
   self,
   runs: [Run<Attribute, Value>],
@@ -14,7 +14,7 @@ pub spec fn Answers.follow_from(
     and @has_given_values(runs, circular)
     and @has_passed_on_problems(runs, circular)
     and @keeps_what_was_known(runs)
-    and knew_given_values(runs, circular)
+    and @knew_given_values(runs, circular)
 }
 
 pub spec fn Answers.snapshot(self) -> SpecMap<Slot<Attribute>, Outcome<Attribute, Value>> {
@@ -25,6 +25,28 @@ pub spec fn Answers.has_problem(self, slot: Slot<Attribute>) -> Bool {
   @outcome(slot) is some(:problem(_))
 }
 
+// Whether nothing was kept through an edit, so that the runs account for every outcome.
+pub spec fn Answers.are_all_new(self) -> Bool { @kept.is_empty() }
+
+spec fn Answers.is_ordinary_and_new(
+  self,
+  slot: Slot<Attribute>,
+  circular: fn(Attribute) -> Circular<Value>?,
+) -> Bool {
+  not is_circular(slot, circular) and not @kept.has(slot)
+}
+
+// Whether a problem's chain is exact, or else the problem is one that was kept through an edit.
+pub spec fn Answers.explain(
+  self,
+  problem: Problem<Attribute>,
+  runs: [Run<Attribute, Value>],
+  circular: fn(Attribute) -> Circular<Value>?,
+) -> Bool {
+  is_exact(problem, runs, circular)
+    or any slot: Slot<Attribute> { @kept.get(slot) is some(:problem(kept)) and kept == problem }
+}
+
 // Whether each ordinary slot's value is one that its rule gave.
 spec fn Answers.has_given_values(
   self,
@@ -32,7 +54,9 @@ spec fn Answers.has_given_values(
   circular: fn(Attribute) -> Circular<Value>?,
 ) -> Bool {
   every slot, outcome in @outcomes {
-    if outcome is :value(value) and not is_circular(slot, circular) { has_given(runs, slot, value) }
+    if outcome is :value(value) and @is_ordinary_and_new(slot, circular) {
+      has_given(runs, slot, value)
+    }
   }
 }
 
@@ -43,7 +67,7 @@ spec fn Answers.has_passed_on_problems(
   circular: fn(Attribute) -> Circular<Value>?,
 ) -> Bool {
   every slot, outcome in @outcomes {
-    if outcome is :problem(_) and not is_circular(slot, circular) {
+    if outcome is :problem(_) and @is_ordinary_and_new(slot, circular) {
       any wanted: Slot<Attribute> { has_asked(runs, slot, wanted) and @has_problem(wanted) }
     }
   }
@@ -57,13 +81,14 @@ spec fn Answers.keeps_what_was_known(self, runs: [Run<Attribute, Value>]) -> Boo
 }
 
 // Whether each ordinary value that a run knew was given by an earlier run.
-spec fn knew_given_values<Attribute: Ranked, Value: Owned>(
+spec fn Answers.knew_given_values(
+  self,
   runs: [Run<Attribute, Value>],
   circular: fn(Attribute) -> Circular<Value>?,
 ) -> Bool {
   every index, run in runs {
     every slot, outcome in run.known {
-      if outcome is :value(value) and not is_circular(slot, circular) {
+      if outcome is :value(value) and @is_ordinary_and_new(slot, circular) {
         has_given(runs[..index], slot, value)
       }
     }
@@ -105,7 +130,7 @@ spec fn Answers.has_exact_problems(
   circular: fn(Attribute) -> Circular<Value>?,
 ) -> Bool {
   every _, outcome in @outcomes {
-    if outcome is :problem(problem) { is_exact(problem, runs, circular) }
+    if outcome is :problem(problem) { @explain(problem, runs, circular) }
   }
 }
 
@@ -131,6 +156,7 @@ pub proof fn follow_after_run<Attribute: Ranked, Value: Owned>(
   circular: fn(Attribute) -> Circular<Value>?,
 ) {
   require before.follow_from(runs, circular) and before.outcome(run.slot) is none
+  require identical(after.kept, before.kept)
   require after.keeps(before) and after.has_no_new_problem(before, none)
   require is_circular(run.slot, circular) or identical(after.value(run.slot), run.value)
   require identical(run.known, before.snapshot())
@@ -148,11 +174,13 @@ pub proof fn follow_after_run<Attribute: Ranked, Value: Owned>(
   prove after.has_given_values(runs + [run], circular)
   prove after.has_passed_on_problems(runs + [run], circular)
   prove after.keeps_what_was_known(runs + [run])
-  prove knew_given_values(runs + [run], circular)
+  prove after.knew_given_values(runs + [run], circular)
   prove every _, outcome in after.outcomes {
-    if outcome is :problem(problem) { is_exact(problem, runs + [run], circular) }
+    if outcome is :problem(problem) { after.explain(problem, runs + [run], circular) }
   } by {
-    if outcome is :problem(problem) { stays_exact(problem, runs, [run], circular) }
+    if outcome is :problem(problem) and is_exact(problem, runs, circular) {
+      stays_exact(problem, runs, [run], circular)
+    }
   }
 }
 
@@ -164,7 +192,8 @@ pub proof fn follow_after_failure<Attribute: Ranked, Value: Owned>(
   problem: Problem<Attribute>,
   circular: fn(Attribute) -> Circular<Value>?,
 ) {
-  require before.follow_from(runs, circular) and is_exact(problem, runs, circular)
+  require before.follow_from(runs, circular) and before.explain(problem, runs, circular)
+  require identical(after.kept, before.kept)
   require after.keeps(before) and after.has_no_new_problem(before, problem)
   require every slot: Slot<Attribute> {
     if before.outcome(slot) is none and after.outcome(slot) is not none {
@@ -184,10 +213,22 @@ pub proof fn follow_after_failure<Attribute: Ranked, Value: Owned>(
   }
 
   prove every slot, outcome in after.outcomes {
-    if outcome is :problem(_) and not is_circular(slot, circular) {
+    if outcome is :problem(_) and after.is_ordinary_and_new(slot, circular) {
       any wanted: Slot<Attribute> { has_asked(runs, slot, wanted) and after.has_problem(wanted) }
     }
   } by {
     cases before.outcome(slot) is none
   }
+}
+
+// An edit leaves only kept outcomes, and no runs.
+pub proof fn follow_after_edit<Attribute: Ranked, Value: Owned>(
+  after: Answers<Attribute, Value>,
+  circular: fn(Attribute) -> Circular<Value>?,
+) {
+  require after.runs.is_empty() and identical(after.kept, after.snapshot())
+  claim after.follow_from(after.runs, circular)
+
+  unfold after.follow_from(after.runs, circular)
+  prove every slot, outcome in after.outcomes { identical(after.kept.get(slot), some(outcome)) }
 }

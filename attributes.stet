@@ -38,7 +38,7 @@ pub type Evaluator<Item, Attribute: Ranked, Value: Copy + Owned + Equal> {
 }
   // An ordinary attribute is completed at most once at each node, and has the value from that run.
   // It only has a problem if it asked for a slot that has one. Each problem has an exact chain.
-  claim @answers.follow_from(@answers.runs, @circular)
+  claim @answers.are_all_new() and @answers.follow_from(@answers.runs, @circular)
 
 // Computes nothing yet. `rule` gives the value of an attribute at its context's node. `circular`
 // declares the attributes that may depend on themselves, and returns none for the ordinary ones.

@@ -9,7 +9,7 @@
 pub module
 
 import ./agenda { all_ordinary }
-import ./answers { Answers }
+import ./answers { Answers, follow_after_edit }
 import ./attributes { Circular, Context, Node, Problem, Ranked, Slot, Tree, Waiting }
 import ./journal { Journal }
 import ./solver { solve }
@@ -23,6 +23,9 @@ pub type Editor<Item, Attribute: Ranked, Value: Copy + Owned + Equal> {
   answers: Answers<Attribute, Value>,
   journal: Journal<Attribute, Value>,
 }
+  // Between two edits, an ordinary attribute is completed at most once at each node, and has the
+  // value from that run.
+  claim @answers.follow_from(@answers.runs, @circular)
 
 // Takes the same arguments as `Evaluator.new`, and computes nothing yet.
 pub fn Editor.new(
@@ -36,6 +39,13 @@ pub fn Editor.new(
 // Returns what a new Evaluator would on the tree as it is now, or fails as that would.
 pub fn Editor.get(edit self, node: Node, attribute: Attribute) -> Value fails Problem<Attribute> {
   require @tree.has(node)
+  claim identical(@peek(node, attribute), if succeeds { some(result) } else { none })
+
+  // No earlier value or problem is lost or replaced.
+  claim @answers.keeps(old @answers)
+
+  // The rule is run only for this slot, and for those that this request's runs have asked for.
+  claim @answers.has_run_only_for(Slot { node, attribute }, old @answers)
 
   goal = Slot<Attribute> { node, attribute }
   solve(edit @answers, edit @journal, @tree, goal, @rule, @circular)
@@ -78,4 +88,12 @@ pub fn Editor.detach(edit self, child: Node) {
   @doubt(changed)
 }
 
-fn Editor.doubt(edit self, changed: [Fact]) { @journal.doubt(changed, edit @answers) }
+// Every edit ends here.
+fn Editor.doubt(edit self, changed: [Fact]) {
+  // It may take an outcome away, but never adds one or changes one.
+  claim (old @answers).keeps(@answers)
+
+  @journal.doubt(changed, edit @answers)
+  @answers.start_over()
+  proof follow_after_edit(@answers, @circular)
+}

@@ -1,4 +1,5 @@
-// A record of each time that a rule was run. Only proofs can read it, so it costs nothing.
+// A record of each time that a rule was run. Only proofs can read it, so it costs nothing. A run
+// that an Editor recalls counts as one too.
 import ./agenda { Circular }
 import ./answers { Outcome }
 import ./ranked { Ranked }

@@ -64,6 +64,8 @@ pub fn Journal.new(is_kept: Bool) -> Journal<Attribute, Value> {
 // Takes each outcome that depends on the `changed` facts out of `answers`. It never goes through a
 // read that's in doubt already, so answers that nobody requests again cost later edits nothing.
 pub fn Journal.doubt(edit self, changed: [Fact], edit answers: Answers<Attribute, Value>) {
+  claim (old answers).keeps(answers)
+
   var unvisited = List<Reader>()
   for fact in changed {
     if edit @facts.get(fact) is some(readers) { unvisited.append(readers.take()) }

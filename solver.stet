@@ -2,7 +2,7 @@
 import ./agenda { Agenda, Circular, all_are_stuck }
 import ./answers { Answers, follow_after_failure, follow_after_run }
 import ./context { Attempt, Context, Waiting, attempt }
-import ./history { has_asked, is_circular, is_exact }
+import ./history { has_asked, is_circular }
 import ./journal { Journal }
 import ./ranked { Ranked }
 import ./slot { Problem, Slot }
@@ -85,7 +85,7 @@ fn advance<Item, Attribute: Ranked, Value: Copy + Owned + Equal>(
   }
 
   claim if fails problem {
-    is_exact(problem, answers.runs + agenda.runs, circular) and agenda.is_stuck(answers)
+    answers.explain(problem, answers.runs + agenda.runs, circular) and agenda.is_stuck(answers)
   }
 
   if agenda.next_wanted() is some(wanted) {

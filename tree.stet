@@ -29,6 +29,9 @@ pub type Tree<Item> { entries: List<Entry<Item>> }
     }
   }
 
+  // A root has no siblings before it.
+  claim every entry in @entries { entry.parent is not none or entry.position == 0 }
+
 pub fn Tree.new() -> Tree<Item> { Tree { entries: [] } }
 
 // Builds a tree from a structure of your own. `split` returns the item for one part of it, and the
@@ -76,29 +79,106 @@ pub fn Tree.replace(edit self, node: Node, take item: Item) { @entries[node].ite
 // them come before it.
 pub fn Tree.attach(edit self, parent: Node, position: Int, child: Node) {
   require 0 <= position <= @children(parent).size
+  claim (old self).is_without_link(self, parent, position, child)
 
   if @parent(child) is not none { panic("a node can have only one parent") }
   if @is_at_or_below(parent, child) { panic("a node can't be attached to itself, or below itself") }
+  shift(edit @entries, parent, position, 1)
   @entries[child].parent = parent
+  @entries[child].position = position
   @entries[parent].children.insert(position, child)
-  renumber(edit @entries, parent, position)
 }
 
 // Makes a node a root, with all that's below it. It does nothing to one that's a root already.
 pub fn Tree.detach(edit self, child: Node) {
+  claim if (old self).parent(child) is some(parent) {
+    @is_without_link(old self, parent, (old self).position(child), child)
+  } else {
+    identical(self, old self)
+  }
+
   parent = @parent(child) else return
   position = @position(child)
+  shift(edit @entries, parent, position + 1, -1)
   @entries[child].parent = none
   @entries[child].position = 0
   @entries[parent].children.remove(position)
-  renumber(edit @entries, parent, position)
 }
 
-// Tells each child of `parent` its position, from `first` on.
-fn renumber<Item>(edit entries: List<Entry<Item>>, parent: Node, first: Int) {
+// Whether this is `linked`, except that `child` is a root here, and there it's at `position` among
+// the children of `parent`.
+pub spec fn Tree.is_without_link(
+  self,
+  linked: Tree<Item>,
+  parent: Node,
+  position: Int,
+  child: Node,
+) -> Bool {
+  @size() == linked.size()
+    and @has(parent)
+    and @has(child)
+    and 0 <= position <= @children(parent).size
+    and @parent(child) is none
+    and linked.parent(child) == parent
+    and linked.children(parent)
+      == @children(parent)[..position] + [child] + @children(parent)[position..]
+    and every number, entry in @entries {
+      has_moved = entry.parent == parent and entry.position >= position
+      identical(linked.entries[number].item, entry.item)
+        and linked.entries[number].position
+          == if number == Int(child) {
+            position
+          } else if has_moved {
+            entry.position + 1
+          } else {
+            entry.position
+          }
+        and (number == Int(child) or linked.entries[number].parent == entry.parent)
+        and (number == Int(parent) or linked.entries[number].children == entry.children)
+    }
+}
+
+// Adds `step` to the position of each child of `parent`, from `first` on.
+fn shift<Item>(edit entries: List<Entry<Item>>, parent: Node, first: Size, step: Int) {
+  proved require Int(parent) < entries.size
+    and every position, child in entries[Int(parent)].children {
+      Int(child) < entries.size
+        and entries[Int(child)].position == position
+        and entries[Int(child)].parent == parent
+    }
+
+  proved require every number, entry in entries {
+    if entry.parent == parent {
+      entry.position < entries[Int(parent)].children.size
+        and Int(entries[Int(parent)].children[entry.position]) == number
+    }
+  }
+
+  claim are_shifted(entries, old entries, parent, first, entries[Int(parent)].children.size, step)
+
   for position in first..entries[Int(parent)].children.size {
+    invariant are_shifted(entries, old entries, parent, first, position, step)
+
     child = Int(entries[Int(parent)].children[position])
-    entries[child].position = position
+    entries[child].position += step
+  }
+}
+
+// Whether all that differs from `earlier` is that the children from `first` up to `end` have moved.
+spec fn are_shifted<Item>(
+  entries: [Entry<Item>],
+  earlier: [Entry<Item>],
+  parent: Node,
+  first: Int,
+  end: Int,
+  step: Int,
+) -> Bool {
+  entries.size == earlier.size and every number, entry in earlier {
+    has_moved = entry.parent == parent and first <= entry.position < end
+    identical(entries[number].item, entry.item)
+      and entries[number].parent == entry.parent
+      and entries[number].children == entry.children
+      and entries[number].position == entry.position + if has_moved { step } else { 0 }
   }
 }
 

@@ -97,6 +97,10 @@ fn TreeView.note(edit self, fact: Fact) {
 
 // Returns the facts that attaching `child` has changed, or that detaching it will.
 pub fn facts_of_link<Item>(tree: Tree<Item>, child: Node) -> List<Fact> {
+  claim every fact: Fact {
+    if is_of_link(fact, tree, child) { result.has(fact) }
+  }
+
   parent = tree.parent(child) else return []
   var facts: List<Fact> = [:parent(child), :children(parent)]
   if tree.previous(child) is some(before) {
@@ -109,4 +113,47 @@ pub fn facts_of_link<Item>(tree: Tree<Item>, child: Node) -> List<Fact> {
   }
 
   facts
+}
+
+// Whatever a rule could read of the two trees is the same, unless `facts_of_link` lists it. So an
+// answer that read none of those still holds after attaching or detaching.
+pub proof fn link_changes_only_its_facts<Item>(
+  apart: Tree<Item>,
+  linked: Tree<Item>,
+  parent: Node,
+  position: Int,
+  child: Node,
+  fact: Fact,
+) {
+  require apart.is_without_link(linked, parent, position, child)
+  claim if facts_of_link(linked, child) returns facts {
+    facts.has(fact) or is_alike(fact, apart, linked)
+  }
+}
+
+spec fn is_of_link<Item>(fact: Fact, tree: Tree<Item>, child: Node) -> Bool {
+  tree.has(child) and tree.parent(child) is some(parent) and match fact {
+    :parent(node) => node == child
+    :children(node) => node == parent
+    :position(node) => tree.has(node)
+      and tree.parent(node) == parent
+      and tree.position(node) >= max(tree.position(child), 1)
+    :previous(node) =>
+      tree.next(child) == node or (node == child and tree.previous(child) is not none)
+    :next(node) => tree.previous(child) == node or (node == child and tree.next(child) is not none)
+    :item(_) | :has(_) | :size => false
+  }
+}
+
+spec fn is_alike<Item>(fact: Fact, a: Tree<Item>, b: Tree<Item>) -> Bool {
+  match fact {
+    :item(node) => if a.has(node) { identical(a.item(node), b.item(node)) }
+    :parent(node) => if a.has(node) { a.parent(node) == b.parent(node) }
+    :children(node) => if a.has(node) { a.children(node) == b.children(node) }
+    :position(node) => if a.has(node) { a.position(node) == b.position(node) }
+    :previous(node) => if a.has(node) { a.previous(node) == b.previous(node) }
+    :next(node) => if a.has(node) { a.next(node) == b.next(node) }
+    :has(node) => a.has(node) == b.has(node)
+    :size => a.size() == b.size()
+  }
 }
