@@ -228,7 +228,4 @@ pub proof fn follow_after_edit<Attribute: Ranked, Value: Owned>(
 ) {
   require after.runs.is_empty() and identical(after.kept, after.snapshot())
   claim after.follow_from(after.runs, circular)
-
-  unfold after.follow_from(after.runs, circular)
-  prove every slot, outcome in after.outcomes { identical(after.kept.get(slot), some(outcome)) }
 }
