@@ -1,7 +1,7 @@
 # Notes
 
 ## Open questions
-None.
+- **Is it all right that only an `Editor` can be edited, and not an `Evaluator`?** Keeping answers through an edit takes memory for every read that a rule makes, and a rule that searches its siblings makes n² of them. So one type couldn't also keep a program that never edits within twice its memory. An Editor that never edits takes about three times an Evaluator's time, and several times its memory.
 
 ## Rules that must always hold
 1. I get the same answer, or the same failure, whatever was requested before.
@@ -35,3 +35,6 @@ None.
 - The time for an edit and the next request goes by what depends on the edit. Attaching and detaching may also go through the siblings and ancestors.
 - Changing items back and forth doesn't make memory grow.
 - A program that never edits takes at most twice the time and memory that it did before there were edits.
+- A link or a value that changes and then changes back counts as changed, so a slot that read it may be run once more.
+- A slot that failed is run again after an edit to anything that it read or asked for, even if that comes out equal.
+- An Editor never drops a slot that was once needed, so ever new nodes or attributes do make memory grow.

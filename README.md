@@ -1,5 +1,5 @@
 # attributes
-Computes facts about a tree's nodes that depend on their parents, children and siblings all at once, as in a compiler or a document processor. You write one rule, which gives an attribute's value and asks for others as it goes. The package works out the order, computes only what's needed, and remembers it. It never recurses, so a tree can be of any depth.
+Computes facts about a tree's nodes that depend on their parents, children and siblings all at once, as in a compiler or a document processor. You write one rule, which gives an attribute's value and asks for others as it goes. The package works out the order, computes only what's needed, and remembers it. It never recurses, so a tree can be of any depth. You can edit the tree, and keep the answers that still hold.
 
 Add it to a program with `stet add DIR me/attributes`, where DIR is this folder.
 
@@ -31,12 +31,43 @@ fn main() {
 ```
 demo/main.stet is a larger example, with several types of value, a circular attribute and a cycle that's reported.
 
+## Editing the tree
+To edit between requests, make an `Editor` in place of an `Evaluator`. It takes the same rule.
+```stet
+import me/attributes/editor { Editor }
+
+var facts = Editor.new(tree, rule)
+Console.print("{facts.get(ending, :word_offset)}")  // 5
+
+facts.replace(Node(1), "It rained")
+Console.print("{facts.get(ending, :word_offset)}")  // 2, without counting "The end" again
+
+facts.attach(book, 0, facts.add("Chapter one"))
+Console.print("{facts.get(ending, :word_offset)} of {facts.get(book, :words)}")  // 4 of 6
+```
+A request gives what a new Evaluator would on the edited tree, or the same failure. You declare no dependencies, since the Editor notes all that your rule reads.
+
+An edit runs no rule. It puts the answers that depend on it in doubt, and `peek` shows none of those until a request needs them. Then a slot is run again only if something that it read has changed, and a value that comes out `==` is no change. A settled cycle is run again only if an input has changed or joined it, and then from its start values, with its whole limit.
+
+- **Time** goes by what depends on the edit. `attach` and `detach` also go through the later siblings, and `attach` through the ancestors. Checking a cycle whose inputs are in doubt takes its passes again, without your rule.
+- **Memory** goes by how much your rule reads, including in every pass of a cycle. For the rule above it's about 800 bytes for each node, and the first request takes about three times as long as an Evaluator's. An Evaluator notes nothing, so use one if you never edit.
+- **A rule depends on just what it reads.** `at.child(0, a)` isn't affected by the later children, but `at.tree.children(node)` is, even if you only use its size.
+
+### What to reword in an older rule
+`at.tree` is now a `TreeView`, which has a Tree's calls for reading, and notes them. So `at.tree.item(node)` and the like stay as they are, and only helpers may have to change:
+
+| A helper that took | Now takes | And is called as |
+|-|-|-|
+| `tree: Tree<Item>`, for `at.tree` | `edit tree: TreeView<Item>` | `helper(edit at.tree)` |
+| `at: Context<…>`, to call `at.item()` or read `at.tree` | `edit at: Context<…>` | `helper(edit at)` |
+
 ## The calls
 | Tree | |
 |-|-|
 | `Tree.new()`, `add(item)`, `add_child(parent, item)` | Build it from the root down. |
 | `add(item, children)` | Builds it from the leaves up. |
 | `Tree.unfold(root, split)` | Builds it from a structure of your own, whose parts it may borrow. |
+| `replace`, `attach`, `detach` | Edit it as an Editor does, before you hand it over. |
 | `item`, `parent`, `children`, `previous`, `next`, `position`, `nodes`, `size`, `has` | Read it. |
 
 | Evaluator | |
@@ -45,9 +76,17 @@ demo/main.stet is a larger example, with several types of value, a circular attr
 | `get(node, attribute)` | Returns the value, or fails with a `Problem`. |
 | `peek(node, attribute)` | Returns the value if it's known, and computes nothing. |
 
+| Editor | |
+|-|-|
+| `Editor.new`, `.tree`, `get`, `peek` | As for an Evaluator. |
+| `replace(node, item)` | Gives a node another item. That's a change even if they're equal. |
+| `add(item)` | Adds a root, which has the next number, and returns it. |
+| `attach(parent, position, child)` | Puts a root among a node's children, at a position from 0 to their number. |
+| `detach(node)` | Makes a node a root, with all that's below it. It keeps its number, and can still be requested and edited. |
+
 | Context, in a rule | |
 |-|-|
-| `node`, `item()`, `tree` | Say where the rule is. |
+| `node`, `item()`, `tree` | Say where the rule is. `tree` has a Tree's calls for reading. |
 | `own(a)`, `child(position, a)`, `get(node, a)` | Ask for one attribute. |
 | `parent(a)`, `previous(a)`, `next(a)`, `last_child(a)` | The same, but return none if there's no such node. |
 | `children(a)`, `get_all(slots)` | Ask for many at once. A `Slot` is a node and an attribute. |
@@ -78,7 +117,7 @@ Whatever depends on a failed cycle fails with the same Problem. The rest of the 
 ### Choosing a limit
 A slot may change more often than it would if you swept the tree by hand, since it can be run between two changes of its inputs. Once one has changed three times, the package looks for the order of a sweep. It goes by what your rule has asked for, so you don't give an order, and the nodes' numbers don't matter.
 
-**For totals along a line, 20 is enough** if a few sweeps settle them, and the time is about in proportion to the length. Each total may combine a few of those before it with a term that depends on the line's end, as in page breaks and schedules. The line may run either way, along siblings or ancestors.
+**For totals along a line, 20 is enough** if a few sweeps settle them, and the time is about in proportion to the length. Each total may combine a few of those before it with a term that only rises with the line's end, or only falls, as in page breaks and schedules. The line may run either way, along siblings or ancestors.
 
 **These still need a generous limit,** since the limit that's needed and the time for each node can grow with the tree:
 - A line with feedback all along it, as when a jump's size in an assembler depends on an offset a little further on.
@@ -88,6 +127,7 @@ A slot may change more often than it would if you swept the tree by hand, since 
 The first passes can give a line's end a value that no sweep by hand would. That's harmless if the totals only rise with the end, or only fall. A term that does both may be led to another solution, or swing between two values until it fails, even though sweeps from `start` would settle.
 
 ## What's proved
+For an Evaluator:
 - **An ordinary attribute is completed at most once at each node,** and has the value from that run.
 - **Only what's needed is computed.** A request runs the rule only for its own slot, and for slots that its earlier runs asked for.
 - **A chain is exact.** Each of its slots asked for the next, the last asked for the first, and none is listed twice. An undeclared cycle has an ordinary attribute on it, and starts at its lowest node. Of its slots at that node, it starts at the first by `Ranked`, provided that `Ranked` is a consistent order.
@@ -97,7 +137,14 @@ The first passes can give a line's end a value that no sweep by hand would. That
 - Once a slot has a value or a problem, its rule is never run again, and that outcome never changes.
 - `get` returns the value that `peek` then shows. Requesting a known value changes nothing.
 - If the work for a request ends, its slot has an outcome.
-- A tree's links agree: each child knows its parent and its position, and `previous` and `next` return the siblings on either side.
+
+For trees and an Editor:
+- A tree's links agree, after any edits: each child knows its parent and its position, and `previous` and `next` return the siblings on either side.
+- Attaching or detaching changes that one link and the later siblings' positions, and no other link or item.
+- Whatever that changes of what a rule can read is in the list of changes that's made for it. Finding the answers that read those is only tested.
+- The step that takes in an edit may hide an answer, but never adds one or changes one.
+- Between two edits, an ordinary attribute is completed at most once at each node, and no outcome changes once it's known. `get` returns the value that `peek` then shows.
+- A request runs the rule only for its own slot, and for slots that its runs asked for. That includes runs that it recalls from before an edit. That those ask for what a real run would is only tested.
 
 Where the proofs stop:
 - They're about calls that return, for the types in this folder. They don't show that a request ends, or that it doesn't panic.
@@ -107,6 +154,7 @@ Where the proofs stop:
 ## What's checked as it runs
 These are a caller's mistakes, and panic:
 - Passing a node whose number isn't in the tree, to any call but `has`. A node is only a number, so one from another tree isn't noticed if this tree has that number too.
+- Attaching a node at a position that's out of range, or to or below itself.
 - Giving a node a second parent, or asking for a child that isn't there.
 - Failing with `Waiting` without having asked for anything.
 
@@ -118,8 +166,14 @@ These use random definitions, whose dependencies change with their values:
 - Circular attributes whose values only rise or only fall match plain iteration, from different starts and mixed with ordinary ones.
 - An unsettled chain starts at a slot that ran more often than its limit, has only circular attributes, and is a shortest cycle through that slot.
 
+**That an Editor never gives a stale answer is tested, and not proved.** Random definitions that read the tree in every way are given random edits, and these are checked:
+- Each request gives a new Evaluator's value, or its failure and chain, and `peek` shows that value or nothing.
+- `peek` still shows each value that depends on no edit.
+- The rule is run only for slots that a new evaluator would run it for. A slot or a cycle that had a value is run again only for a change.
+- Changing an item back and forth doesn't make what the Editor keeps grow.
+
 Random long cycles test the cost. Those whose values can only grow a few times read at most five times as much as plain sweeps, and a running total settles within a limit of 20 on any shape of tree. So do lines of up to 400 totals that combine several earlier ones, which get the values of plain sweeps. An example counts the runs of a slot that reads a whole cycle. No claim is about limits or time.
 
 Examples test that a limit allows exactly that many changes, that a NaN never settles, that the result of a rule that catches `Waiting` is ignored, that `parent`, `next` and the like ask the right nodes, and that `Ranked` follows the order of declaration.
 
-test/large.stet runs deep, wide and circular cases of a million nodes, which take a few seconds each. test/long_lines.stet times cycles through 200,000 siblings, including such a line of totals.
+test/large.stet runs deep, wide and circular cases of a million nodes, which take a few seconds each. test/long_lines.stet times cycles through 200,000 siblings, including such a line of totals. test/large_edits.stet edits bushy, deep, wide and circular cases of a million nodes, and times 10,000 edits to each.
