@@ -133,6 +133,29 @@ test "a line that took sweeps to settle is recalled whole, wherever a request en
   }
 }
 
+type Check = level | round | errors | allowed
+
+// `errors` reads too many guesses to be run after each change in them, and then waits for
+// `allowed`.
+fn check_levels(edit at: Context<Int, Check, Int>, attribute: Check) -> Int {
+  match attribute {
+    :level => at.previous(:level) else at.get(root, :round)
+    :round => min(at.own(:errors) + (at.last_child(:level) else 0) + 1, 3)
+    :errors => at.children(:level).count(level => level > 3) * at.own(:allowed)
+    :allowed => min(at.item(), 1)
+  }
+}
+
+fn levels_from_zero(_attribute: Check) -> Circular<Int>? { Circular { start: 0, limit: 20 } }
+
+test "a member that reads a whole cycle, and then an input in doubt, is recalled in its old turns" {
+  var facts = Editor.new(with_children(1, List.filled(30, 0)), check_levels, levels_from_zero)
+  expect facts.get(root, :round) == 3
+  facts.replace(root, 2)
+  ran = facts.runs_for(root, each<Check>(:round, :errors))
+  expect ran.map(slot => slot.attribute) == [:allowed] and facts.get(root, :round) == 3
+}
+
 type Facts = Editor<Page, Name, Int>
 
 // Requests a cell, and adds what its runs did to `trace`.

@@ -1,5 +1,6 @@
 // Attributes that are declared circular.
 import attributes { Circular, Context, Evaluator, Node, Problem, Slot, Tree }
+import attributes/editor { Editor }
 
 type Fact = highest | double | count_to(Int) | blink | blink_seen | relayed | relay
 
@@ -171,6 +172,20 @@ test "an unsettled chain takes a short cut that a waiting rule has already got p
 // Nodes 1 and 2 are both still waiting to ask for 0, which asked for them both.
 test "of two unsettled chains that are as short, the same is reported whatever is requested" {
   expect unsettled_nodes([[[1, 2]], [[2, 0]], [[3, 0]], [[0]]], 0, each(0..4)) == [0, 1]
+}
+
+// Node 1 isn't edited, so its run is recalled, and has to wait for its whole batch.
+test "an unsettled chain takes a short cut that was asked for by a recalled run" {
+  var tree = Tree<Batches>.new()
+  links: List<Batches> = [[], [[2, 0]], []]
+  for batches in links { _ = tree.add(batches) }
+
+  var facts = Editor.new(tree, total_of_listed, limited_to(_, 0))
+  expect facts.get(Node(1), :highest) == 3
+  facts.replace(Node(0), [[1]])
+  facts.replace(Node(2), [[0]])
+  expect facts.get(Node(each(0..3)), :highest) fails :unsettled(chain, _)
+    and chain.value.map(slot => Int(slot.node)) == [0, 1]
 }
 
 type Choice = bad | pick
