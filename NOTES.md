@@ -1,7 +1,7 @@
 # Notes
 
 ## Open questions
-- **Is it all right that only an `Editor` can be edited, and not an `Evaluator`?** Keeping answers through an edit takes memory for every read that a rule makes, and a rule that searches its siblings makes n² of them. So one type couldn't also keep a program that never edits within twice its memory. An Editor that never edits takes about three times an Evaluator's time, and several times its memory.
+- **Is it all right that a rule can't carry on past a cycle that it's on itself?** The ticket doesn't say. Such a slot fails with the rest of its cycle, even if it asked for an outcome. If it gave a value, the slots that asked for it would have no reason left to fail, and with two such slots the answers would depend on which was requested first. That goes for a circular attribute too, when its cycle doesn't settle or another member asks for a failed slot's value.
 
 ## Rules that must always hold
 1. I get the same answer, or the same failure, whatever was requested before.
@@ -14,27 +14,33 @@
 8. A line of totals that a few sweeps settle doesn't fail for being long. Each may combine a few of those before it with a term that only rises with the line's end, or only falls.
 9. After any edits and requests, I get what a new evaluator would give me, and never see a stale value. That covers all that a rule reads of the tree, even that a sibling or a parent isn't there.
 10. An edit doesn't cost me the answers that don't depend on it.
+11. A problem that my rule is handed is the one that a request for that slot fails with.
+12. A program that never asks for an outcome gets the answers that it did before there were any, about as fast.
 
 ## Other rules
 - A line whose term both rises and falls with its end may fail, though sweeps by hand would settle it.
 - Going over the limit is a failure, and gives no value.
 - The limit counts the changes at one slot, and not rounds.
 - An ordinary attribute on a cycle of circular ones is an undeclared cycle.
-- A slot that only an unsettled value asked for is needed, and its failure is passed on.
+- A slot that only an unsettled value asked for is needed, and its failure is passed on, unless it was asked for its outcome.
 - A slot that reads a whole cycle isn't run again after each change in it.
 - An undeclared cycle's chain leaves out the slots that only lead to it. It starts at its lowest node, and there at the attribute that's declared first.
 - An unsettled cycle's chain starts at the slot that went over its limit, and is a shortest cycle through it. That counts every request that was made in computing that slot, even by a rule that's still waiting, but not those of rules that hadn't been run yet.
-- If a slot depends on several failed cycles, it reports the one that its rule asks for first.
+- If a slot depends on several failed cycles, it reports the first that its rule asks for a value from.
+- A rule that asks for outcomes gets each slot's value or problem, in the order asked, and carries on. A failure doesn't keep the later slots from being computed, unless the rule's own slot fails with it.
+- What such a rule gives is a value like any other. The slot that failed stays failed, with the same problem.
+- Asking for an outcome is a link in a cycle, as asking for a value is. On a circular attribute's own cycle, the outcome is the value so far.
 - A circular attribute that isn't on a cycle is computed once, and its start and limit aren't used.
 - A value has settled when it's `==` to the last one, so a NaN never does.
 - If a rule catches `Waiting`, its result and its further requests are ignored, and it's run again.
 - A tree may have several roots, and they aren't siblings.
 - There's no limit on the number of slots, so a rule that asks for ever new attributes runs out of memory.
-- A slot that had a value, and is on no cycle before or after, is run again only if something that it read has changed. A value that comes out equal is no change, and a replaced item always is one.
+- Only an Editor can be edited, and not an Evaluator.
+- A slot that had a value, and is on no cycle before or after, is run again only if something that it read has changed. A value or a problem that comes out equal is no change, and a replaced item always is one.
 - A settled cycle is run again only if an input has changed or joined it, and then from its start values, with its whole limit. Its inputs include what was read on values that hadn't settled.
 - The time for an edit and the next request goes by what depends on the edit. Attaching and detaching may also go through the siblings and ancestors.
 - Changing items back and forth doesn't make memory grow.
 - A program that never edits takes at most twice the time and memory that it did before there were edits.
-- A link or a value that changes and then changes back counts as changed, so a slot that read it may be run once more.
+- A link, a value or a problem that changes and then changes back counts as changed, so a slot that read it may be run once more.
 - A slot that failed is run again after an edit to anything that it read or asked for, even if that comes out equal.
 - An Editor never drops a slot that was once needed, so ever new nodes or attributes do make memory grow.
