@@ -11,6 +11,10 @@
 // cycles, and neither finishing one group nor merging one cycle changes what any other will do.
 // All that a request chooses is where a cycle is entered, and `merge` takes no notice of that.
 //
+// A failure is no different. The groups on a cycle fail together, whatever they needed of each
+// other, since letting one carry on would favor the place where the cycle was entered. A group that
+// only waits for them then fails or carries on, just as if they had failed in an earlier request.
+//
 // A member that waits stays ahead of the rest of its group, even through a merge. So no guess that
 // it has read changes meanwhile, and its next run begins with the same steps. recall.stet relies on
 // that, and solver.tests checks it.
@@ -22,7 +26,7 @@ import ./history {
   Run, are_needed, has_asked, is_circular, is_cycle, is_exact, is_needed, turn_keeps_cycle,
 }
 import ./ranked { Ranked }
-import ./slot { Problem, Slot, find_first, undeclared_cycle }
+import ./slot { Need, Problem, Slot, find_first, undeclared_cycle }
 import ./sweep { find_sweep }
 
 // Declares an attribute circular. On a cycle, it's `start` until its rule gives something else. At
@@ -33,6 +37,10 @@ pub fn all_ordinary<Attribute, Value: Owned>(_attribute: Attribute) -> Circular<
 
 // A slot's place among the tasks.
 pub type Position = Int
+
+// A problem that the current slot has met. The slots from `position` up are on a cycle with that
+// one, so none of them can carry on past it.
+pub data Failure<Attribute: Ranked> { problem: Problem<Attribute>, position: Position }
 
 // A group works in passes. A member that has changed, or has read many guesses, isn't run again in
 // that pass. Otherwise one that reads thousands of others could be run again after each of them.
@@ -72,10 +80,11 @@ type Guess<Value: Owned> {
   next: Position? = none,
 }
 
-// `wanted` is what the slot has asked for and not yet pursued, with the first at the end. A slot
-// has a guess once it's found to be on a cycle.
+// `wanted` is what the slot has asked for and not yet pursued, with the first at the end, and
+// `need` is what it asked of those. A slot has a guess once it's found to be on a cycle.
 type Task<Attribute: Ranked, Value: Owned> {
   wanted: List<Slot<Attribute>> = [],
+  need: Need = :value,
   guess: Box<Guess<Value>>? = none,
 }
 
@@ -123,6 +132,9 @@ pub fn Agenda.head(self) -> Position { @top().unsettled_queue().head }
 // Returns the slot to work on.
 pub fn Agenda.current(self) -> read Slot<Attribute> { @tasks.key_at(@head()) }
 
+// Returns what the current slot needs of those that it wants.
+pub fn Agenda.need(self) -> Need { @need_of(@top()) }
+
 // Returns a slot's position and its value so far, if it's on a cycle with the current slot.
 pub fn Agenda.guess(self, slot: Slot<Attribute>) -> (Position, read Value)? {
   from self
@@ -140,14 +152,21 @@ pub fn Agenda.note(edit self, run: ProofOnly<Run<Attribute, Value>>) {
 }
 
 // Notes what the current slot's rule is waiting for, and the guesses that it read on the way.
-pub fn Agenda.want(edit self, take slots: List<Slot<Attribute>>, guesses_read: [Position]) {
+pub fn Agenda.want(
+  edit self,
+  take slots: List<Slot<Attribute>>,
+  need: Need,
+  guesses_read: [Position],
+) {
   proved require @is_well_formed() and every slot in slots { @current_has_asked(slot) }
   proved require @current_has_read(guesses_read)
   claim @is_well_formed() and @has_shape_of(old self)
 
   @add_reader(@head(), guesses_read)
   slots.reverse()
-  @tasks.value_at(@head()).wanted = slots
+  edit task = @tasks.value_at(@head())
+  task.wanted = slots
+  task.need = need
 }
 
 // Removes and returns the next slot that the current one wants. If there's none, its rule can run.
@@ -164,10 +183,10 @@ pub fn Agenda.pursue(
   edit self,
   take wanted: Slot<Attribute>,
   circular: fn(Attribute) -> Circular<Value>?,
-) fails Problem<Attribute> {
+) fails Failure<Attribute> {
   proved require @is_well_formed() and @current_has_asked(wanted)
   claim @is_well_formed()
-  claim if fails problem { is_exact(problem, @runs, circular) }
+  claim if fails failure { is_exact(failure.problem, @runs, circular) }
   claim if fails { @has(old wanted) and @current_has_asked(old wanted) }
   claim every slot: Slot<Attribute> {
     if (old self).has(slot) { @has(slot) }
@@ -189,7 +208,7 @@ pub fn Agenda.pursue(
       prove chain.has(@tasks.key_at(link.exit))
       problem = undeclared_cycle(chain)
       proof turn_keeps_cycle(problem, chain, @tasks.key_at(link.exit), @runs, circular)
-      fail problem
+      fail Failure { problem, position }
     }
 
     @tasks.value_at(link.exit).guess = Box.of(Guess { value: start, limit })
@@ -205,13 +224,13 @@ pub fn Agenda.complete(
   take value: Value,
   guesses_read: [Position],
   edit answers: Answers<Attribute, Value>,
-) fails Problem<Attribute> {
+) fails Failure<Attribute> {
   proved require @is_apart_from(answers)
   proved require @is_well_formed() and @current_has_read(guesses_read)
   claim @is_apart_from(answers) and answers.keeps(old answers) and @accounts_for(old self, answers)
   claim answers.has_no_new_problem(old answers, none)
-  claim if fails problem {
-    problem is :unsettled(chain, _) and is_cycle(chain.value, @runs)
+  claim if fails failure {
+    failure.problem is :unsettled(chain, _) and is_cycle(chain.value, @runs)
   }
 
   claim @is_well_formed() and @has_no_new_guesses(old self) and if fails { @is_iterating() }
@@ -243,27 +262,31 @@ pub fn Agenda.complete(
   if @top().queue is none { @finish_settled(edit answers) }
 }
 
-// Gives every unfinished slot the same problem, since they're all waiting for the one that has it.
+// Gives a failure's problem to the groups that it's in, and to those that wait for a value from
+// them. It stops at the first that only needs an outcome.
 pub fn Agenda.abandon(
   edit self,
-  problem: Problem<Attribute>,
+  failure: Failure<Attribute>,
   edit answers: Answers<Attribute, Value>,
 ) {
   proved require @is_apart_from(answers)
-  claim @is_empty() and answers.keeps(old answers) and @accounts_for(old self, answers)
-  claim answers.has_no_new_problem(old answers, problem)
+  claim answers.keeps(old answers) and @accounts_for(old self, answers)
+  claim answers.has_no_new_problem(old answers, failure.problem)
   claim every slot: Slot<Attribute> {
-    if (old self).has(slot) {
+    if (old self).has(slot) and not @has(slot) {
       answers.has_problem(slot)
     } else {
       identical(answers.outcome(slot), (old answers).outcome(slot))
     }
   }
 
-  @groups.clear()
-  while not @tasks.is_empty() {
+  var level = @level_of(failure.position)
+  while level > 0 and @need_of(@groups[level - 1]) == :value { level -= 1 }
+  start = @groups[level].start
+  @groups.truncate(level)
+  while @tasks.size > start {
     invariant @is_apart_from(answers) and answers.keeps(old answers)
-    invariant answers.has_no_new_problem(old answers, problem)
+    invariant answers.has_no_new_problem(old answers, failure.problem)
     invariant every slot, _ in @tasks { (old self).has(slot) }
     invariant every slot: Slot<Attribute> {
       if (old self).has(slot) and not @has(slot) {
@@ -273,7 +296,7 @@ pub fn Agenda.abandon(
       }
     }
 
-    answers.record(@pop_task().0, :problem(problem))
+    answers.record(@pop_task().0, :problem(failure.problem))
   }
 }
 
@@ -327,6 +350,13 @@ fn Agenda.pop_task(edit self) -> (Slot<Attribute>, Task<Attribute, Value>) {
 
 fn Agenda.top(self) -> edit Group { @groups[@groups.size - 1] }
 
+// Returns which of the groups a task is in.
+fn Agenda.level_of(self, position: Position) -> Int {
+  @groups.find_last_where(group => group.start <= position) else panic("every task is in a group")
+}
+
+fn Agenda.need_of(self, group: Group) -> Need { @tasks.value_at(group.unsettled_queue().head).need }
+
 fn Group.unsettled_queue(self) -> Sequence {
   @queue else panic("a group is removed when it settles")
 }
@@ -372,18 +402,19 @@ fn Agenda.add_waiting_readers(edit self) {
 // Changes a guess, and sees that the members that have read it are run again. They go first, so
 // that one change is followed to its end before the next. If many set out side by side along a
 // running total, each would change every member after it, and use up their limits.
-fn Agenda.revise(edit self, position: Position, take value: Value) fails Problem<Attribute> {
+fn Agenda.revise(edit self, position: Position, take value: Value) fails Failure<Attribute> {
   proved require @is_well_formed() and @is_in_top(position)
   claim @is_well_formed() and @has_shape_of(old self)
-  claim if fails problem {
-    problem is :unsettled(chain, _) and is_cycle(chain.value, @runs)
+  claim if fails failure {
+    failure.problem is :unsettled(chain, _) and is_cycle(chain.value, @runs)
   }
 
   edit guess = @guess_at(position)
   if guess.changes == guess.limit {
     limit = guess.limit
     @add_waiting_readers()
-    fail :unsettled(Frozen.of(@cycle_of(@route(position, position))), limit)
+    chain = Frozen.of(@cycle_of(@route(position, position)))
+    fail Failure { problem: :unsettled(chain, limit), position }
   }
 
   guess.changes += 1
@@ -575,11 +606,7 @@ fn Agenda.cycle_from(self, position: Position) -> List<Link> {
   proved require @current_has_asked(@tasks.key_at(position))
   claim @is_top_of(result) and @goes_around(result)
 
-  first = @groups.find_last_where(group => group.start <= position) else {
-    panic("every task is in a group")
-  }
-
-  @groups[first..].map(group => {
+  @groups[@level_of(position)..].map(group => {
     Link { group, entry: max(group.start, position), exit: group.unsettled_queue().head }
   })
 }

@@ -8,6 +8,7 @@ import ./history {
 import ./ranked { Ranked }
 import ./slot { Problem, Slot }
 
+// How a slot turned out: its value, or the problem that a request for it fails with.
 pub type Outcome<Attribute: Ranked, Value: Owned> = value(Value) | problem(Problem<Attribute>)
 
 // `runs` are those since the last edit, and `kept` has the outcomes that it left alone.

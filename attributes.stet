@@ -23,6 +23,7 @@ pub type TreeView<Item> = tree_view.TreeView<Item>
 pub type Slot<Attribute: Ranked> = slot.Slot<Attribute>
 pub type Chain<Attribute: Ranked> = slot.Chain<Attribute>
 pub type Problem<Attribute: Ranked> = slot.Problem<Attribute>
+pub type Outcome<Attribute: Ranked, Value: Owned> = answers.Outcome<Attribute, Value>
 pub type Circular<Value: Owned> = agenda.Circular<Value>
 pub type Waiting = context.Waiting
 
@@ -51,8 +52,8 @@ pub fn Evaluator.new(
 }
 
 // Returns an attribute of a node, after computing whatever it needs that isn't known yet. It fails
-// if that leads to a cycle that's undeclared or doesn't settle. Attributes that don't depend on
-// the cycle can still be requested afterward.
+// if that leads to a cycle that's undeclared or doesn't settle, unless a rule on the way carries on
+// past it (`Context.outcome`). Attributes that don't depend on the cycle can still be requested.
 pub fn Evaluator.get(edit self, node: Node, attribute: Attribute) -> Value
     fails Problem<Attribute> {
   require @tree.has(node)

@@ -1,9 +1,9 @@
 // What a rule sees of the tree and of the other attributes.
 import ./agenda { Agenda, Position }
-import ./answers { Answers }
+import ./answers { Answers, Outcome }
 import ./history { Run }
 import ./ranked { Ranked }
-import ./slot { Slot }
+import ./slot { Need, Slot }
 import ./tree { Node, Tree }
 import ./tree_view { Fact, TreeView }
 
@@ -12,24 +12,26 @@ import ./tree_view { Fact, TreeView }
 pub data Waiting {}
 
 // It's unique so that a rule can't ask through a copy, and learn what has been computed so far.
+// The `missing` slots are all from one call, and `need` is what that asked of them.
 pub unique type Context<Item, Attribute: Ranked, Value: Copy + Owned + Equal> {
   pub tree: TreeView<Item>,
   pub readonly node: Node,
   answers: read Answers<Attribute, Value>,
   agenda: read Agenda<Attribute, Value>,
   missing: List<Slot<Attribute>> = [],
+  need: Need = :value,
   guesses_read: List<Position> = [],
   steps: List<Step<Attribute>> = [],
 }
 
 // A rule's read of the tree, or its request for a batch of slots. A run that has to wait has no
 // steps after the batch that it waits for.
-pub type Step<Attribute: Ranked> = fact(Fact) | batch(List<Slot<Attribute>>)
+pub type Step<Attribute: Ranked> = fact(Fact) | batch(List<Slot<Attribute>>, Need)
 
 // What came of running a rule once. The positions are those of the guesses that it read.
 pub type Attempt<Attribute: Ranked, Value: Owned> =
   | gave(Value, List<Position>)
-  | asked(List<Slot<Attribute>>, List<Position>)
+  | asked(List<Slot<Attribute>>, Need, List<Position>)
 
 // Describes an attempt at the agenda's current slot, for the history.
 pub spec fn Attempt.as_run<Attribute: Ranked, Value: Copy + Owned + Equal>(
@@ -41,7 +43,7 @@ pub spec fn Attempt.as_run<Attribute: Ranked, Value: Copy + Owned + Equal>(
   known = answers.snapshot()
   match self {
     :gave(value, members) => Run { slot, known, asked: slots_at(agenda, members), value }
-    :asked(missing, members) => Run {
+    :asked(missing, _, members) => Run {
       slot,
       known,
       asked: missing + slots_at(agenda, members),
@@ -73,11 +75,11 @@ pub fn attempt<Item, Attribute: Ranked, Value: Copy + Owned + Equal>(
   var context = Context<Item, Attribute, Value> { tree: view, node: slot.node, answers, agenda }
   value = rule(edit context, slot.attribute) catch _ {
     if context.missing.is_empty() { panic("a rule may fail with Waiting only by asking") }
-    return (:asked(context.missing, context.guesses_read), context.steps)
+    return (:asked(context.missing, context.need, context.guesses_read), context.steps)
   }
 
   if not context.missing.is_empty() {
-    return (:asked(context.missing, context.guesses_read), context.steps)
+    return (:asked(context.missing, context.need, context.guesses_read), context.steps)
   }
 
   context.note_facts()
@@ -129,7 +131,7 @@ pub fn Context.get(edit self, node: Node, attribute: Attribute) -> read Value fa
   claim if not (old @missing).is_empty() { fails and identical(self, old self) }
 
   @stop_if_waiting()
-  if @tree.is_noting { @note_batch([Slot { node, attribute }]) }
+  if @tree.is_noting { @note_batch([Slot { node, attribute }], :value) }
   value = @look_up(Slot { node, attribute }) else fail Waiting {}
   value
 }
@@ -147,7 +149,7 @@ pub fn Context.get_all(edit self, slots: [Slot<Attribute>]) -> List<Value> fails
   claim if not (old @missing).is_empty() { fails and identical(self, old self) }
 
   @stop_if_waiting()
-  if @tree.is_noting { @note_batch(slots) }
+  if @tree.is_noting { @note_batch(slots, :value) }
   var values = List<Value>()
   for done, slot in slots {
     invariant if @missing.is_empty() {
@@ -161,14 +163,39 @@ pub fn Context.get_all(edit self, slots: [Slot<Attribute>]) -> List<Value> fails
   values
 }
 
+// Asks how an attribute of any node turned out. If it has failed, this returns its problem, and the
+// rule carries on. But a rule whose own slot is on the cycle that fails is never handed anything,
+// and fails with it.
+pub fn Context.outcome(edit self, node: Node, attribute: Attribute) -> Outcome<Attribute, Value>
+    fails Waiting {
+  @stop_if_waiting()
+  if @tree.is_noting { @note_batch([Slot { node, attribute }], :outcome) }
+  @look_up_outcome(Slot { node, attribute }) else fail Waiting {}
+}
+
+// Asks for several outcomes at once, as `get_all` does for values. They come in the same order, and
+// one failure doesn't keep the later slots from being computed.
+pub fn Context.outcomes(edit self, slots: [Slot<Attribute>]) -> List<Outcome<Attribute, Value>>
+    fails Waiting {
+  @stop_if_waiting()
+  if @tree.is_noting { @note_batch(slots, :outcome) }
+  var outcomes = List<Outcome<Attribute, Value>>()
+  for slot in slots {
+    if @look_up_outcome(slot) is some(outcome) { outcomes.push(outcome) }
+  }
+
+  @stop_if_waiting()
+  outcomes
+}
+
 // If a rule catches Waiting and asks for more, it's asking on a guess, so that isn't computed.
 fn Context.stop_if_waiting(self) fails Waiting {
   if not @missing.is_empty() { fail Waiting {} }
 }
 
-fn Context.note_batch(edit self, take slots: List<Slot<Attribute>>) {
+fn Context.note_batch(edit self, take slots: List<Slot<Attribute>>, need: Need) {
   @note_facts()
-  @steps.push(:batch(slots))
+  @steps.push(:batch(slots, need))
 }
 
 fn Context.note_facts(edit self) {
@@ -184,6 +211,13 @@ fn Context.look_up(edit self, take slot: Slot<Attribute>) -> read Value? {
   }
 
   @missing.push(slot)
+  none
+}
+
+fn Context.look_up_outcome(edit self, take slot: Slot<Attribute>) -> Outcome<Attribute, Value>? {
+  if @answers.outcome(slot) is some(outcome) { return outcome }
+  if @look_up(slot) is some(guess) { return :value(guess) }
+  @need = :outcome
   none
 }
 

@@ -8,7 +8,7 @@ import ./agenda { Agenda, Position }
 import ./answers { Answers }
 import ./context { Attempt, Step }
 import ./ranked { Ranked }
-import ./slot { Slot }
+import ./slot { Need, Slot }
 import ./tree_view { Fact }
 
 // A slot's position among the entries, which never changes.
@@ -21,8 +21,9 @@ type Stamp = Size
 // Stands for the value that a circular slot starts from.
 const start_stamp = 0
 
-// A fact's position among the facts, or a slot and the value that it had.
-type Source = fact(Size) | slot(Id, Stamp)
+// A fact's position among the facts, or a slot with what was needed of it and the value that it
+// had.
+type Source = fact(Size) | slot(Id, Need, Stamp)
 
 // `batch_end` is the index after the last read that was asked for along with this one. `place` is
 // where it's listed among its source's readers. It isn't listed while it's in doubt.
@@ -95,7 +96,7 @@ fn Journal.entry(self, id: Id) -> edit Entry<Value> { @entries.value_at(id) }
 fn Journal.readers_of(self, source: Source) -> edit List<Reader> {
   match source {
     :fact(position) => @facts.value_at(position)
-    :slot(id, _) => @entries.value_at(id).readers
+    :slot(id, _, _) => @entries.value_at(id).readers
   }
 }
 

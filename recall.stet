@@ -64,15 +64,22 @@ pub fn Journal.recall(
   run = try entry.runs.get(progress.run_count)
 
   var missing = List<Slot<Attribute>>(), guesses_read = List<Position>()
-  var end = run.end, next = progress.checked
+  var end = run.end, next = progress.checked, missing_need = Need.value
   while entry.doubts.get(next) is some(index) and index < end {
     // A fact is only in doubt if it has changed.
-    :slot(source, stamp) = entry.reads[index].source else return none
+    :slot(source, need, stamp) = entry.reads[index].source else return none
+
+    // Only the rule can say what it makes of a problem.
+    if need == :outcome and answers.outcome(@entries.key_at(source)) is some(:problem(_)) {
+      return none
+    }
+
     if @look_up(source, answers, agenda) is some((now, member)) {
       if now != stamp { return none }
       if member is some(position) { guesses_read.push(position) }
     } else {
       missing.push(@entries.key_at(source))
+      missing_need = need
       end = entry.reads[index].batch_end
     }
 
@@ -85,7 +92,7 @@ pub fn Journal.recall(
   progress.reached = end
   if not missing.is_empty() {
     @progress[agenda.head()] = progress
-    return :asked(missing, guesses_read)
+    return :asked(missing, missing_need, guesses_read)
   }
 
   value = if run.guess is some((guess, stamp)) {
@@ -135,7 +142,8 @@ pub fn Journal.record(
   for step in steps {
     match step {
       :fact(fact) => @add_batch(id, [:fact(@facts.position_or_insert(fact, []))])
-      :batch(slots) => @add_batch(id, slots.map(slot => @source_of(slot, answers, agenda)))
+      :batch(slots, need) =>
+        @add_batch(id, slots.map(slot => @source_of(slot, need, answers, agenda)))
     }
   }
 
@@ -158,11 +166,12 @@ pub fn Journal.record(
 fn Journal.source_of(
   edit self,
   slot: Slot<Attribute>,
+  need: Need,
   answers: Answers<Attribute, Value>,
   agenda: Agenda<Attribute, Value>,
 ) -> Source {
   id = @id_of(slot)
 
-  // If it has no value yet, the run waits for it, and so its stamp is never compared.
-  :slot(id, @look_up(id, answers, agenda)?.0 else start_stamp)
+  // If it has no value, the run waits or is handed a problem, and no later value may match that.
+  :slot(id, need, @look_up(id, answers, agenda)?.0 else @new_stamp())
 }

@@ -18,6 +18,10 @@ pub type Problem<Attribute: Ranked> =
   // is a shortest cycle through that slot, and the number is the limit.
   | unsettled(Chain<Attribute>, Size)
 
+// What a rule asks of a slot. If that slot fails, a rule that needs its value fails too, and one
+// that needs its outcome is handed the problem.
+pub type Need = value | outcome
+
 Slot<Attribute: Ranked + Shown> is Shown {
   fn text(self) -> Text { "{@attribute} at node {@node}" }
 }

@@ -1,11 +1,11 @@
 // Works out one request. It never recurses, so a chain of slots can be of any length.
-import ./agenda { Agenda, Circular, all_are_stuck }
+import ./agenda { Agenda, Circular, Failure, all_are_stuck }
 import ./answers { Answers, follow_after_failure, follow_after_run }
 import ./context { Attempt, Context, Waiting, attempt }
 import ./history { has_asked, is_circular }
 import ./journal { Journal }
 import ./ranked { Ranked }
-import ./slot { Problem, Slot }
+import ./slot { Slot }
 import ./tree { Tree }
 
 // Records an outcome for `goal`, and for each slot that it needs.
@@ -31,11 +31,11 @@ pub fn solve<Item, Attribute: Ranked, Value: Copy + Owned + Equal>(
     invariant agenda.has(goal) or answers.outcome(goal) is not none
 
     journal.follow(answers, agenda)
-    advance(edit agenda, edit answers, edit journal, tree, rule, circular) catch problem {
+    advance(edit agenda, edit answers, edit journal, tree, rule, circular) catch failure {
       spec before = answers
       prove agenda.has(goal) or answers.outcome(goal) is not none
       spec stuck = agenda
-      agenda.abandon(problem, edit answers)
+      agenda.abandon(failure, edit answers)
       prove every slot: Slot<Attribute> {
         if stuck.has(slot) and not is_circular(slot, circular) {
           any wanted: Slot<Attribute> {
@@ -46,9 +46,13 @@ pub fn solve<Item, Attribute: Ranked, Value: Copy + Owned + Equal>(
         all_are_stuck(stuck, before, slot, circular)
       }
 
-      proof follow_after_failure(before, answers, answers.runs + agenda.runs, problem, circular)
-      prove answers.outcome(goal) is not none
-      break
+      proof follow_after_failure(
+        before,
+        answers,
+        answers.runs + agenda.runs,
+        failure.problem,
+        circular,
+      )
     }
   }
 
@@ -76,7 +80,7 @@ fn advance<Item, Attribute: Ranked, Value: Copy + Owned + Equal>(
   tree: Tree<Item>,
   rule: fn(edit Context<Item, Attribute, Value>, Attribute) -> Value fails Waiting,
   circular: fn(Attribute) -> Circular<Value>?,
-) fails Problem<Attribute> {
+) fails Failure<Attribute> {
   proved require are_in_step(agenda, answers, circular)
   claim are_in_step(agenda, answers, circular)
   claim answers.keeps(old answers) and agenda.accounts_for(old agenda, answers)
@@ -84,15 +88,18 @@ fn advance<Item, Attribute: Ranked, Value: Copy + Owned + Equal>(
     if (old agenda).works_toward(goal) { agenda.works_toward(goal) }
   }
 
-  claim if fails problem {
-    answers.explain(problem, answers.runs + agenda.runs, circular) and agenda.is_stuck(answers)
+  claim if fails failure {
+    answers.explain(failure.problem, answers.runs + agenda.runs, circular)
+      and agenda.is_stuck(answers)
   }
 
   if agenda.next_wanted() is some(wanted) {
     match answers.outcome(wanted) {
       none => agenda.pursue(wanted, circular)
       some(:value(_)) => {}
-      some(:problem(problem)) => fail problem
+      some(:problem(problem)) => if agenda.need() == :value {
+        fail Failure { problem, position: agenda.head() }
+      }
     }
 
     return
@@ -108,10 +115,10 @@ fn advance<Item, Attribute: Ranked, Value: Copy + Owned + Equal>(
   }
 
   match take attempted {
-    :asked(missing, guesses_read) => agenda.want(missing, guesses_read)
-    :gave(value, guesses_read) => agenda.complete(value, guesses_read, edit answers) catch problem {
+    :asked(missing, need, guesses_read) => agenda.want(missing, need, guesses_read)
+    :gave(value, guesses_read) => agenda.complete(value, guesses_read, edit answers) catch failure {
       proof follow_after_run(old answers, answers, runs, run, circular)
-      fail problem
+      fail failure
     }
   }
 

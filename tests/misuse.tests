@@ -8,7 +8,14 @@ import attributes/editor { Editor }
 const stranger = Node(1)
 const root = Node(0)
 
-type Question = constant | get_stranger | get_all_stranger | child(Int) | waits_for_nothing
+type Question =
+  | constant
+  | get_stranger
+  | get_all_stranger
+  | outcome_stranger
+  | outcomes_stranger
+  | child(Int)
+  | waits_for_nothing
 
 // `constant` never reads the tree, so nothing but the package's own check can refuse its node.
 fn answer(edit at: Context<Text, Question, Int>, attribute: Question) -> Int {
@@ -17,6 +24,9 @@ fn answer(edit at: Context<Text, Question, Int>, attribute: Question) -> Int {
     :get_stranger => at.get(stranger, :constant)
     :get_all_stranger =>
       at.get_all([root, stranger].map(node => Slot { node, attribute: :constant })).sum()
+    :outcome_stranger => if at.outcome(stranger, :constant) is :value(_) { 1 } else { 0 }
+    :outcomes_stranger =>
+      at.outcomes([root, stranger].map(node => Slot { node, attribute: :constant })).size
     :child(position) => at.child(position, :constant)
     :waits_for_nothing => fail Waiting {}
   }
@@ -52,7 +62,14 @@ test "a peek is only at a node in the tree" {
 }
 
 test "a rule only asks about nodes in the tree" {
-  attribute = each<Question>(:get_stranger, :get_all_stranger, :child(0), :child(-1))
+  attribute = each<Question>(
+    :get_stranger,
+    :get_all_stranger,
+    :outcome_stranger,
+    :outcomes_stranger,
+    :child(0),
+    :child(-1),
+  )
   expect panics(() => request(root, attribute))
 }
 
