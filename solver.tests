@@ -1,7 +1,8 @@
 import random
+import ./slot { Problem }
 import ./tests/grammars {
-  Cell, Density, Grammar, Name, Operation, colors_circular, formula, grammars_per_seed,
-  random_grammar, shuffled_cells,
+  Asking, Cell, Density, Grammar, Name, Operation, ask_for, colors_circular, formula,
+  grammars_per_seed, number_of, random_grammar, shuffled_cells,
 }
 import ./tests/lines { Line, Stage, feedback, highest_value, random_line }
 import ./tests/schedules { Part, Schedule, random_schedule }
@@ -19,8 +20,15 @@ fn solve_plainly<Item, Attribute: Ranked>(
   solve(edit answers, edit no_journal, tree, goal, rule, circular)
 }
 
-// What the rule did for each cell, over all of its runs.
-data Trace { limit: Size, asked: Set<(Cell, Cell)> = Set(), completions: Map<Cell, Int> = Map() }
+// What the rule did for each cell, over all of its runs. `needed` has the links of `asked` that
+// were for a value, and `handed` has each problem that it was given for a cell.
+data Trace {
+  limit: Size,
+  asked: Set<(Cell, Cell)> = Set(),
+  needed: Set<(Cell, Cell)> = Set(),
+  handed: List<(Cell, Problem<Name>)> = [],
+  completions: Map<Cell, Int> = Map(),
+}
 
 // An Evaluator's rule can't keep a count, so this drives the solver with a closure that does.
 fn solve_traced(edit answers: Answers<Name, Int>, grammar: Grammar, goal: Cell, edit trace: Trace) {
@@ -32,9 +40,20 @@ fn solve_traced(edit answers: Answers<Name, Int>, grammar: Grammar, goal: Cell, 
     (edit at, attribute) => {
       cell = Cell { node: at.node, attribute }
       expect cell == goal or trace.asked.any(((_, wanted)) => wanted == cell)
-      value = formula(grammar, cell).evaluate(cells => {
-        for other in cells { trace.asked.add((cell, other)) }
-        at.get_all(cells)
+      value = formula(grammar, cell).evaluate(step => {
+        links = step.cells.map(other => (cell, other))
+        trace.asked.extend(links)
+        if not step.carries_on {
+          trace.needed.extend(links)
+          return at.get_all(step.cells)
+        }
+
+        outcomes = at.outcomes(step.cells)
+        for index, outcome in outcomes {
+          if outcome is :problem(problem) { trace.handed.push((step.cells[index], problem)) }
+        }
+
+        outcomes.map(outcome => number_of(outcome))
       })
 
       trace.completions.increment(cell)
@@ -52,9 +71,10 @@ fn is_real_cycle(chain: [Cell], trace: Trace) -> Bool {
 test "an ordinary attribute is completed at most once, and every chain was really asked for" (
   seed: u32,
 ) {
+  asking = each(Asking.all)
   var rng = random.new(seed)
   for _ in 0..grammars_per_seed {
-    grammar = random_grammar(edit rng, Operation.all)
+    grammar = random_grammar(edit rng, Operation.all, asking: asking)
     var answers = Answers<Name, Int>.new(), trace = Trace { limit: rng.below(5) }
     for cell in shuffled_cells(grammar, edit rng) {
       solve_traced(edit answers, grammar, cell, edit trace)
@@ -76,13 +96,50 @@ test "an ordinary attribute is completed at most once, and every chain was reall
   }
 }
 
+// Returns the cells that `cell` leads to by one link or more.
+fn reached_from(cell: Cell, trace: Trace) -> Set<Cell> {
+  var reached = Set<Cell>(), unvisited: List<Cell> = [cell]
+  while unvisited.pop() is some(next) {
+    for (asker, wanted) in trace.asked {
+      if asker == next and reached.add(wanted) { unvisited.push(wanted) }
+    }
+  }
+
+  reached
+}
+
+test "a handed problem is that slot's own, and only fails a rule that shares its cycle" (
+  seed: u32,
+  density: Density,
+) {
+  set_time_limit(120s)
+  var rng = random.new(seed)
+  for _ in 0..grammars_per_seed {
+    grammar = random_grammar(edit rng, Operation.all, density, :mixed)
+    var answers = Answers<Name, Int>.new(), trace = Trace { limit: rng.below(5) }
+    for cell in shuffled_cells(grammar, edit rng) {
+      solve_traced(edit answers, grammar, cell, edit trace)
+      outcome = try answers.outcome(cell)
+      if outcome is :value(_) { continue }
+      expect trace.asked.any(((asker, wanted)) => {
+        asker == cell
+          and answers.outcome(wanted) == outcome
+          and (trace.needed.has((cell, wanted)) or reached_from(wanted, trace).has(cell))
+      })
+    }
+
+    for (cell, problem) in trace.handed { expect answers.outcome(cell) == some(:problem(problem)) }
+  }
+}
+
 test "a run that waited is repeated by the next, which is given the same values" (
   seed: u32,
   density: Density,
 ) {
+  asking = each(Asking.all)
   var rng = random.new(seed)
   for _ in 0..grammars_per_seed {
-    grammar = random_grammar(edit rng, Operation.all, density)
+    grammar = random_grammar(edit rng, Operation.all, density, asking)
     var answers = Answers<Name, Int>.new(), given_before_wait = Map<Cell, List<Int>>()
     for goal in shuffled_cells(grammar, edit rng) {
       solve_plainly(
@@ -93,9 +150,9 @@ test "a run that waited is repeated by the next, which is given the same values"
           cell = Cell { node: at.node, attribute }
           earlier = given_before_wait.swap_remove(cell) else []
           var given = List<Int>()
-          value = formula(grammar, cell).evaluate(cells => {
+          value = formula(grammar, cell).evaluate(step => {
             given_before_wait[cell] = given
-            values = at.get_all(cells)
+            values = ask_for(edit at, step.cells, step.carries_on)
             given.extend(values)
             expect given.first_items(earlier.size) == earlier.first_items(given.size)
             values
@@ -125,9 +182,10 @@ fn shortest_cycle_size(cell: Cell, trace: Trace) -> Int? {
 }
 
 test "an unsettled chain is a shortest cycle among all that its first slot led to" (seed: u32) {
+  asking = each(Asking.all)
   var rng = random.new(seed)
   for _ in 0..grammars_per_seed {
-    grammar = random_grammar(edit rng, Operation.all, :tangled)
+    grammar = random_grammar(edit rng, Operation.all, :tangled, asking)
     limit = rng.below(4)
     for cell in shuffled_cells(grammar, edit rng) {
       var answers = Answers<Name, Int>.new(), trace = Trace { limit }

@@ -2,7 +2,7 @@
 //
 // What a formula asks for can depend on the values that it has seen, and it needn't be monotone. So
 // a cycle may appear or vanish as it's iterated, and may have one solution, several or none.
-import attributes { Circular, Context, Node, Slot, Tree }
+import attributes { Circular, Context, Node, Outcome, Slot, Tree }
 import random { Rng }
 
 pub const grammars_per_seed = 20
@@ -26,19 +26,19 @@ pub fn Operation.apply(self, value: Int, other: Int) -> Int {
 }
 
 // Asks for `cells` at once, and combines them with the value so far. It's skipped if that's below
-// `needs`.
-pub data Step { needs: Int, cells: List<Cell>, operation: Operation }
+// `needs`. One that `carries_on` asks for their outcomes.
+pub data Step { needs: Int, cells: List<Cell>, operation: Operation, carries_on: Bool = false }
 
 pub data Formula { initial: Int, steps: List<Step> }
 
 // A node's item has a formula for each Name.
 pub type Grammar = Tree<List<Formula>>
 
-pub fn Formula.evaluate<E>(self, ask: fn([Cell]) -> List<Int> fails E) -> Int fails E {
+pub fn Formula.evaluate<E>(self, ask: fn(Step) -> List<Int> fails E) -> Int fails E {
   var value = @initial
   for step in @steps {
     if value < step.needs { continue }
-    for other in ask(step.cells) { value = step.operation.apply(value, other) }
+    for other in ask(step) { value = step.operation.apply(value, other) }
   }
 
   value
@@ -51,9 +51,28 @@ pub fn formula(grammar: Grammar, cell: Cell) -> read Formula {
 }
 
 pub fn rule(edit at: Context<List<Formula>, Name, Int>, attribute: Name) -> Int {
-  at.item()[Int(attribute)].evaluate(cells => {
-    if cells is [cell] { [at.get(cell.node, cell.attribute)] } else { at.get_all(cells) }
-  })
+  at.item()[Int(attribute)].evaluate(step => ask_for(edit at, step.cells, step.carries_on))
+}
+
+pub fn ask_for<Item>(
+  edit at: Context<Item, Name, Int>,
+  cells: [Cell],
+  carries_on: Bool,
+) -> List<Int> {
+  if cells is [cell] {
+    if carries_on { return [number_of(at.outcome(cell.node, cell.attribute))] }
+    return [at.get(cell.node, cell.attribute)]
+  }
+
+  if carries_on { at.outcomes(cells).map(outcome => number_of(outcome)) } else { at.get_all(cells) }
+}
+
+// What a formula makes of an outcome. It goes by all of a problem, so that a wrong one shows.
+pub fn number_of(outcome: Outcome<Name, Int>) -> Int {
+  match outcome {
+    :value(value) => value
+    :problem(problem) => "{problem}".bytes.sum(byte => Int(byte)) % value_count
+  }
 }
 
 // Declares red and green circular.
@@ -89,11 +108,17 @@ pub table Density | fewest_steps: Int | most_cells: Int {
   crowded         | 1                 | 20
 }
 
+// Whether formulas only ask for values, or about half of their steps ask for outcomes.
+pub type Asking = values | mixed
+
+pub fn Asking.carries_on(self, edit rng: Rng) -> Bool { self == :mixed and rng.below(2) == 0 }
+
 // The nodes are all roots, since a formula names its cells outright.
 pub fn random_grammar(
   edit rng: Rng,
   operations: [Operation],
   density: Density = :sparse,
+  asking: Asking = :values,
 ) -> Grammar {
   node_count = 1 + rng.below(6)
   most_steps = 1 + rng.below(3)
@@ -106,10 +131,10 @@ pub fn random_grammar(
   for _ in 0..node_count {
     _ = grammar.add(List.filled_by(Name.all.size, _ => Formula {
       initial: rng.below(value_count),
-      steps: List.filled_by(
-        max(density.fewest_steps, rng.below(most_steps + 1)),
-        _ => random_step(edit rng, targets, operations, density),
-      ),
+      steps: List.filled_by(max(density.fewest_steps, rng.below(most_steps + 1)), _ => Step {
+        ..random_step(edit rng, targets, operations, density),
+        carries_on: asking.carries_on(edit rng),
+      }),
     }))
   }
 

@@ -95,7 +95,7 @@ fn Model.new(formulas: Formulas, starts: Starts) -> Model {
 fn Model.value(self, cell: Cell, edit known: Map<Cell, Int>) -> Int fails Undeclared {
   if known.has(cell) { return known[cell] }
   if @knots[cell].is_empty() {
-    value = @formulas[cell].evaluate(cells => cells.map(other => @value(other, edit known)))
+    value = @formulas[cell].evaluate(step => step.cells.map(other => @value(other, edit known)))
     known[cell] = value
   } else {
     @iterate(@knots[cell], edit known)
@@ -112,8 +112,8 @@ fn Model.iterate(self, knot: [Cell], edit known: Map<Cell, Int>) fails Undeclare
 
   loop {
     next = Map.of(knot, cell => {
-      value = @formulas[cell].evaluate(cells => {
-        cells.map(other => values.get(other) else @value(other, edit known))
+      value = @formulas[cell].evaluate(step => {
+        step.cells.map(other => values.get(other) else @value(other, edit known))
       })
 
       (cell, value)
