@@ -32,6 +32,12 @@ pub fn Answers.value(self, slot: Slot<Attribute>) -> read Value? {
   if @outcomes.get(slot) is some(:value(value)) { value } else { none }
 }
 
+pub fn Answers.problem(self, slot: Slot<Attribute>) -> read Problem<Attribute>? {
+  from self
+
+  if @outcomes.get(slot) is some(:problem(problem)) { problem } else { none }
+}
+
 // Returns the value of a slot that has an outcome, or fails with its problem.
 pub fn Answers.solved<Attribute: Ranked, Value: Copy + Owned>(self, slot: Slot<Attribute>) -> Value
     fails Problem<Attribute> {

@@ -1,7 +1,8 @@
 // Which runs an Editor makes.
 import random
 import ./tests/edits { Count, count, from_zero, reach, with_children }
-import ./tests/grammars { Cell, Name, all_cells, colors_circular }
+import ./tests/grammars { Asking, Cell, Name, all_cells, colors_circular }
+import ./tests/outcomes { check, five_constants }
 import ./tests/pages { Action, Page, evaluate, pages_per_seed, random_style, rule }
 import ./tests/schedules { Part, Schedule, random_schedule }
 import ./tests/traces { Trace }
@@ -54,6 +55,15 @@ test "replacing one leaf among a million runs the rule at seven nodes" {
   }
 
   expect facts.peek(root, :words) == 1_010_000
+}
+
+test "a problem that comes out the same is no change for the rule that was handed it" {
+  var facts = Editor.new(five_constants(), check)
+  expect facts.get(root, :errors) == 3 and facts.get(root, :total) == 12
+  facts.replace(Node(2), "b = a + 7")
+  ran = facts.runs_for(root, :errors).union(facts.runs_for(root, :total))
+  expect ran.any(slot => slot.node == Node(2)) and ran.all(slot => slot.node != root)
+  expect facts.get(root, :errors) == 3 and facts.get(root, :total) == 12
 }
 
 type Gauge = measured | undefined | doubled
@@ -168,7 +178,7 @@ fn request(edit facts: Facts, goal: Cell, edit trace: Trace) {
     value
   }, facts.circular)
 
-  trace.values[goal] = facts.peek(goal.node, goal.attribute)
+  trace.outcomes[goal] = facts.answers.outcome(goal) else panic("solve answers its goal")
 }
 
 // Returns what's run for `goals` with nothing to recall.
@@ -189,9 +199,10 @@ test "a request only runs what a new evaluator would, and completes an ordinary 
   seed: u32,
 ) {
   set_time_limit(120s)
+  asking = each(Asking.all)
   var rng = random.new(seed)
   for _ in 0..pages_per_seed {
-    style = random_style(edit rng)
+    style = random_style(edit rng, asking)
     var facts = Editor.new(style.tree(edit rng), rule, colors_circular(_, 1, rng.below(8)))
     for _ in 0..10 {
       var completed = List<Cell>()
@@ -213,9 +224,10 @@ test "an edit hides only what depends on it, and a slot or a cycle is run again 
   seed: u32,
 ) {
   set_time_limit(120s)
+  asking = each(Asking.all)
   var rng = random.new(seed)
   for _ in 0..pages_per_seed {
-    style = random_style(edit rng)
+    style = random_style(edit rng, asking)
     var facts = Editor.new(style.tree(edit rng), rule, colors_circular(_, 1, 2 + rng.below(8)))
     for _ in 0..10 {
       cells = all_cells(facts.tree.size())
@@ -228,18 +240,18 @@ test "an edit hides only what depends on it, and a slot or a cycle is run again 
       edited = before.edited_by(change, facts.tree)
       for cell in cells {
         is_in_doubt = before.reached_from(cell).has_any(edited)
-        expect is_in_doubt or facts.peek(cell.node, cell.attribute) == before.values[cell]
+        expect is_in_doubt or facts.peek(cell.node, cell.attribute) == before.value(cell)
       }
 
       after = trace_afresh(facts, all_cells(facts.tree.size()))
       var trace = Trace {}
       for goal in some_cells(facts, edit rng) { request(edit facts, goal, edit trace) }
       for cell in trace.ran() {
-        if before.values.get(cell) is not some(some(_)) { continue }
+        if before.value(cell) is none { continue }
         knot = before.knot_of(cell)
         inputs = knot.keys().flat_map(member => before.asked[member].difference(knot).keys())
         expect knot.has_any(edited)
-          or inputs.any(input => before.values[input] != after.values[input])
+          or inputs.any(input => before.outcomes[input] != after.outcomes[input])
           or inputs.any(input => after.knot_of(cell).has(input))
       }
     }

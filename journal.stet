@@ -8,20 +8,20 @@ import ./agenda { Agenda, Position }
 import ./answers { Answers }
 import ./context { Attempt, Step }
 import ./ranked { Ranked }
-import ./slot { Need, Slot }
+import ./slot { Need, Problem, Slot }
 import ./tree_view { Fact }
 
 // A slot's position among the entries, which never changes.
 type Id = Size
 
-// Stands for one value of a slot, so that a reader needn't keep a copy. A guess never has the same
-// one as a final value.
+// Stands for one value of a slot, or for one problem, so that a reader needn't keep a copy. A guess
+// never has the same one as a final value.
 type Stamp = Size
 
 // Stands for the value that a circular slot starts from.
 const start_stamp = 0
 
-// A fact's position among the facts, or a slot with what was needed of it and the value that it
+// A fact's position among the facts, or a slot with what was needed of it and the outcome that it
 // had.
 type Source = fact(Size) | slot(Id, Need, Stamp)
 
@@ -50,10 +50,15 @@ type Entry<Value: Owned> {
 
 // Only an Editor's `is_kept`. Any other stays empty. During a request, `progress` has one for each
 // of the agenda's tasks, at the same position.
+//
+// `problems` has those that a rule has been handed, by the first slot of their chains. So a long
+// chain is compared once after an edit, and not once for each slot that fails with it. Whatever has
+// a problem depends on that slot, so it's in doubt whenever that one is.
 pub type Journal<Attribute: Ranked, Value: Copy + Owned + Equal> {
   pub readonly is_kept: Bool,
   entries: Map<Slot<Attribute>, Entry<Value>>,
   facts: Map<Fact, List<Reader>>,
+  problems: Map<Slot<Attribute>, (Problem<Attribute>, Stamp)> = Map(),
   progress: List<Progress> = [],
   last_stamp: Stamp = start_stamp,
 }

@@ -1,12 +1,12 @@
 import random
 import ./solver { solve }
-import ./tests/grammars { Name, all_cells, colors_circular }
+import ./tests/grammars { Asking, Name, all_cells, colors_circular }
 import ./tests/pages { pages_per_seed, random_style, rule }
 import ./tree { Node }
 
 // Returns how many things it holds.
 fn Journal.size(self) -> Int {
-  var size = @progress.size
+  var size = @progress.size + @problems.size
   for _, readers in @facts { size += 1 + readers.size }
   for _, entry in @entries {
     size += 1 + entry.runs.size + entry.reads.size + entry.doubts.size + entry.readers.size
@@ -17,9 +17,10 @@ fn Journal.size(self) -> Int {
 
 test "changing an item back and forth doesn't make the journal grow" (seed: u32) {
   set_time_limit(120s)
+  asking = each(Asking.all)
   var rng = random.new(seed)
   for _ in 0..pages_per_seed {
-    style = random_style(edit rng)
+    style = random_style(edit rng, asking)
     var tree = style.tree(edit rng), sizes = List<Int>()
     var answers = Answers<Name, Int>.new(), journal = Journal<Name, Int>.new(is_kept: true)
     node = Node(rng.below(tree.size()))

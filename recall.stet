@@ -43,8 +43,13 @@ fn Journal.finish(edit self, progress: Progress, answers: Answers<Attribute, Val
   id = progress.slot
   @keep_reads(id, progress.reached)
 
+  slot = @entries.key_at(id)
+  if @problems.get(slot) is some((handed, _)) and answers.problem(slot) != handed {
+    @problems.swap_remove(slot)
+  }
+
   // A failed slot keeps only its reads, which say when to try it again.
-  value = answers.value(@entries.key_at(id)) else return @entry(id).runs.clear()
+  value = answers.value(slot) else return @entry(id).runs.clear()
   @entry(id).runs.truncate(progress.run_count)
   if @entry(id).earlier.take() is some(earlier) and earlier != value {
     stamp = @new_stamp()
@@ -68,15 +73,11 @@ pub fn Journal.recall(
   while entry.doubts.get(next) is some(index) and index < end {
     // A fact is only in doubt if it has changed.
     :slot(source, need, stamp) = entry.reads[index].source else return none
-
-    // Only the rule can say what it makes of a problem.
-    if need == :outcome and answers.outcome(@entries.key_at(source)) is some(:problem(_)) {
-      return none
-    }
-
     if @look_up(source, answers, agenda) is some((now, member)) {
       if now != stamp { return none }
       if member is some(position) { guesses_read.push(position) }
+    } else if need == :outcome and answers.problem(@entries.key_at(source)) is some(problem) {
+      if @problems.get(problem.first_slot())?.1 != stamp { return none }
     } else {
       missing.push(@entries.key_at(source))
       missing_need = need
@@ -112,7 +113,7 @@ pub fn Journal.recall(
 }
 
 // Returns the stamp of the value that the current slot's rule would be given for a slot, and that
-// slot's position if it's a guess. Returns none if the rule would have to wait.
+// slot's position if it's a guess. Returns none if there's no value to give.
 fn Journal.look_up(
   self,
   id: Id,
@@ -171,7 +172,17 @@ fn Journal.source_of(
   agenda: Agenda<Attribute, Value>,
 ) -> Source {
   id = @id_of(slot)
+  if need == :outcome and answers.problem(slot) is some(problem) {
+    return :slot(id, need, @stamp_of(problem))
+  }
 
-  // If it has no value, the run waits or is handed a problem, and no later value may match that.
-  :slot(id, need, @look_up(id, answers, agenda)?.0 else @new_stamp())
+  // If it has no value yet, the run waits for it, and so its stamp is never compared.
+  :slot(id, need, @look_up(id, answers, agenda)?.0 else start_stamp)
+}
+
+fn Journal.stamp_of(edit self, problem: Problem<Attribute>) -> Stamp {
+  if @problems.get(problem.first_slot()) is some((_, stamp)) { return stamp }
+  stamp = @new_stamp()
+  @problems[problem.first_slot()] = (problem, stamp)
+  stamp
 }

@@ -18,6 +18,13 @@ pub type Problem<Attribute: Ranked> =
   // is a shortest cycle through that slot, and the number is the limit.
   | unsettled(Chain<Attribute>, Size)
 
+// Returns the first slot of its chain, which has failed with this very problem.
+internal fn Problem.first_slot<Attribute: Ranked>(self) -> read Slot<Attribute> {
+  match self {
+    :cycle(chain) | :unsettled(chain, _) => chain.value[0]
+  }
+}
+
 // What a rule asks of a slot. If that slot fails, a rule that needs its value fails too, and one
 // that needs its outcome is handed the problem.
 pub type Need = value | outcome

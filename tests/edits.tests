@@ -4,7 +4,7 @@ import random
 import sim
 import tasks
 import attributes/editor { Editor }
-import ./grammars { Name, all_cells, colors_circular }
+import ./grammars { Asking, Name, all_cells, colors_circular }
 import ./pages { pages_per_seed, random_style, rule }
 
 const root = Node(0)
@@ -158,9 +158,10 @@ test "after any edits and requests, an Editor gives and shows what a new Evaluat
   seed: u32,
 ) {
   set_time_limit(120s)
+  asking = each(Asking.all)
   var rng = random.new(seed)
   for _ in 0..pages_per_seed {
-    style = random_style(edit rng)
+    style = random_style(edit rng, asking)
     limit = rng.below(8)
     var facts = Editor.new(style.tree(edit rng), rule, colors_circular(_, 1, limit))
     for _ in 0..20 {

@@ -1,5 +1,6 @@
 // Rules that ask for outcomes, and so carry on past a slot that has failed.
 import attributes { Circular, Context, Evaluator, Node, Outcome, Ranked, Slot, Tree }
+import attributes/editor { Editor }
 import ./edits { with_children }
 
 const root = Node(0)
@@ -77,6 +78,30 @@ test "several outcomes come in the order asked, each with its own problem" {
   second = "undeclared cycle: value at node 2 -> value at node 3 -> value at node 2"
   tree = with_children<Text>("", ["a = a + 1", "b = c + 1", "c = b + 1", "d = 4"])
   expect_handed(tree, [first, second, second, "4"])
+}
+
+fn errors_and_total(edit facts: Editor<Text, Check, Int>) -> (Int, Int) {
+  (facts.get(root, :errors), facts.get(root, :total))
+}
+
+test "outcomes follow edits that keep a cycle, mend it and make another" {
+  var facts = Editor.new(five_constants(), check)
+  expect errors_and_total(edit facts) == (3, 12)
+  facts.replace(Node(2), "b = a + 7")
+  expect errors_and_total(edit facts) == (3, 12)
+  facts.replace(Node(2), "b = 2")
+  expect errors_and_total(edit facts) == (0, 21)
+  facts.replace(Node(3), "c = d + 1")
+  expect errors_and_total(edit facts) == (2, 9)
+  facts.detach(Node(3))
+  expect errors_and_total(edit facts) == (0, 11)
+}
+
+test "a problem has changed if its chain has, even though that starts at the same slot" {
+  var facts = Editor.new(five_constants(), check)
+  expect facts.get(root, :describes(4, circle_of_a)) == 1
+  facts.replace(Node(1), "a = a + 1")
+  expect facts.get(root, :describes(4, circle_of_a)) == 0
 }
 
 type Step =

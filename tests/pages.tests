@@ -4,7 +4,7 @@
 import attributes { Context, Node, Slot, Tree }
 import random { Rng }
 import attributes/editor { Editor }
-import ./grammars { Cell, Name, Operation, value_count }
+import ./grammars { Asking, Cell, Name, Operation, ask_for, value_count }
 
 pub const pages_per_seed = 10
 
@@ -14,8 +14,12 @@ pub type Way = own | parent | previous | next | first_child | last_child | child
 // What a formula reads of some node, or of the whole tree.
 pub type Reading = item | parent | children | position | previous | next | size | nodes
 
-// The last two pass over any node that isn't in the tree yet.
-pub type Action = follow(Way, Name) | ask(List<Cell>) | look(Reading, Node)
+// All but the first pass over any node that isn't in the tree yet.
+pub type Action =
+  | follow(Way, Name)
+  | ask(List<Cell>)
+  | ask_outcomes(List<Cell>)
+  | look(Reading, Node)
 
 // It's skipped if the value so far is below `needs`.
 pub data Term { needs: Int, action: Action, operation: Operation }
@@ -56,6 +60,8 @@ fn act(edit at: At, action: Action) -> List<Int> {
     :follow(:last_child, name) => [at.last_child(name) else 1]
     :follow(:children, name) => at.children(name)
     :ask(cells) => at.get_all(cells.filter(cell => at.tree.has(cell.node)))
+    :ask_outcomes(cells) =>
+      ask_for(edit at, cells.filter(cell => at.tree.has(cell.node)), carries_on: true)
     :look(reading, node) => if at.tree.has(node) {
       look(edit at, reading, node).map(number => number % value_count)
     } else {
@@ -91,15 +97,17 @@ pub data Style {
   most_cells: Int,
   names: List<Name>,
   operations: List<Operation>,
+  asking: Asking,
 }
 
-pub fn random_style(edit rng: Rng) -> Style {
+pub fn random_style(edit rng: Rng, asking: Asking) -> Style {
   Style {
     most_nodes: 2 + rng.below(6),
     most_terms: 1 + rng.below(4),
     most_cells: if rng.below(8) == 0 { 20 } else { 3 },
     names: if rng.below(2) == 0 { Name.all } else { [:red, :green] },
     operations: if rng.below(3) == 0 { [:highest] } else { Operation.all },
+    asking,
   }
 }
 
@@ -113,9 +121,13 @@ fn Style.terms(self, edit rng: Rng) -> List<Term> {
     action: match rng.below(3) {
       0 => :follow(pick(edit rng, Way.all), pick(edit rng, @names))
       1 => :look(pick(edit rng, Reading.all), @node(edit rng))
-      else => :ask(List.filled_by(1 + rng.below(@most_cells), _ => {
-        Slot { node: @node(edit rng), attribute: pick(edit rng, @names) }
-      }))
+      else => {
+        cells = List.filled_by(1 + rng.below(@most_cells), _ => {
+          Slot { node: @node(edit rng), attribute: pick(edit rng, @names) }
+        })
+
+        if @asking.carries_on(edit rng) { :ask_outcomes(cells) } else { :ask(cells) }
+      }
     },
     operation: pick(edit rng, @operations),
   })

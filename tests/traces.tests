@@ -1,15 +1,15 @@
 // What a page's rule has read and asked for, worked out from the plain tree and not by the package.
-import attributes { Node, Slot, Tree }
-import ./grammars { Cell }
+import attributes { Node, Outcome, Slot, Tree }
+import ./grammars { Cell, Name }
 import ./pages { Action, Change, Page, Way, listed, numbers }
 
-// `seen` has what each of a cell's actions learned from the tree, over all of its runs. `values`
-// has those of the cells that were requested, with none for a failure.
+// `seen` has what each of a cell's actions learned from the tree, over all of its runs. `outcomes`
+// has those of the cells that were requested.
 pub data Trace {
   asked: Map<Cell, Set<Cell>> = Map(),
   seen: List<(Cell, Action, List<Int>)> = [],
   completions: Map<Cell, Int> = Map(),
-  values: Map<Cell, Int?> = Map(),
+  outcomes: Map<Cell, Outcome<Name, Int>> = Map(),
 }
 
 pub fn Trace.start(edit self, cell: Cell) { _ = @asked.get_or_insert(cell, Set()) }
@@ -17,6 +17,10 @@ pub fn Trace.start(edit self, cell: Cell) { _ = @asked.get_or_insert(cell, Set()
 pub fn Trace.note(edit self, cell: Cell, action: Action, tree: Tree<Page>) {
   @asked[cell].extend(cells_of(action, tree, cell.node))
   @seen.push((cell, action, sight_of(action, tree, cell.node)))
+}
+
+pub fn Trace.value(self, cell: Cell) -> Int? {
+  if @outcomes.get(cell) is some(:value(value)) { value } else { none }
 }
 
 pub fn Trace.ran(self) -> Set<Cell> { Set.of(@asked.keys()) }
@@ -54,7 +58,7 @@ fn cells_of(action: Action, tree: Tree<Page>, node: Node) -> List<Cell> {
   match action {
     :follow(way, attribute) =>
       nodes_of(way, tree, node).map(other => Slot { node: other, attribute })
-    :ask(cells) => cells.filter(cell => tree.has(cell.node))
+    :ask(cells) | :ask_outcomes(cells) => cells.filter(cell => tree.has(cell.node))
     :look(_, _) => []
   }
 }
@@ -75,7 +79,8 @@ fn nodes_of(way: Way, tree: Tree<Page>, node: Node) -> List<Node> {
 fn sight_of(action: Action, tree: Tree<Page>, node: Node) -> List<Int> {
   match action {
     :follow(:first_child, _) => numbers(tree.children(node))
-    :follow(_, _) | :ask(_) => numbers(cells_of(action, tree, node).map(cell => cell.node))
+    :follow(_, _) | :ask(_) | :ask_outcomes(_) =>
+      numbers(cells_of(action, tree, node).map(cell => cell.node))
     :look(_, other) if not tree.has(other) => [-1]
     :look(:item, _) => []
     :look(:parent, other) => numbers(listed(tree.parent(other)))
