@@ -25,7 +25,7 @@
 - A slot that only an unsettled value asked for is needed, and its failure is passed on, unless it was asked for its outcome.
 - A slot that reads a whole cycle isn't run again after each change in it.
 - An undeclared cycle's chain leaves out the slots that only lead to it. It starts at its lowest node, and there at the attribute that's declared first.
-- An unsettled cycle's chain starts at the slot that went over its limit, and is a shortest cycle through it. That counts every request that was made in computing that slot, even by a rule that's still waiting, but not those of rules that hadn't been run yet.
+- An unsettled cycle's chain starts at the slot that went over its limit, and is a shortest cycle through it. That counts every request that was made in computing that slot, even by a rule that's still waiting, but not those of rules that hadn't been run yet, or of slots that had already failed with another problem.
 - If a slot depends on several failed cycles, it reports the first that its rule asks for a value from.
 - A rule that asks for outcomes gets each slot's value or problem, in the order asked, and carries on. A failure doesn't keep the later slots from being computed, unless the rule's own slot fails with it.
 - What such a rule gives is a value like any other. The slot that failed stays failed, with the same problem.

@@ -181,8 +181,7 @@ fn shortest_cycle_size(cell: Cell, trace: Trace) -> Int? {
   none
 }
 
-test "an unsettled chain is a shortest cycle among all that its first slot led to" (seed: u32) {
-  asking = each(Asking.all)
+fn expect_shortest_chains(seed: u32, asking: Asking) {
   var rng = random.new(seed)
   for _ in 0..grammars_per_seed {
     grammar = random_grammar(edit rng, Operation.all, :tangled, asking)
@@ -192,10 +191,21 @@ test "an unsettled chain is a shortest cycle among all that its first slot led t
       solve_traced(edit answers, grammar, cell, edit trace)
       if answers.outcome(cell) is some(:problem(:unsettled(chain, _))) and chain.value[0] == cell {
         expect is_real_cycle(chain.value, trace)
+
+        // A slot that a member carried on past had finished, and so was never on this cycle.
+        trace.asked.retain(((asker, _)) => answers.outcome(asker) == answers.outcome(cell))
         expect shortest_cycle_size(cell, trace) == chain.value.size
       }
     }
   }
+}
+
+test "an unsettled chain is a shortest cycle among all that its first slot led to" (seed: u32) {
+  expect_shortest_chains(seed, each(Asking.all))
+}
+
+test "an unsettled chain takes no short cut through a slot that failed for another reason" {
+  expect_shortest_chains(296_662_566, :mixed)
 }
 
 // `places` has each node's place in the line.
