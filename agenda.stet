@@ -187,7 +187,10 @@ pub fn Agenda.pursue(
   proved require @is_well_formed() and @current_has_asked(wanted)
   claim @is_well_formed()
   claim if fails failure { is_exact(failure.problem, @runs, circular) }
-  claim if fails { @has(old wanted) and @current_has_asked(old wanted) }
+  claim if fails failure {
+    @has_from(failure.position, old wanted) and @current_has_asked(old wanted)
+  }
+
   claim every slot: Slot<Attribute> {
     if (old self).has(slot) { @has(slot) }
   }
@@ -230,7 +233,9 @@ pub fn Agenda.complete(
   claim @is_apart_from(answers) and answers.keeps(old answers) and @accounts_for(old self, answers)
   claim answers.has_no_new_problem(old answers, none)
   claim if fails failure {
-    failure.problem is :unsettled(chain, _) and is_cycle(chain.value, @runs)
+    failure.problem is :unsettled(chain, _)
+      and is_cycle(chain.value, @runs)
+      and @is_in_top(failure.position)
   }
 
   claim @is_well_formed() and @has_no_new_guesses(old self) and if fails { @is_iterating() }
@@ -270,8 +275,13 @@ pub fn Agenda.abandon(
   edit answers: Answers<Attribute, Value>,
 ) {
   proved require @is_apart_from(answers)
-  claim answers.keeps(old answers) and @accounts_for(old self, answers)
+  proved require @is_well_formed() and @slot_at(failure.position) is not none
+  claim @is_well_formed() and @has_first_tasks_of(old self) and @size() <= failure.position
+  claim @is_apart_from(answers) and answers.keeps(old answers) and @accounts_for(old self, answers)
   claim answers.has_no_new_problem(old answers, failure.problem)
+
+  // A rule that needs a failed slot's value never carries on.
+  claim @groups.is_empty() or @need() == :outcome
   claim every slot: Slot<Attribute> {
     if (old self).has(slot) and not @has(slot) {
       answers.has_problem(slot)
@@ -287,7 +297,7 @@ pub fn Agenda.abandon(
   while @tasks.size > start {
     invariant @is_apart_from(answers) and answers.keeps(old answers)
     invariant answers.has_no_new_problem(old answers, failure.problem)
-    invariant every slot, _ in @tasks { (old self).has(slot) }
+    invariant start <= @tasks.size and @has_first_tasks_of(old self)
     invariant every slot: Slot<Attribute> {
       if (old self).has(slot) and not @has(slot) {
         answers.has_problem(slot)
@@ -406,7 +416,9 @@ fn Agenda.revise(edit self, position: Position, take value: Value) fails Failure
   proved require @is_well_formed() and @is_in_top(position)
   claim @is_well_formed() and @has_shape_of(old self)
   claim if fails failure {
-    failure.problem is :unsettled(chain, _) and is_cycle(chain.value, @runs)
+    failure.problem is :unsettled(chain, _)
+      and is_cycle(chain.value, @runs)
+      and failure.position == position
   }
 
   edit guess = @guess_at(position)

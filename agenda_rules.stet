@@ -140,7 +140,7 @@ spec fn Agenda.has_shape_of(self, earlier: Agenda<Attribute, Value>) -> Bool {
 }
 
 // Whether the tasks are the first of those in `earlier`, unchanged.
-spec fn Agenda.has_first_tasks_of(self, earlier: Agenda<Attribute, Value>) -> Bool {
+pub spec fn Agenda.has_first_tasks_of(self, earlier: Agenda<Attribute, Value>) -> Bool {
   @tasks.size <= earlier.tasks.size and every position in 0..@tasks.size {
     @tasks.key_at(position) == earlier.tasks.key_at(position)
       and identical(@tasks.value_at(position), earlier.tasks.value_at(position))
@@ -242,24 +242,35 @@ pub spec fn Agenda.has_guess(self, slot: Slot<Attribute>) -> Bool {
   @tasks.position(slot) is some(position) and @is_on_cycle(position)
 }
 
-// Whether the current slot is on a cycle, or has asked for one that's unfinished or has a problem.
-pub spec fn Agenda.is_stuck(self, answers: Answers<Attribute, Value>) -> Bool {
-  @is_iterating() or any wanted: Slot<Attribute> {
-    @current_has_asked(wanted) and (@has(wanted) or answers.has_problem(wanted))
-  }
+// Whether `slot` is unfinished, and at `start` or above.
+pub spec fn Agenda.has_from(self, start: Int, slot: Slot<Attribute>) -> Bool {
+  @tasks.position(slot) is some(position) and 0 <= start <= position
 }
 
-// If the current slot is stuck, then so is each ordinary one that's unfinished.
+// Whether the current slot is on a cycle, or has asked for one that has a problem, or for one
+// that's unfinished at `start` or above.
+pub spec fn Agenda.is_stuck(self, start: Int, answers: Answers<Attribute, Value>) -> Bool {
+  0 <= start < @tasks.size
+    and (@is_iterating() or any wanted: Slot<Attribute> {
+      @current_has_asked(wanted) and (@has_from(start, wanted) or answers.has_problem(wanted))
+    })
+}
+
+// If the current slot is stuck, then so is each ordinary one from `start` up.
 pub proof fn all_are_stuck<Attribute: Ranked, Value: Copy + Owned + Equal>(
   agenda: Agenda<Attribute, Value>,
+  start: Int,
   answers: Answers<Attribute, Value>,
   slot: Slot<Attribute>,
   circular: fn(Attribute) -> Circular<Value>?,
 ) {
-  require agenda.is_well_formed() and agenda.guesses_only(circular) and agenda.is_stuck(answers)
-  claim if agenda.has(slot) and not is_circular(slot, circular) {
+  require agenda.is_well_formed()
+    and agenda.guesses_only(circular)
+    and agenda.is_stuck(start, answers)
+  claim if agenda.has_from(start, slot) and not is_circular(slot, circular) {
     any wanted: Slot<Attribute> {
-      has_asked(agenda.runs, slot, wanted) and (agenda.has(wanted) or answers.has_problem(wanted))
+      has_asked(agenda.runs, slot, wanted)
+        and (agenda.has_from(start, wanted) or answers.has_problem(wanted))
     }
   }
 

@@ -6,9 +6,11 @@ part of answers
 //
 // Take a completed run of an ordinary slot, and another run of it that knew nothing different. The
 // other one takes the same steps. So it gives the same value, or waits for what the first one knew.
+// That leaves out the slots in `excused`, which has any whose rule was handed a problem.
 spec fn are_of_one_rule<Attribute: Ranked, Value: Owned>(
   first: [Run<Attribute, Value>],
   second: [Run<Attribute, Value>],
+  excused: [Slot<Attribute>],
   circular: fn(Attribute) -> Circular<Value>?,
 ) -> Bool {
   every completed in first {
@@ -16,6 +18,7 @@ spec fn are_of_one_rule<Attribute: Ranked, Value: Owned>(
       if completed.slot == other.slot
           and completed.value is not none
           and not is_circular(completed.slot, circular)
+          and not excused.has(completed.slot)
           and knew_alike(completed, other) {
         (other.value is none or identical(other.value, completed.value))
           and every wanted in other.asked { completed.known.get(wanted) is some(:value(_)) }
@@ -24,15 +27,13 @@ spec fn are_of_one_rule<Attribute: Ranked, Value: Owned>(
   }
 }
 
-// Whether no slot had one value for `first`, and another for `second`.
+// Whether no slot had one value for `first`, and another value or a problem for `second`.
 spec fn knew_alike<Attribute: Ranked, Value: Owned>(
   first: Run<Attribute, Value>,
   second: Run<Attribute, Value>,
 ) -> Bool {
   every slot, outcome in first.known {
-    if outcome is :value(value) and second.known.get(slot) is some(:value(other)) {
-      identical(value, other)
-    }
+    if outcome is :value(_) and second.known.get(slot) is some(other) { identical(outcome, other) }
   }
 }
 
@@ -45,31 +46,33 @@ spec fn Answers.agree_with(self, other: Answers<Attribute, Value>, slot: Slot<At
 
 // Take the answers of two evaluators, whatever each was asked and in whatever order. If one has a
 // value for a slot, the other can't have a different value or a problem, unless that's also so for
-// some circular attribute.
+// some circular attribute, or for some slot whose rule was handed a problem.
 pub proof fn ordinary_values_agree<Attribute: Ranked, Value: Owned>(
   first: Answers<Attribute, Value>,
   second: Answers<Attribute, Value>,
+  excused: [Slot<Attribute>],
   circular: fn(Attribute) -> Circular<Value>?,
 ) {
-  require are_comparable(first, second, circular)
+  require are_comparable(first, second, excused, circular)
   claim every slot: Slot<Attribute> { first.agree_with(second, slot) }
 
-  runs_agree(first, second, first.runs.size, circular)
+  runs_agree(first, second, first.runs.size, excused, circular)
 }
 
 // Every Evaluator claims that its answers are all new, and follow from its runs.
 spec fn are_comparable<Attribute: Ranked, Value: Owned>(
   first: Answers<Attribute, Value>,
   second: Answers<Attribute, Value>,
+  excused: [Slot<Attribute>],
   circular: fn(Attribute) -> Circular<Value>?,
 ) -> Bool {
   first.are_all_new()
     and second.are_all_new()
     and first.follow_from(first.runs, circular)
     and second.follow_from(second.runs, circular)
-    and are_of_one_rule(first.runs, second.runs, circular)
+    and are_of_one_rule(first.runs, second.runs, excused, circular)
     and every slot: Slot<Attribute> {
-      if is_circular(slot, circular) { first.agree_with(second, slot) }
+      if is_circular(slot, circular) or excused.has(slot) { first.agree_with(second, slot) }
     }
 }
 
@@ -79,18 +82,19 @@ proof fn runs_agree<Attribute: Ranked, Value: Owned>(
   first: Answers<Attribute, Value>,
   second: Answers<Attribute, Value>,
   count: Int,
+  excused: [Slot<Attribute>],
   circular: fn(Attribute) -> Circular<Value>?,
 ) {
-  require are_comparable(first, second, circular) and 0 <= count <= first.runs.size
+  require are_comparable(first, second, excused, circular) and 0 <= count <= first.runs.size
   decreases count
   claim every index in 0..count {
     if first.runs[index].value is not none { first.agree_with(second, first.runs[index].slot) }
   }
 
   if count == 0 { return }
-  runs_agree(first, second, count - 1, circular)
+  runs_agree(first, second, count - 1, excused, circular)
   run = first.runs[count - 1]
-  if run.value is none or is_circular(run.slot, circular) { return }
+  if run.value is none or is_circular(run.slot, circular) or excused.has(run.slot) { return }
   prove every slot, outcome in run.known {
     if outcome is :value(_) { first.agree_with(second, slot) }
   }

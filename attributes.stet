@@ -62,6 +62,11 @@ pub fn Evaluator.get(edit self, node: Node, attribute: Attribute) -> Value
   // No earlier value or problem is lost or replaced.
   claim @answers.keeps(old @answers)
 
+  // It fails with the slot's recorded problem, which is the one that a rule is handed.
+  claim if @answers.problem(Slot { node, attribute }) is some(recorded) {
+    fails problem and identical(problem, recorded)
+  }
+
   // A failure's chain is a cycle of requests that the rule really made.
   claim if fails problem { is_exact(problem, @answers.runs, @circular) }
 

@@ -168,6 +168,13 @@ pub fn Context.get_all(edit self, slots: [Slot<Attribute>]) -> List<Value> fails
 // and fails with it.
 pub fn Context.outcome(edit self, node: Node, attribute: Attribute) -> Outcome<Attribute, Value>
     fails Waiting {
+  claim @has_added_only([Slot { node, attribute }], old self)
+  claim if succeeds { @may_hand(Slot { node, attribute }, result) } else { not @missing.is_empty() }
+  claim if not (old @missing).is_empty() { fails and identical(self, old self) }
+
+  // It never waits for a slot that has failed.
+  claim if (old @missing).is_empty() and @answers.has_problem(Slot { node, attribute }) { succeeds }
+
   @stop_if_waiting()
   if @tree.is_noting { @note_batch([Slot { node, attribute }], :outcome) }
   @look_up_outcome(Slot { node, attribute }) else fail Waiting {}
@@ -177,10 +184,29 @@ pub fn Context.outcome(edit self, node: Node, attribute: Attribute) -> Outcome<A
 // one failure doesn't keep the later slots from being computed.
 pub fn Context.outcomes(edit self, slots: [Slot<Attribute>]) -> List<Outcome<Attribute, Value>>
     fails Waiting {
+  claim @has_added_only(slots, old self)
+  claim if succeeds {
+    result.size == slots.size and every index, slot in slots { @may_hand(slot, result[index]) }
+  } else {
+    not @missing.is_empty()
+  }
+
+  claim if not (old @missing).is_empty() { fails and identical(self, old self) }
+  claim if (old @missing).is_empty()
+      and every slot in slots { @answers.outcome(slot) is not none } {
+    succeeds
+  }
+
   @stop_if_waiting()
   if @tree.is_noting { @note_batch(slots, :outcome) }
   var outcomes = List<Outcome<Attribute, Value>>()
-  for slot in slots {
+  for done, slot in slots {
+    invariant if @missing.is_empty() {
+      outcomes.size == done and every index in 0..done { @may_hand(slots[index], outcomes[index]) }
+    } else {
+      any asked in slots { @answers.outcome(asked) is none }
+    }
+
     if @look_up_outcome(slot) is some(outcome) { outcomes.push(outcome) }
   }
 
@@ -238,4 +264,12 @@ spec fn Context.has_added_only(
 spec fn Context.may_give(self, slot: Slot<Attribute>, value: Value) -> Bool {
   identical(@answers.value(slot), some(value))
     or (@answers.value(slot) is none and @agenda.is_iterating())
+}
+
+// Whether `outcome` is a value that it may give for the slot, or else that slot's own problem.
+spec fn Context.may_hand(self, slot: Slot<Attribute>, outcome: Outcome<Attribute, Value>) -> Bool {
+  match outcome {
+    :value(value) => @may_give(slot, value) and not @answers.has_problem(slot)
+    :problem(_) => identical(@answers.outcome(slot), some(outcome))
+  }
 }

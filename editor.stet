@@ -44,6 +44,11 @@ pub fn Editor.get(edit self, node: Node, attribute: Attribute) -> Value fails Pr
   // No earlier value or problem is lost or replaced.
   claim @answers.keeps(old @answers)
 
+  // It fails with the slot's recorded problem, which is the one that a rule is handed.
+  claim if @answers.problem(Slot { node, attribute }) is some(recorded) {
+    fails problem and identical(problem, recorded)
+  }
+
   // The rule is run only for this slot, and for those that this request's runs have asked for.
   claim @answers.has_run_only_for(Slot { node, attribute }, old @answers)
 

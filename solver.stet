@@ -36,14 +36,19 @@ pub fn solve<Item, Attribute: Ranked, Value: Copy + Owned + Equal>(
       prove agenda.has(goal) or answers.outcome(goal) is not none
       spec stuck = agenda
       agenda.abandon(failure, edit answers)
+      prove stuck.is_stuck(agenda.size(), before)
       prove every slot: Slot<Attribute> {
-        if stuck.has(slot) and not is_circular(slot, circular) {
+        stuck.has_from(agenda.size(), slot) == (stuck.has(slot) and not agenda.has(slot))
+      }
+
+      prove every slot: Slot<Attribute> {
+        if stuck.has_from(agenda.size(), slot) and not is_circular(slot, circular) {
           any wanted: Slot<Attribute> {
             has_asked(answers.runs + agenda.runs, slot, wanted) and answers.has_problem(wanted)
           }
         }
       } by {
-        all_are_stuck(stuck, before, slot, circular)
+        all_are_stuck(stuck, agenda.size(), before, slot, circular)
       }
 
       proof follow_after_failure(
@@ -90,7 +95,7 @@ fn advance<Item, Attribute: Ranked, Value: Copy + Owned + Equal>(
 
   claim if fails failure {
     answers.explain(failure.problem, answers.runs + agenda.runs, circular)
-      and agenda.is_stuck(answers)
+      and agenda.is_stuck(failure.position, answers)
   }
 
   if agenda.next_wanted() is some(wanted) {
