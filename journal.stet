@@ -4,7 +4,7 @@
 // out as a new evaluator would, except that it may recall a run and not make it (recall.stet).
 part recall
 
-import ./agenda { Agenda, Position }
+import ./agenda { Agenda, Failure, Position }
 import ./answers { Answers }
 import ./context { Attempt, Step }
 import ./ranked { Ranked }
@@ -85,6 +85,15 @@ pub fn Journal.doubt(edit self, changed: [Fact], edit answers: Answers<Attribute
     if outcome is not none { unvisited.append(entry.readers.take()) }
     if take outcome is some(:value(value)) { entry.earlier = value }
   }
+}
+
+// Returns the same failure, but with the chain that rules were handed before if that's equal. Their
+// values may hold it many times over, and a chain is only quick to compare with itself.
+pub fn Journal.reuse_chain(self, failure: Failure<Attribute>) -> Failure<Attribute> {
+  claim identical(result, failure)
+
+  (handed, _) = @problems.get(failure.problem.first_slot()) else return failure
+  if handed == failure.problem { Failure { ..failure, problem: handed } } else { failure }
 }
 
 fn Journal.id_of(edit self, slot: Slot<Attribute>) -> Id {

@@ -35,7 +35,7 @@ pub fn solve<Item, Attribute: Ranked, Value: Copy + Owned + Equal>(
       spec before = answers
       prove agenda.has(goal) or answers.outcome(goal) is not none
       spec stuck = agenda
-      agenda.abandon(failure, edit answers)
+      agenda.abandon(journal.reuse_chain(failure), edit answers)
       prove stuck.is_stuck(agenda.size(), before)
       prove every slot: Slot<Attribute> {
         stuck.has_from(agenda.size(), slot) == (stuck.has(slot) and not agenda.has(slot))

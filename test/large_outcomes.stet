@@ -1,6 +1,6 @@
 // Carries on past many failures, past a long cycle and at the bottom of a deep tree, in an
 // Evaluator and through an Editor's edits. Each takes a second or so, or minutes if it's quadratic.
-import attributes { Context, Evaluator, Node, Outcome, Slot, Tree }
+import attributes { Context, Evaluator, Node, Outcome, Problem, Slot, Tree }
 import attributes/editor { Editor }
 
 const child_count = 200_000
@@ -92,6 +92,25 @@ fn one_cycle() {
   check("one cycle, mended", child_count, () => facts.get(root, :total))
 }
 
+type Problems = List<Problem<Fact>>
+
+// Here `errors` lists the children's problems, and a `value` is an empty list.
+fn listing_rule(edit at: Context<Node?, Fact, Problems>, attribute: Fact) -> Problems {
+  if attribute == :value { return at.get(at.item() else return [], :value) }
+  outcomes = at.outcomes(at.tree.children(at.node).map(node => Slot { node, attribute: :value }))
+  outcomes.filter_map(outcome => if outcome is :problem(problem) { problem } else { none })
+}
+
+// The root is run again and gives an equal list, whose chains mustn't be compared one by one.
+fn listed_cycle() {
+  tree = children_using(number => Node(number % child_count + 1))
+  var facts = Editor.new(tree, listing_rule)
+  check("listed cycle", child_count, () => facts.get(root, :errors).size)
+  facts.replace(Node(1), Node(2))
+  facts.attach(root, 0, facts.add(none))
+  check("listed cycle, found again", child_count, () => facts.get(root, :errors).size)
+}
+
 fn deep_chain() {
   var tree = Tree<Node?>.new()
   var leaf = tree.add(none)
@@ -107,5 +126,6 @@ fn deep_chain() {
 fn main() {
   many_cycles()
   one_cycle()
+  listed_cycle()
   deep_chain()
 }
