@@ -43,4 +43,4 @@
 - A program that never edits takes at most twice the time and memory that it did before there were edits.
 - A link, a value or a problem that changes and then changes back counts as changed, so a slot that read it may be run once more.
 - A slot that failed is run again after an edit to anything that it read or asked for, even if that comes out equal.
-- An Editor never drops a slot that was once needed, so ever new nodes or attributes do make memory grow.
+- An Editor never drops a slot that was once needed, so ever new nodes or attributes do make memory grow. It keeps a problem that a rule was handed until its chain's first slot turns out otherwise.

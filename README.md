@@ -47,7 +47,7 @@ Console.print("{facts.get(ending, :word_offset)} of {facts.get(book, :words)}") 
 ```
 A request gives what a new Evaluator would on the edited tree, or the same failure. You declare no dependencies, since the Editor notes all that your rule reads.
 
-An edit runs no rule. It puts the answers that depend on it in doubt, and `peek` shows none of those until a request needs them. Then a slot is run again only if something that it read has changed, and a value that comes out `==` is no change. A settled cycle is run again only if an input has changed or joined it, and then from its start values, with its whole limit.
+An edit runs no rule. It puts the answers that depend on it in doubt, and `peek` shows none of those until a request needs them. Then a slot is run again only if something that it read has changed, and a value or a problem that comes out `==` is no change. A settled cycle is run again only if an input has changed or joined it, and then from its start values, with its whole limit.
 
 - **Time** goes by what depends on the edit. `attach` and `detach` also go through the later siblings, and `attach` through the ancestors. Checking a cycle whose inputs are in doubt takes its passes again, without your rule.
 - **Memory** goes by how much your rule reads, including in every pass of a cycle. For the rule above it's about 800 bytes for each node, and the first request takes about three times as long as an Evaluator's. An Evaluator notes nothing, so use one if you never edit.
@@ -90,10 +90,11 @@ An edit runs no rule. It puts the answers that depend on it in doubt, and `peek`
 | `own(a)`, `child(position, a)`, `get(node, a)` | Ask for one attribute. |
 | `parent(a)`, `previous(a)`, `next(a)`, `last_child(a)` | The same, but return none if there's no such node. |
 | `children(a)`, `get_all(slots)` | Ask for many at once. A `Slot` is a node and an attribute. |
+| `outcome(node, a)`, `outcomes(slots)` | Ask for one or many, and carry on if they've failed. An `Outcome` is `:value(v)` or `:problem(p)`. |
 
 ## Writing a rule
 - **A rule may be started several times.** If it asks for something that isn't known yet, it's ended by the failure `Waiting`, and run again once that's known. So ask first, and do costly work last.
-- **Ask for many attributes in one call.** A loop that asks n children one by one restarts the rule n times, and takes time in n². `children` and `get_all` restart it once.
+- **Ask for many attributes in one call.** A loop that asks n children one by one restarts the rule n times, and takes time in n². `children`, `get_all` and `outcomes` restart it once.
 - **An attribute may hold arguments,** as in `type_of(Text)`, and each different one is remembered separately. It can be made of variants, `data` records, lists, text, whole numbers, Decimals and nodes. A record with private fields needs the line `T is Ranked { may read }`. If you write its `precedes` yourself, make it a strict total order, or the order of requests can change a cycle's chain and values.
 - **All attributes share one type of value,** so use a variant if they differ. That's also the place for your own errors, such as an unknown name. Put a large value that many nodes pass along in a `Frozen`, so that it isn't copied.
 
@@ -110,9 +111,50 @@ fn circular(attribute: Attribute) -> Circular<Int>? {
 ```
 The slots on the cycle begin at `start`, and are recomputed until none changes. If one changes more than `limit` times, they fail with `:unsettled(chain, limit)`. Values that only grow from `start` settle on the least solution, given a limit of as many times as one can grow. Other rules get the same solution, or the same failure, whichever slot is requested first.
 
-**A rule is run on start values too,** and on others that haven't settled. Whatever it asks for then is computed, and if that fails, so does the cycle, even though it has a solution that wouldn't have asked. So choose a start that your rule can safely be given.
+**A rule is run on start values too,** and on others that haven't settled. Any value that it asks for then is computed, and if that fails, so does the cycle, even though it has a solution that wouldn't have asked. So choose a start that your rule can safely be given.
 
-Whatever depends on a failed cycle fails with the same Problem. The rest of the tree is unaffected.
+Whatever needs a value from a failed cycle fails with the same Problem. The rest of the tree is unaffected.
+
+### Carrying on past a failure
+A rule that asks with `outcome` or `outcomes` is handed each slot's value, or its Problem if it has failed. This one lists its children's problems:
+```stet
+import me/attributes { Context, Evaluator, Node, Problem, Slot, Tree }
+
+type Attribute = value | errors
+type Value = number(Int) | problems(List<Problem<Attribute>>)
+
+// A child's item is the node that it takes its value from, if any.
+fn rule(edit at: Context<Node?, Attribute, Value>, attribute: Attribute) -> Value {
+  match attribute {
+    :value => at.get(at.item() else return :number(1), :value)
+    :errors => {
+      slots = at.tree.children(at.node).map(node => Slot { node, attribute: Attribute.value })
+      var problems = List<Problem<Attribute>>()
+      for outcome in at.outcomes(slots) {
+        if outcome is :problem(problem) { problems.push(problem) }
+      }
+
+      :problems(problems)
+    }
+  }
+}
+
+fn main() {
+  var tree = Tree<Node?>.new()
+  file = tree.add(none)
+  _ = tree.add_child(file, Node(1))
+  _ = tree.add_child(file, none)
+
+  var facts = Evaluator.new(tree, rule)
+  if facts.get(file, :errors) is :problems(problems) {
+    // undeclared cycle: value at node 1 -> value at node 1
+    for problem in problems { Console.print("{problem}") }
+  }
+}
+```
+- **The outcomes come in the order asked,** and one failure doesn't keep the later slots from being computed. Match a problem with `:cycle(chain)` or `:unsettled(chain, limit)` to read it.
+- **What the rule gives is a value like any other,** so those that read it don't fail. The slot that failed stays failed, and a request for it fails with the problem that the rule was handed.
+- **A rule can't carry on past a cycle that it's on.** Asking for an outcome is a link like any other, and the slots on a cycle fail together. So gather errors in an attribute that the failing ones don't ask for. A circular attribute is handed the values so far of its own cycle, and the problems of slots outside it.
 
 ### Choosing a limit
 A slot may change more often than it would if you swept the tree by hand, since it can be run between two changes of its inputs. Once one has changed three times, the package looks for the order of a sweep. It goes by what your rule has asked for, so you don't give an order, and the nodes' numbers don't matter.
@@ -131,8 +173,9 @@ For an Evaluator:
 - **An ordinary attribute is completed at most once at each node,** and has the value from that run.
 - **Only what's needed is computed.** A request runs the rule only for its own slot, and for slots that its earlier runs asked for.
 - **A chain is exact.** Each of its slots asked for the next, the last asked for the first, and none is listed twice. An undeclared cycle has an ordinary attribute on it, and starts at its lowest node. Of its slots at that node, it starts at the first by `Ranked`, provided that `Ranked` is a consistent order.
-- **The order of requests can't change an ordinary attribute's value.** If one evaluator has a value for a slot, another can't have a different value or a problem for it, as long as that's true of the circular attributes. So with none declared, it's true of every slot.
+- **The order of requests can't change an ordinary attribute's value.** If one evaluator has a value for a slot, another can't have a different value or a problem for it, as long as that's true of the circular attributes and of the slots whose rule is handed a problem. So with neither, it's true of every slot.
 - An ordinary attribute only fails if it asked for a slot that failed.
+- **A problem that a rule is handed is the one that's recorded for that slot,** and a request for a slot with a recorded problem fails with it. `outcomes` gives one for each slot, in order, and doesn't wait once they all have a value or a problem.
 - A rule that isn't on a cycle is only handed final values. Once a rule has caught `Waiting`, its further requests fail and aren't noted.
 - Once a slot has a value or a problem, its rule is never run again, and that outcome never changes.
 - `get` returns the value that `peek` then shows. Requesting a known value changes nothing.
@@ -143,13 +186,13 @@ For trees and an Editor:
 - Attaching or detaching changes that one link and the later siblings' positions, and no other link or item.
 - Whatever that changes of what a rule can read is in the list of changes that's made for it. Finding the answers that read those is only tested.
 - The step that takes in an edit may hide an answer, but never adds one or changes one.
-- Between two edits, an ordinary attribute is completed at most once at each node, and no outcome changes once it's known. `get` returns the value that `peek` then shows.
+- Between two edits, an ordinary attribute is completed at most once at each node, and no outcome changes once it's known. `get` returns the value that `peek` then shows, or fails with the slot's recorded problem.
 - A request runs the rule only for its own slot, and for slots that its runs asked for. That includes runs that it recalls from before an edit. That those ask for what a real run would is only tested.
 
 Where the proofs stop:
 - They're about calls that return, for the types in this folder. They don't show that a request ends, or that it doesn't panic.
 - They're stated on a history of the rule's runs (history.stet), which only proofs can read. The solver adds to it on the line after it runs the rule. No claim says that every run is added, so a test also counts the real ones.
-- A proof can't see into your rule. It's proved that `Context.get` and `get_all` note only the slots that they're given, and taken as given that a rule reaches the other slots in no other way. The proof about order also takes as given that a rule does the same when it's handed the same values (`are_of_one_rule` in answers_order.stet).
+- A proof can't see into your rule. It's proved that `Context.get`, `get_all`, `outcome` and `outcomes` note only the slots that they're given, and taken as given that a rule reaches the other slots in no other way. The proof about order also takes as given that a rule does the same when it's handed the same values, and no problem (`are_of_one_rule` in answers_order.stet).
 
 ## What's checked as it runs
 These are a caller's mistakes, and panic:
@@ -159,9 +202,10 @@ These are a caller's mistakes, and panic:
 - Failing with `Waiting` without having asked for anything.
 
 ## What's only tested
-These use random definitions, whose dependencies change with their values:
-- Circular attributes' values don't depend on the order of requests, and nor does which problem a slot gets. agenda.stet gives the reason.
-- Each value is what its rule gives from the final values, so a cycle has really settled.
+These use random definitions, whose dependencies change with their values. All but those that are compared with plain iteration are also tried with outcomes.
+- Circular attributes' values don't depend on the order of requests, and nor do those of rules that are handed problems, or which problem a slot gets. agenda.stet gives the reason.
+- Each value is what its rule gives from the final values and problems, so a cycle has really settled.
+- A rule that asks for an outcome carries on, unless it shares a cycle with the slot that failed. Where nothing fails, asking for outcomes gives the same values as asking for values.
 - Ordinary attributes compute just what plain recursion does, and find the same cycles.
 - Circular attributes whose values only rise or only fall match plain iteration, from different starts and mixed with ordinary ones.
 - An unsettled chain starts at a slot that ran more often than its limit, has only circular attributes, and is a shortest cycle through that slot.
@@ -169,11 +213,11 @@ These use random definitions, whose dependencies change with their values:
 **That an Editor never gives a stale answer is tested, and not proved.** Random definitions that read the tree in every way are given random edits, and these are checked:
 - Each request gives a new Evaluator's value, or its failure and chain, and `peek` shows that value or nothing.
 - `peek` still shows each value that depends on no edit.
-- The rule is run only for slots that a new evaluator would run it for. A slot or a cycle that had a value is run again only for a change.
+- The rule is run only for slots that a new evaluator would run it for. A slot or a cycle that had a value is run again only for a change, and an equal problem isn't one.
 - Changing an item back and forth doesn't make what the Editor keeps grow.
 
 Random long cycles test the cost. Those whose values can only grow a few times read at most five times as much as plain sweeps, and a running total settles within a limit of 20 on any shape of tree. So do lines of up to 400 totals that combine several earlier ones, which get the values of plain sweeps. An example counts the runs of a slot that reads a whole cycle. No claim is about limits or time.
 
 Examples test that a limit allows exactly that many changes, that a NaN never settles, that the result of a rule that catches `Waiting` is ignored, that `parent`, `next` and the like ask the right nodes, and that `Ranked` follows the order of declaration.
 
-test/large.stet runs deep, wide and circular cases of a million nodes, which take a few seconds each. test/long_lines.stet times cycles through 200,000 siblings, including such a line of totals. test/large_edits.stet edits bushy, deep, wide and circular cases of a million nodes, and times 10,000 edits to each.
+test/large.stet runs deep, wide and circular cases of a million nodes, which take a few seconds each. test/long_lines.stet times cycles through 200,000 siblings, including such a line of totals. test/large_edits.stet edits bushy, deep, wide and circular cases of a million nodes, and times 10,000 edits to each. test/large_outcomes.stet carries on past 100,000 cycles, past one through 200,000 siblings and at the bottom of a million nodes, before and after edits.
