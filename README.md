@@ -169,30 +169,34 @@ A slot may change more often than it would if you swept the tree by hand, since 
 The first passes can give a line's end a value that no sweep by hand would. That's harmless if the totals only rise with the end, or only fall. A term that does both may be led to another solution, or swing between two values until it fails, even though sweeps from `start` would settle.
 
 ## What's proved
+A slot is one attribute of one node, and its outcome is its value or its problem.
+
 For an Evaluator:
 - **An ordinary attribute is completed at most once at each node,** and has the value from that run.
 - **Only what's needed is computed.** A request runs the rule only for its own slot, and for slots that its earlier runs asked for.
 - **A chain is exact.** Each of its slots asked for the next, the last asked for the first, and none is listed twice. An undeclared cycle has an ordinary attribute on it, and starts at its lowest node. Of its slots at that node, it starts at the first by `Ranked`, provided that `Ranked` is a consistent order.
-- **The order of requests can't change an ordinary attribute's value.** If one evaluator has a value for a slot, another can't have a different value or a problem for it, as long as that's true of the circular attributes and of the slots whose rule is handed a problem. So with neither, it's true of every slot.
-- An ordinary attribute only fails if it asked for a slot that failed.
-- **A problem that a rule is handed is the one that's recorded for that slot,** and a request for a slot with a recorded problem fails with it. `outcomes` gives one for each slot, in order, and doesn't wait once they all have a value or a problem.
-- A rule that isn't on a cycle is only handed final values. Once a rule has caught `Waiting`, its further requests fail and aren't noted.
-- Once a slot has a value or a problem, its rule is never run again, and that outcome never changes.
+- **The order of requests can't change a value, or turn it into a failure, if no attribute is circular and your rule is never handed a problem.** For slots that are circular or are handed a problem, that's only tested, and the proof for the other slots relies on it. Which problem a failed slot gets is only tested.
+- An ordinary attribute only fails if it asked for a slot that failed. That it carries on if it asked for that slot's outcome is only tested.
+- **A problem that your rule is handed is the one that a request for that slot fails with.** `outcomes` gives an outcome for each slot, in the order asked, and doesn't restart your rule if they're all known.
+- An ordinary attribute's rule is never handed a value that could still change.
+- If a rule catches `Waiting` and asks for more in that run, those requests fail and compute nothing.
+- Once a slot has an outcome, its rule is never run again, and that outcome never changes.
 - `get` returns the value that `peek` then shows. Requesting a known value changes nothing.
-- If the work for a request ends, its slot has an outcome.
+- A request that ends has left its slot with an outcome.
 
 For trees and an Editor:
 - A tree's links agree, after any edits: each child knows its parent and its position, and `previous` and `next` return the siblings on either side.
 - Attaching or detaching changes that one link and the later siblings' positions, and no other link or item.
-- Whatever that changes of what a rule can read is in the list of changes that's made for it. Finding the answers that read those is only tested.
-- The step that takes in an edit may hide an answer, but never adds one or changes one.
-- Between two edits, an ordinary attribute is completed at most once at each node, and no outcome changes once it's known. `get` returns the value that `peek` then shows, or fails with the slot's recorded problem.
-- A request runs the rule only for its own slot, and for slots that its runs asked for. That includes runs that it recalls from before an edit. That those ask for what a real run would is only tested.
+- The list of changes for attaching or detaching misses nothing that a rule could read. Noting what your rule has read, and finding the answers that an edit affects, are only tested.
+- The step that updates the answers for an edit may hide one, but never adds one or changes one.
+- Between two edits, an ordinary attribute is completed at most once at each node, and no outcome changes once it's known. `get` returns the value that `peek` then shows, or fails with the problem that a rule would be handed for that slot.
+- A request runs the rule only for its own slot, and for slots that were asked for on the way. An Editor may replay a run from before an edit, in place of running your rule. That a replay asks for what your rule would is only tested.
 
 Where the proofs stop:
-- They're about calls that return, for the types in this folder. They don't show that a request ends, or that it doesn't panic.
-- They're stated on a history of the rule's runs (history.stet), which only proofs can read. The solver adds to it on the line after it runs the rule. No claim says that every run is added, so a test also counts the real ones.
-- A proof can't see into your rule. It's proved that `Context.get`, `get_all`, `outcome` and `outcomes` note only the slots that they're given, and taken as given that a rule reaches the other slots in no other way. The proof about order also takes as given that a rule does the same when it's handed the same values, and no problem (`are_of_one_rule` in answers_order.stet).
+- They don't show that a request ends, or that it doesn't panic.
+- The code is generic, and is proved for the types of item, attribute and value that this package itself uses, and not for yours.
+- They go by a log of the rule's runs (history.stet), which only proofs can read. That the log has every run, with what your rule really asked for and gave, is only tested.
+- A proof can't see into your rule. It's proved that `Context.get`, `get_all`, `outcome` and `outcomes` ask only for the slots that they're given, and assumed that a rule has no other way to reach a slot. The proof about order also assumes that a rule does the same whenever it's handed the same values (`are_of_one_rule` in answers_order.stet).
 
 ## What's checked as it runs
 These are a caller's mistakes, and panic:
