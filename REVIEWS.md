@@ -55,3 +55,75 @@ These are all allowed as things stand, but could hurt a user.
 - **An Editor never frees a node.** Adding a leaf, attaching it, requesting the root's total and detaching it, a million times over, takes 478 MB, though the root never has more than one child. A text editor that parses new nodes at each keystroke would have to make a new Editor now and then.
 - **Asking for children one by one takes time in n²,** as README.md warns. A plain loop over 40,000 children takes 13 s.
 - **A start value can fail a cycle that has a solution,** as README.md warns. Take a circular `value` that starts at 0, asks for a failing slot while it's 0, and is otherwise 1. It fails, though 1 is a solution.
+
+## 2027-01-07, at 26e071a
+I found two more bugs: many ordinary programs can't be released, and an Editor's memory can grow by gigabytes. I found no wrong answer that the rules forbid, and no panic. The code is the same as in the review above, and I didn't repeat its cases.
+
+### What I tried
+All of it was through programs outside the project that had added the package with `stet add`.
+- **`stet release` of a user's program,** for README.md's examples, the demo and some twenty types of attribute.
+- **A user's own types,** such as optional, nested optional, ranged and boxed values, and recursive attributes. All gave the right answers, through edits too.
+- **242,000 lines of totals,** 20 to 40,000 long, against sweeps by hand. The terms rose or fell with the end, and the totals read near, far and random earlier ones. All settled alike within a limit of 20, but for 35 short ones where the term also chose which totals to read. That can make a total both rise and fall with the end, which README.md warns of. Another 2,748 lines with page breaks all matched.
+- **Dataflow cycles of 20,000 slots,** in nine shapes such as grids, nested loops and random graphs, with and without a slot that reads them all. Each settled, and none took much over a second.
+- **Cycles of 50 to 500 slots with edits,** whose rules weren't monotone. In 54,000 requests, 16,500 of which failed, an Editor, a used Evaluator and a new one always agreed, chains included.
+- **Reading or changing the tree without an Editor noting it.** Each way that I tried was refused by the compiler. A copy of an Editor can be edited without affecting the original.
+- **Five programs that never edit,** built with the package as it was before edits and before outcomes. Today's takes at most 1.5 times as long as the first and 1.15 times as long as the second, in about the same memory.
+
+### Bugs
+**1. With many ordinary types of attribute, a program that imports the package can't be released.**
+
+Input: run `stet new app tool`, add the package as README.md says, and make this the only file in src/, as main.stet. Then run `stet release`.
+```stet
+import me/attributes { Context, Evaluator, Tree }
+
+type Attribute = type_of(Text) | value_of(Text) | size
+
+fn rule(edit _at: Context<Text, Attribute, Int>, _attribute: Attribute) -> Int { 1 }
+
+fn main() {
+  var tree = Tree<Text>.new()
+  root = tree.add("")
+  var facts = Evaluator.new(tree, rule)
+  Console.print("{facts.get(root, :size)}")
+}
+```
+It should be released. SPEC.md asks for a package that other programs import, README.md says that an attribute may hold such arguments, and the program has no claim of its own. `stet run` prints 1. But the release isn't built:
+
+    deps/me.attributes/agenda.stet:545: not proved: no proof was found. The search reached its limit …
+      It couldn't prove `order.has(member)` (line 546).
+      This is for `Agenda.plan_sweep<Attribute, Int>`.
+    release: FAILED: the claim at deps/me.attributes/agenda.stet:545 isn't proved.
+
+`stet prove --thorough` fails there too, and so does the release with an Editor. Without the case `value_of(Text)`, it's released. I also tried `type Attribute = width(X) | height`:
+
+| X | `stet release` |
+|-|-|
+| `Int`, `Text`, `Node` or `List<Text>` | Passes |
+| `Text, Int` | Fails at that claim |
+| `Name`, where `data Name { module: Text, name: Text }` | Fails at that claim |
+| `Scope`, where `type Scope = global \| named(Text)` | Fails at that claim |
+| `Int?`, `Text?` or `Node?` | Fails at that claim |
+
+README.md's examples and the demo are released, so a user only meets this once their own attributes have grown.
+
+**2. With a table of names that the nodes pass along in a `Frozen`, as README.md advises, changing items back and forth takes gigabytes.**
+
+Input: the Editor and the rule of bug 1 in the review above, with 10,000 children. Request each child's `value`. Then take the first k children in turn, and for each:
+1. Replace it so that it defines its name as 2, and request its `value`.
+2. Replace it so that it defines its name as 1 again, and request its `value`.
+
+Memory should stay at about what it was before the edits. The tree ends as it began, no new slot is needed, and NOTES.md says "Changing items back and forth doesn't make memory grow". The values are right, but it grows by a megabyte for each child that's been edited:
+
+| k | Peak memory |
+|-|-|
+| 0 | 13 MB |
+| 100 | 115 MB |
+| 1,000 | 1,077 MB |
+| 4,000 | 4,287 MB |
+
+Doing the same 4,000 times to a single child stays at 13 MB. With 2,000 children, going through them all takes 294 MB. No request here is slow, so this isn't that review's bug.
+
+### For the owner to decide
+README.md allows both of these, but they could hurt a user.
+- **Deleting many siblings from first to last takes time in n².** Detaching 200,000 children in that order takes 122 s, even if nothing has been requested. From last to first it takes 0.02 s. An editor's "select all, delete" would meet this. Should README.md give the order, or should there be a call for several nodes?
+- **A rule that finds a name by reading its siblings' items takes memory in n² in an Editor.** Case 4 of the ticket on edits has such a rule. With 10,000 children that each search up to themselves, requesting them all takes 3.9 GB and 3.9 s, where an Evaluator takes 13 MB and 0.04 s. The obvious other way, a table of names, meets bug 2 here and bug 1 in the review above.
