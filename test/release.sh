@@ -1,6 +1,13 @@
 #!/bin/sh
 # Releases and runs a program outside the package, for several types of attribute.
+#
+# A proof's search may fail on a type that nobody has tried. So a program that claims nothing
+# mustn't have to prove any of the package's claims, whatever its types are. With --claim, it has a
+# claim that rests on the package's, so that those are proved again for each type.
 set -eu
+
+claim=
+if [ "${1-}" = --claim ]; then claim='prove sizes.peek(root, :size) == size'; fi
 
 package=$(pwd)
 work=$(mktemp -d)
@@ -28,14 +35,21 @@ fn main() {
   root = tree.add("")
   var sizes = $2.new(tree, rule)
   $([ "$2" = Editor ] && echo 'sizes.replace(root, "edited")')
-  Console.print("{sizes.get(root, :size)}")
+  size = sizes.get(root, :size)
+  $claim
+  Console.print("{size}")
 }
 END
   stet release > "$work/log" 2>&1 || { cat "$work/log"; exit 1; }
   [ "$(out/main)" = 1 ]
+  [ -n "$claim" ] || grep -q '^claims: [0-9]*, not proved here' out/main.report || {
+    echo "the release proved the package's claims again"
+    exit 1
+  }
 }
 
 for attributes in \
+  'width' \
   'type_of(Text) | value_of(Text)' \
   'width(Text, Int)' \
   'width(Name)' \
@@ -43,7 +57,8 @@ for attributes in \
   'width(Int?)' \
   'width(Text?)' \
   'width(attributes.Node?)' \
-  'call(Text, List<Text>) | field(Name, Int?)'
+  'call(Text, List<Text>) | field(Name, Int?)' \
+  'price(Decimal(2), Char) | flag(Bool, u8) | path(List<Scope>, List<List<Name>>)'
 do
   release "$attributes" Evaluator
   release "$attributes" Editor
