@@ -194,7 +194,7 @@ For trees and an Editor:
 
 Where the proofs stop:
 - They don't show that a request ends, or that it doesn't panic.
-- The code is generic, and is proved for the types of item, attribute and value that this package itself uses, and not for yours.
+- The code is generic, and is proved for the types of item, attribute and value that this package itself uses, and not for yours. Your release doesn't prove it again, unless a claim of your own rests on it, as one on a function that calls `get` does.
 - They go by a log of the rule's runs (history.stet), which only proofs can read. That the log has every run, with what your rule really asked for and gave, is only tested.
 - A proof can't see into your rule. It's proved that `Context.get`, `get_all`, `outcome` and `outcomes` ask only for the slots that they're given, and assumed that a rule has no other way to reach a slot. The proof about order also assumes that a rule does the same whenever it's handed the same values (`are_of_one_rule` in answers_order.stet).
 
@@ -225,3 +225,5 @@ Random long cycles test the cost. Those whose values can only grow a few times r
 Examples test that a limit allows exactly that many changes, that a NaN never settles, that the result of a rule that catches `Waiting` is ignored, that `parent`, `next` and the like ask the right nodes, and that `Ranked` follows the order of declaration.
 
 test/large.stet runs deep, wide and circular cases of a million nodes, which take a few seconds each. test/long_lines.stet times cycles through 200,000 siblings, including such a line of totals. test/large_edits.stet edits bushy, deep, wide and circular cases of a million nodes, and times 10,000 edits to each. test/large_outcomes.stet carries on past 100,000 cycles, past one through 200,000 siblings and at the bottom of a million nodes, before and after edits.
+
+test/release.sh releases a program outside the package with ten types of attribute. slow/release_with_claims.sh does so with a claim of the program's own, which proves the package's for each type.

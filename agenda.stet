@@ -152,7 +152,7 @@ pub fn Agenda.note(edit self, run: ProofOnly<Run<Attribute, Value>>) {
 }
 
 // Notes what the current slot's rule is waiting for, and the guesses that it read on the way.
-pub fn Agenda.want(
+internal fn Agenda.want(
   edit self,
   take slots: List<Slot<Attribute>>,
   need: Need,
@@ -170,7 +170,7 @@ pub fn Agenda.want(
 }
 
 // Removes and returns the next slot that the current one wants. If there's none, its rule can run.
-pub fn Agenda.next_wanted(edit self) -> Slot<Attribute>? {
+internal fn Agenda.next_wanted(edit self) -> Slot<Attribute>? {
   proved require @is_well_formed()
   claim @is_well_formed() and @has_shape_of(old self)
   claim identical(@groups, old @groups) and if result is some(wanted) { @current_has_asked(wanted) }
@@ -179,7 +179,7 @@ pub fn Agenda.next_wanted(edit self) -> Slot<Attribute>? {
 }
 
 // Has the current slot wait for `wanted`, which has no answer yet.
-pub fn Agenda.pursue(
+internal fn Agenda.pursue(
   edit self,
   take wanted: Slot<Attribute>,
   circular: fn(Attribute) -> Circular<Value>?,
@@ -222,7 +222,7 @@ pub fn Agenda.pursue(
 
 // Takes the value that the current slot's rule gave from the guesses that it read, and moves each
 // slot whose value is now final to `answers`.
-pub fn Agenda.complete(
+internal fn Agenda.complete(
   edit self,
   take value: Value,
   guesses_read: [Position],
@@ -269,7 +269,7 @@ pub fn Agenda.complete(
 
 // Gives a failure's problem to the groups that it's in, and to those that wait for a value from
 // them. It stops at the first that only needs an outcome.
-pub fn Agenda.abandon(
+internal fn Agenda.abandon(
   edit self,
   failure: Failure<Attribute>,
   edit answers: Answers<Attribute, Value>,
@@ -566,7 +566,7 @@ fn Agenda.plan_sweep(edit self, last: Pass) -> List<Position>? {
     @guess_at(members[cut]).is_cut = true
   }
 
-  sweep.order.map(number => members[number])
+  sweep.arrange(members)
 }
 
 // Returns `starts` and the members that their changes can reach by `most_links` links in all, and a

@@ -48,7 +48,7 @@ pub fn Answers.solved<Attribute: Ranked, Value: Copy + Owned>(self, slot: Slot<A
   }
 }
 
-pub fn Answers.record(
+internal fn Answers.record(
   edit self,
   take slot: Slot<Attribute>,
   take outcome: Outcome<Attribute, Value>,

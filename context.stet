@@ -60,7 +60,7 @@ spec fn slots_at<Attribute: Ranked, Value: Copy + Owned + Equal>(
 }
 
 // Runs the rule once for the agenda's current slot. It also returns its steps, if it `is_noting`.
-pub fn attempt<Item, Attribute: Ranked, Value: Copy + Owned + Equal>(
+internal fn attempt<Item, Attribute: Ranked, Value: Copy + Owned + Equal>(
   tree: Tree<Item>,
   answers: Answers<Attribute, Value>,
   agenda: Agenda<Attribute, Value>,

@@ -9,7 +9,10 @@ import ./slot { Slot }
 import ./tree { Tree }
 
 // Records an outcome for `goal`, and for each slot that it needs.
-pub fn solve<Item, Attribute: Ranked, Value: Copy + Owned + Equal>(
+//
+// No function with a `proved require` may be `pub`, or every user's release would have to prove the
+// package's claims again for its own types (test/release.sh).
+internal fn solve<Item, Attribute: Ranked, Value: Copy + Owned + Equal>(
   edit answers: Answers<Attribute, Value>,
   edit journal: Journal<Attribute, Value>,
   tree: Tree<Item>,

@@ -16,6 +16,17 @@ const few_readers = 8
 
 pub data Sweep { order: List<Int>, cuts: List<Int> }
 
+// Puts what the members' numbers stand for in the sweep's order.
+pub fn Sweep.arrange(self, members: [Int]) -> List<Int> {
+  // This is proved here once, where no user's types can slow the search down.
+  claim every member in result { members.has(member) }
+  claim if every number in 0..members.size { @order.has(number) } {
+    every member in members { result.has(member) }
+  }
+
+  @order.map(number => members[number])
+}
+
 // Returns a sweep with few cuts, if it finds one.
 //
 // The first `old_cuts` members were the last sweep's cuts. They're kept if they'll still do, since

@@ -26,6 +26,7 @@ import me/attributes$([ "$2" = Editor ] && echo /editor) as facts { $2 }
 
 pub data Name { module: Text, name: Text }
 pub type Scope = global | named(Text)
+pub type Price = Decimal(2)
 type Attribute = $1 | size
 
 fn rule(edit _at: Context<Text, Attribute, Int>, _attribute: Attribute) -> Int { 1 }
@@ -58,7 +59,7 @@ for attributes in \
   'width(Text?)' \
   'width(attributes.Node?)' \
   'call(Text, List<Text>) | field(Name, Int?)' \
-  'price(Decimal(2), Char) | flag(Bool, u8) | path(List<Scope>, List<List<Name>>)'
+  'price(Price, Char) | flag(Bool, u8) | path(List<Scope>, List<List<Name>>)'
 do
   release "$attributes" Evaluator
   release "$attributes" Editor
