@@ -1,0 +1,123 @@
+// Edits trees whose nodes pass a large value along, in the way that README.md advises. Each request
+// takes a second or so, or minutes if the value is gone through at each node.
+import attributes { Context, Node, Slot, Tree }
+import attributes/editor { Editor }
+
+const root = Node(0)
+
+data Definition { name: Text, number: Int }
+type Scope = empty | binding(Int, Frozen<Scope>)
+type Attribute = names | value | total | scope
+type Value = table(Frozen<Map<Text, Int>>) | number(Int) | scope(Scope)
+
+fn number_in(value: Value) -> Int {
+  :number(number) = value else panic("it's a number")
+  number
+}
+
+fn rule(edit at: Context<Definition, Attribute, Value>, attribute: Attribute) -> Value {
+  match attribute {
+    :names => at.parent(:names) else :table(Frozen.of(all_names(edit at)))
+    :value => {
+      name = copy at.item().name
+      :table(names) = at.own(:names) else panic("names is a table")
+      :number(names.value[name])
+    }
+    :total => {
+      slots = at.tree.nodes()[1..].map(node => Slot { node, attribute: Attribute.value })
+      :number(at.get_all(slots).sum(value => number_in(value)))
+    }
+    :scope => {
+      outer: Scope = if at.parent(:scope) is some(:scope(scope)) { scope } else { :empty }
+      :scope(:binding(at.item().number, Frozen.of(outer)))
+    }
+  }
+}
+
+fn all_names(edit at: Context<Definition, Attribute, Value>) -> Map<Text, Int> {
+  var names = Map<Text, Int>()
+  for node in at.tree.nodes()[1..] {
+    definition = at.tree.item(node)
+    names[definition.name] = definition.number
+  }
+
+  names
+}
+
+type Facts = Editor<Definition, Attribute, Value>
+
+fn definition_of(node: Node, number: Int) -> Definition { Definition { name: "c{node}", number } }
+
+// Each node has `width` children, until there are `count` nodes below the root.
+fn build(count: Int, width: Int, number_at: fn(Int) -> Int) -> Facts {
+  var tree = Tree<Definition>.new()
+  _ = tree.add(definition_of(root, number_at(0)))
+  for node in 1..=count {
+    _ = tree.add_child(Node((node - 1) / width), definition_of(Node(node), number_at(node)))
+  }
+
+  Editor.new(tree, rule)
+}
+
+fn define(edit facts: Facts, node: Node, number: Int) {
+  facts.replace(node, definition_of(node, number))
+}
+
+// A scope counts as the sum of its numbers.
+fn request(edit facts: Facts, node: Node, attribute: Attribute) -> Int {
+  value = facts.get(node, attribute)
+  :scope(innermost) = value else return number_in(value)
+  var sum = 0, scope = Frozen.of(innermost)
+  while scope is :binding(number, outer) {
+    sum += number
+    scope = outer
+  }
+
+  sum
+}
+
+data WrongAnswer { expected: Int, found: Int }
+data TooSlow { took: Duration, at_first: Duration }
+
+// Returns how long the request took.
+fn check(edit facts: Facts, node: Node, attribute: Attribute, expected: Int) -> Duration {
+  started = Clock.monotonic()
+  found = request(edit facts, node, attribute)
+  if found != expected { fail WrongAnswer { expected, found } }
+  Clock.monotonic() - started
+}
+
+// The extra second is for a busy machine.
+fn compare(name: Str, took: Duration, at_first: Duration) {
+  Console.print("{name}: {took}, and {at_first} at first")
+  if took > at_first * 5 + 1s { fail TooSlow { took, at_first } }
+}
+
+fn edit_table(count: Int) {
+  var facts = build(count, count, _ => 1)
+  at_first = check(edit facts, root, :total, count)
+  define(edit facts, Node(count), 2)
+  compare("table of {count}", check(edit facts, root, :total, count + 1), at_first)
+
+  define(edit facts, Node(count), 3)
+  _ = check(edit facts, Node(1), :value, 1)
+  define(edit facts, Node(count), 2)
+  compare("table of {count}, undone", check(edit facts, root, :total, count + 1), at_first)
+}
+
+fn edit_scopes(size: Int) {
+  leaf = Node(size - 1)
+  sum = size * (size - 1) / 2
+  var facts = build(size - 1, 1, node => node)
+  at_first = check(edit facts, leaf, :scope, sum)
+  define(edit facts, root, 7)
+  compare("{size} scopes", check(edit facts, leaf, :scope, sum + 7), at_first)
+}
+
+fn main() {
+  // The small ones are first so that a failure doesn't take an hour.
+  edit_table(20_000)
+  edit_scopes(20_000)
+  edit_table(200_000)
+  edit_scopes(1_000_000)
+}
