@@ -1,6 +1,7 @@
 // Edits trees whose nodes pass a large value along, in the way that README.md advises. Each request
 // takes a second or so, or minutes if the value is gone through at each node.
-import attributes { Context, Node, Slot, Tree }
+import attributes { Context, Evaluator, Node, Slot, Tree }
+import random
 import attributes/editor { Editor }
 
 const root = Node(0)
@@ -10,9 +11,17 @@ type Scope = empty | binding(Int, Frozen<Scope>)
 type Attribute = names | value | total | scope
 type Value = table(Frozen<Map<Text, Int>>) | number(Int) | scope(Scope)
 
+// A scope counts as the sum of its numbers.
 fn number_in(value: Value) -> Int {
-  :number(number) = value else panic("it's a number")
-  number
+  if value is :number(number) { return number }
+  :scope(innermost) = value else panic("a table isn't a number")
+  var sum = 0, scope = Frozen.of(innermost)
+  while scope is :binding(number, outer) {
+    sum += number
+    scope = outer
+  }
+
+  sum
 }
 
 fn rule(edit at: Context<Definition, Attribute, Value>, attribute: Attribute) -> Value {
@@ -63,26 +72,13 @@ fn define(edit facts: Facts, node: Node, number: Int) {
   facts.replace(node, definition_of(node, number))
 }
 
-// A scope counts as the sum of its numbers.
-fn request(edit facts: Facts, node: Node, attribute: Attribute) -> Int {
-  value = facts.get(node, attribute)
-  :scope(innermost) = value else return number_in(value)
-  var sum = 0, scope = Frozen.of(innermost)
-  while scope is :binding(number, outer) {
-    sum += number
-    scope = outer
-  }
-
-  sum
-}
-
 data WrongAnswer { expected: Int, found: Int }
 data TooSlow { took: Duration, at_first: Duration }
 
 // Returns how long the request took.
 fn check(edit facts: Facts, node: Node, attribute: Attribute, expected: Int) -> Duration {
   started = Clock.monotonic()
-  found = request(edit facts, node, attribute)
+  found = number_in(facts.get(node, attribute))
   if found != expected { fail WrongAnswer { expected, found } }
   Clock.monotonic() - started
 }
@@ -114,10 +110,40 @@ fn edit_scopes(size: Int) {
   compare("{size} scopes", check(edit facts, leaf, :scope, sum + 7), at_first)
 }
 
+// Whatever the tree's shape, the edits and the requests between them, no request takes much longer
+// than computing everything did.
+fn edit_at_random(width: Int, attribute: Attribute) {
+  count = 50_000
+  last = Node(count)
+  var rng = random.new(u32(width)), slowest = 0s
+  var facts = build(count, width, _ => 1)
+  started = Clock.monotonic()
+  _ = facts.get(last, attribute)
+  at_first = Clock.monotonic() - started
+  for _ in 0..10 {
+    for _ in 0..1 + rng.below(3) {
+      edited = [root, Node(1), Node(rng.below(count)), last][rng.below(4)]
+      define(edit facts, edited, rng.below(2))
+      _ = facts.get(Node(1 + rng.below(count)), [Attribute.value, :scope][rng.below(2)])
+    }
+
+    var fresh = Evaluator.new(facts.tree, rule)
+    expected = number_in(fresh.get(last, attribute))
+    slowest = max(slowest, check(edit facts, last, attribute, expected))
+  }
+
+  compare("random edits, {attribute}, width {width}", slowest, at_first)
+}
+
 fn main() {
   // The small ones are first so that a failure doesn't take an hour.
   edit_table(20_000)
   edit_scopes(20_000)
+  for width in [1, 2, 300, 50_000] {
+    edit_at_random(width, :total)
+    edit_at_random(width, :scope)
+  }
+
   edit_table(200_000)
   edit_scopes(1_000_000)
 }
