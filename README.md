@@ -53,6 +53,17 @@ An edit runs no rule. It puts the answers that depend on it in doubt, and `peek`
 - **Memory** goes by how much your rule reads, including in every pass of a cycle. For the rule above it's about 800 bytes for each node, and the first request takes about three times as long as an Evaluator's. An Evaluator notes nothing, so use one if you never edit.
 - **A rule depends on just what it reads.** `at.child(0, a)` isn't affected by the later children, but `at.tree.children(node)` is, even if you only use its size.
 
+### Large values
+Put a large value that many nodes pass along, such as a table of names or a nested scope, in a `Frozen`. For an Editor, also mark **every attribute whose value holds it**. The rule stays as it is, and only the call to `Editor.new` is reworded:
+```stet
+fn is_large(attribute: Attribute) -> Bool { attribute is :names | :scope }
+
+var facts = Editor.new(tree, rule, is_large: is_large)  // It was Editor.new(tree, rule).
+```
+A marked attribute is never compared with what it was before an edit. It counts as changed whenever it's computed again, so its readers are run again too. As ever, it's only computed again if something that it read has changed. Leave the small attributes that read it unmarked, so that a change can stop at those.
+
+Without the mark the answers are the same, but each node compares its old value with its new one. With n nodes and a value of size n, one edit can then take time in n², which is half a minute for 40,000.
+
 ### What to reword in an older rule
 `at.tree` is now a `TreeView`, which has a Tree's calls for reading, and notes them. So `at.tree.item(node)` and the like stay as they are, and only helpers may have to change:
 
@@ -78,7 +89,8 @@ An edit runs no rule. It puts the answers that depend on it in doubt, and `peek`
 
 | Editor | |
 |-|-|
-| `Editor.new`, `.tree`, `get`, `peek` | As for an Evaluator. |
+| `Editor.new(tree, rule, circular, is_large)` | As for an Evaluator. `is_large` marks the attributes that hold [large values](#large-values), and may be left out too. |
+| `.tree`, `get`, `peek` | As for an Evaluator. |
 | `replace(node, item)` | Gives a node another item. That's a change even if they're equal. |
 | `add(item)` | Adds a root, which has the next number, and returns it. |
 | `attach(parent, position, child)` | Puts a root among a node's children, at a position from 0 to their number. |
@@ -96,7 +108,7 @@ An edit runs no rule. It puts the answers that depend on it in doubt, and `peek`
 - **A rule may be started several times.** If it asks for something that isn't known yet, it's ended by the failure `Waiting`, and run again once that's known. So ask first, and do costly work last.
 - **Ask for many attributes in one call.** A loop that asks n children one by one restarts the rule n times, and takes time in n². `children`, `get_all` and `outcomes` restart it once.
 - **An attribute may hold arguments,** as in `type_of(Text)`, and each different one is remembered separately. It can be made of variants, `data` records, lists, text, whole numbers, Decimals and nodes. A record with private fields needs the line `T is Ranked { may read }`. If you write its `precedes` yourself, make it a strict total order, or the order of requests can change a cycle's chain and values.
-- **All attributes share one type of value,** so use a variant if they differ. That's also the place for your own errors, such as an unknown name. Put a large value that many nodes pass along in a `Frozen`, so that it isn't copied.
+- **All attributes share one type of value,** so use a variant if they differ. That's also the place for your own errors, such as an unknown name. Put a large value that many nodes pass along in a `Frozen`, so that it isn't copied, and in an Editor [mark its attribute](#large-values).
 
 ## Cycles
 A cycle fails with `:cycle(chain)`, where `chain.value` lists its slots. Each asked for the next, and the last asked for the first. It prints as
@@ -217,13 +229,13 @@ These use random definitions, whose dependencies change with their values. All b
 **That an Editor never gives a stale answer is tested, and not proved.** Random definitions that read the tree in every way are given random edits, and these are checked:
 - Each request gives a new Evaluator's value, or its failure and chain, and `peek` shows that value or nothing.
 - `peek` still shows each value that depends on no edit.
-- The rule is run only for slots that a new evaluator would run it for. A slot or a cycle that had a value is run again only for a change, and an equal problem isn't one.
+- The rule is run only for slots that a new evaluator would run it for. A slot or a cycle that had a value is run again only for a change, and an equal problem isn't one. A marked attribute that's computed again is.
 - Changing an item back and forth doesn't make what the Editor keeps grow.
 
 Random long cycles test the cost. Those whose values can only grow a few times read at most five times as much as plain sweeps, and a running total settles within a limit of 20 on any shape of tree. So do lines of up to 400 totals that combine several earlier ones, which get the values of plain sweeps. An example counts the runs of a slot that reads a whole cycle. No claim is about limits or time.
 
 Examples test that a limit allows exactly that many changes, that a NaN never settles, that the result of a rule that catches `Waiting` is ignored, that `parent`, `next` and the like ask the right nodes, and that `Ranked` follows the order of declaration.
 
-test/large.stet runs deep, wide and circular cases of a million nodes, which take a few seconds each. test/long_lines.stet times cycles through 200,000 siblings, including such a line of totals. test/large_edits.stet edits bushy, deep, wide and circular cases of a million nodes, and times 10,000 edits to each. test/large_outcomes.stet carries on past 100,000 cycles, past one through 200,000 siblings and at the bottom of a million nodes, before and after edits.
+test/large.stet runs deep, wide and circular cases of a million nodes, which take a few seconds each. test/long_lines.stet times cycles through 200,000 siblings, including such a line of totals. test/large_edits.stet edits bushy, deep, wide and circular cases of a million nodes, and times 10,000 edits to each. test/large_outcomes.stet carries on past 100,000 cycles, past one through 200,000 siblings and at the bottom of a million nodes, before and after edits. test/large_values.stet edits trees that pass a table or nested scopes along, and compares each request's time with the first one's.
 
 test/release.sh releases a program outside the package with ten types of attribute. slow/release_with_claims.sh does so with a claim of the program's own, which proves the package's for each type.

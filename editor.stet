@@ -11,7 +11,7 @@ pub module
 import ./agenda { all_ordinary }
 import ./answers { Answers, follow_after_edit }
 import ./attributes { Circular, Context, Node, Problem, Ranked, Slot, Tree, Waiting }
-import ./journal { Journal }
+import ./journal { Journal, none_large }
 import ./solver { solve }
 import ./tree_view { Fact, facts_of_link }
 
@@ -27,13 +27,17 @@ pub type Editor<Item, Attribute: Ranked, Value: Copy + Owned + Equal> {
   // value from that run.
   claim @answers.follow_from(@answers.runs, @circular)
 
-// Takes the same arguments as `Evaluator.new`, and computes nothing yet.
+// Takes the same arguments as `Evaluator.new`, and computes nothing yet. `is_large` marks the
+// attributes that pass a large value along. Those aren't compared with what they were before an
+// edit, and count as changed whenever they're computed again.
 pub fn Editor.new(
   take tree: Tree<Item>,
   take rule: fn(edit Context<Item, Attribute, Value>, Attribute) -> Value fails Waiting,
   take circular: fn(Attribute) -> Circular<Value>? = all_ordinary,
+  take is_large: fn(Attribute) -> Bool = none_large,
 ) -> Editor<Item, Attribute, Value> {
-  Editor { tree, rule, circular, answers: Answers.new(), journal: Journal.new(is_kept: true) }
+  journal = Journal<Attribute, Value>.new(is_kept: true, is_large: is_large)
+  Editor { tree, rule, circular, answers: Answers.new(), journal }
 }
 
 // Returns what a new Evaluator would on the tree as it is now, or fails as that would.

@@ -3,7 +3,9 @@ import random
 import ./tests/edits { Count, count, from_zero, reach, with_children }
 import ./tests/grammars { Asking, Cell, Name, all_cells, colors_circular }
 import ./tests/outcomes { check, five_constants }
-import ./tests/pages { Action, Page, evaluate, pages_per_seed, random_style, rule }
+import ./tests/pages {
+  Action, Marking, Page, evaluate, is_among, pages_per_seed, random_style, rule,
+}
 import ./tests/schedules { Part, Schedule, random_schedule }
 import ./tests/traces { Trace }
 
@@ -37,6 +39,18 @@ test "a value that comes out equal is no change for its readers" {
   recounted = request_all(edit facts).filter(slot => slot.attribute == :words)
   expect Set.of(recounted.map(slot => slot.node)) == Set.of([root, Node(500)])
   expect facts.peek(Node(1_000), :word_offset) == 1_997 and facts.peek(root, :words) == 1_999
+}
+
+fn is_words(attribute: Count) -> Bool { attribute == :words }
+
+test "a large value counts as changed whenever it's computed again, and its readers needn't" {
+  var facts = Editor.new(with_children<Text>("", ["a b", "c", "d"]), count, is_large: is_words)
+  _ = request_all(edit facts)
+  facts.replace(Node(1), "e f")
+  expect facts.runs_for(Node(3), :word_offset) == Set.of([
+    Slot { node: Node(1), attribute: Count.words },
+    Slot { node: Node(2), attribute: Count.word_offset },
+  ])
 }
 
 test "replacing one leaf among a million runs the rule at seven nodes" {
@@ -225,10 +239,13 @@ test "an edit hides only what depends on it, and a slot or a cycle is run again 
 ) {
   set_time_limit(120s)
   asking = each(Asking.all)
+  marking = each(Marking.all)
   var rng = random.new(seed)
   for _ in 0..pages_per_seed {
     style = random_style(edit rng, asking)
-    var facts = Editor.new(style.tree(edit rng), rule, colors_circular(_, 1, 2 + rng.below(8)))
+    large = marking.large_names(edit rng)
+    tree = style.tree(edit rng)
+    var facts = Editor.new(tree, rule, colors_circular(_, 1, 2 + rng.below(8)), is_among(_, large))
     for _ in 0..10 {
       cells = all_cells(facts.tree.size())
       var ignored = Trace {}
@@ -253,6 +270,9 @@ test "an edit hides only what depends on it, and a slot or a cycle is run again 
         expect knot.has_any(edited)
           or inputs.any(input => before.outcomes[input] != after.outcomes[input])
           or inputs.any(input => after.knot_of(cell).has(input))
+          or inputs.any(input => {
+            large.has(input.attribute) and before.knot_of(input).has_any(trace.ran())
+          })
       }
     }
   }

@@ -56,6 +56,7 @@ type Entry<Value: Owned> {
 // a problem depends on that slot, so it's in doubt whenever that one is.
 pub type Journal<Attribute: Ranked, Value: Copy + Owned + Equal> {
   pub readonly is_kept: Bool,
+  is_large: fn(Attribute) -> Bool,
   entries: Map<Slot<Attribute>, Entry<Value>>,
   facts: Map<Fact, List<Reader>>,
   problems: Map<Slot<Attribute>, (Problem<Attribute>, Stamp)> = Map(),
@@ -63,8 +64,13 @@ pub type Journal<Attribute: Ranked, Value: Copy + Owned + Equal> {
   last_stamp: Stamp = start_stamp,
 }
 
-pub fn Journal.new(is_kept: Bool) -> Journal<Attribute, Value> {
-  Journal { is_kept, entries: Map(), facts: Map() }
+pub fn none_large<Attribute>(_attribute: Attribute) -> Bool { false }
+
+pub fn Journal.new(
+  is_kept: Bool,
+  take is_large: fn(Attribute) -> Bool = none_large,
+) -> Journal<Attribute, Value> {
+  Journal { is_kept, is_large, entries: Map(), facts: Map() }
 }
 
 // Takes each outcome that depends on the `changed` facts out of `answers`. It never goes through a

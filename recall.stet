@@ -12,13 +12,14 @@ part of journal
 
 // How far a request has got with a slot. A new evaluator would have completed its first `run_count`
 // runs, and made its first `reached` reads. Its first `checked` doubts needn't be looked at again.
-// `stamp` is for its guess, if it's on a cycle.
+// `stamp` is for its guess, if it's on a cycle. It `has_run` once a run has been real.
 type Progress {
   slot: Id,
   run_count: Size = 0,
   reached: Size = 0,
   checked: Size = 0,
   stamp: Stamp = start_stamp,
+  has_run: Bool = false,
 }
 
 // Catches up with the tasks that the agenda's last step began or finished.
@@ -43,15 +44,17 @@ fn Journal.finish(edit self, progress: Progress, answers: Answers<Attribute, Val
   id = progress.slot
   @keep_reads(id, progress.reached)
 
-  slot = @entries.key_at(id)
+  slot = copy @entries.key_at(id)
   if @problems.get(slot) is some((handed, _)) and answers.problem(slot) != handed {
     @problems.swap_remove(slot)
   }
 
   // A failed slot keeps only its reads, which say when to try it again.
   value = answers.value(slot) else return @entry(id).runs.clear()
+  is_recalled = not progress.has_run and progress.run_count == @entry(id).runs.size
   @entry(id).runs.truncate(progress.run_count)
-  if @entry(id).earlier.take() is some(earlier) and earlier != value {
+  earlier = @entry(id).earlier.take() else return
+  if not is_recalled and (@is_large(slot.attribute) or earlier != value) {
     stamp = @new_stamp()
     @entry(id).stamp = stamp
   }
@@ -150,6 +153,7 @@ pub fn Journal.record(
 
   progress.reached = @entry(id).reads.size
   progress.checked = 0
+  progress.has_run = true
   if attempted is :gave(value, _) {
     var run = Run<Value> { end: progress.reached }
     if agenda.guess(agenda.current()) is not none {

@@ -53,6 +53,8 @@ fn all_names(edit at: Context<Definition, Attribute, Value>) -> Map<Text, Int> {
   names
 }
 
+fn is_large(attribute: Attribute) -> Bool { attribute is :names | :scope }
+
 type Facts = Editor<Definition, Attribute, Value>
 
 fn definition_of(node: Node, number: Int) -> Definition { Definition { name: "c{node}", number } }
@@ -65,7 +67,7 @@ fn build(count: Int, width: Int, number_at: fn(Int) -> Int) -> Facts {
     _ = tree.add_child(Node((node - 1) / width), definition_of(Node(node), number_at(node)))
   }
 
-  Editor.new(tree, rule)
+  Editor.new(tree, rule, is_large: is_large)
 }
 
 fn define(edit facts: Facts, node: Node, number: Int) {

@@ -5,7 +5,7 @@ import sim
 import tasks
 import attributes/editor { Editor }
 import ./grammars { Asking, Name, all_cells, colors_circular }
-import ./pages { pages_per_seed, random_style, rule }
+import ./pages { Marking, is_among, pages_per_seed, random_style, rule }
 
 const root = Node(0)
 
@@ -159,11 +159,14 @@ test "after any edits and requests, an Editor gives and shows what a new Evaluat
 ) {
   set_time_limit(120s)
   asking = each(Asking.all)
+  marking = each(Marking.all)
   var rng = random.new(seed)
   for _ in 0..pages_per_seed {
     style = random_style(edit rng, asking)
     limit = rng.below(8)
-    var facts = Editor.new(style.tree(edit rng), rule, colors_circular(_, 1, limit))
+    large = marking.large_names(edit rng)
+    tree = style.tree(edit rng)
+    var facts = Editor.new(tree, rule, colors_circular(_, 1, limit), is_among(_, large))
     for _ in 0..20 {
       var fresh = Evaluator.new(facts.tree, rule, colors_circular(_, 1, limit))
       var cells = all_cells(facts.tree.size())

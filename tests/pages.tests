@@ -111,6 +111,15 @@ pub fn random_style(edit rng: Rng, asking: Asking) -> Style {
   }
 }
 
+// Whether no attribute is marked as large, or about half are.
+pub type Marking = unmarked | marked
+
+pub fn Marking.large_names(self, edit rng: Rng) -> List<Name> {
+  Name.all.filter(_ => self == :marked and rng.below(2) == 0)
+}
+
+pub fn is_among(name: Name, names: List<Name>) -> Bool { names.has(name) }
+
 fn pick<T: Copy + Owned>(edit rng: Rng, choices: [T]) -> T { choices[rng.below(choices.size)] }
 
 fn Style.node(self, edit rng: Rng) -> Node { Node(rng.below(@most_nodes)) }
