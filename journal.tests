@@ -2,7 +2,8 @@ import random
 import ./solver { solve }
 import ./tests/grammars { Asking, Name, all_cells, colors_circular }
 import ./tests/pages { pages_per_seed, random_style, rule }
-import ./tree { Node }
+import ./tests/tables { Known, Lookup, is_table, look_up, ones }
+import ./tree { Node, Tree }
 
 // Returns how many things it holds.
 fn Journal.size(self) -> Int {
@@ -41,4 +42,49 @@ test "changing an item back and forth doesn't make the journal grow" (seed: u32)
 
     expect sizes[8..] == sizes[6..8]
   }
+}
+
+// Returns the values that it holds on to, beside those in the Answers.
+fn Journal.values(self) -> List<Value> {
+  var values = List<Value>()
+  for _, entry in @entries {
+    if entry.earlier is some(earlier) { values.push(earlier) }
+    for run in entry.runs {
+      if run.guess is some((guess, _)) { values.push(guess) }
+    }
+  }
+
+  values
+}
+
+// An Editor's parts, so that a test can look inside its journal.
+type Tables {
+  tree: Tree<Int>,
+  answers: Answers<Lookup, Known> = Answers.new(),
+  journal: Journal<Lookup, Known> = Journal.new(is_kept: true, is_large: is_table),
+}
+
+fn Tables.define(edit self, node: Node, number: Int) {
+  @tree.replace(node, number)
+  @journal.doubt([:item(node)], edit @answers)
+}
+
+fn Tables.request(edit self, node: Node) {
+  goal = Slot<Lookup> { node, attribute: :value }
+  solve(edit @answers, edit @journal, @tree, goal, look_up, _ => none)
+  expect @answers.value(goal) == Known.number(@tree.item(node))
+}
+
+test "changing each child back and forth leaves no old tables behind" {
+  var tables = Tables { tree: ones(50, _ => Node(0)) }
+  children = copy tables.tree.children(Node(0))
+  for child in children { tables.request(child) }
+  for child in children {
+    for number in [2, 1] {
+      tables.define(child, number)
+      tables.request(child)
+    }
+  }
+
+  expect tables.journal.values().count(value => value is :table(_)) == 0
 }

@@ -103,6 +103,21 @@ fn edit_table(count: Int) {
   compare("table of {count}, undone", check(edit facts, root, :total, count + 1), at_first)
 }
 
+// journal.tests checks that this leaves no old tables behind.
+fn edit_back_and_forth() {
+  count = 10_000
+  var facts = build(count, count, _ => 1)
+  for child in 1..=count { _ = check(edit facts, Node(child), :value, 1) }
+  for child in 1..=1_000 {
+    for number in [2, 1] {
+      define(edit facts, Node(child), number)
+      _ = check(edit facts, Node(child), :value, number)
+    }
+  }
+
+  _ = check(edit facts, root, :total, count)
+}
+
 fn edit_scopes(size: Int) {
   leaf = Node(size - 1)
   sum = size * (size - 1) / 2
@@ -146,6 +161,7 @@ fn main() {
     edit_at_random(width, :scope)
   }
 
+  edit_back_and_forth()
   edit_table(200_000)
   edit_scopes(1_000_000)
 }
