@@ -2,7 +2,7 @@ import random
 import ./solver { solve }
 import ./tests/grammars { Asking, Name, all_cells, colors_circular }
 import ./tests/pages { pages_per_seed, random_style, rule }
-import ./tests/tables { Known, Lookup, is_table, look_up, ones }
+import ./tests/tables { Known, Lookup, echo_circular, is_table, look_up, ones }
 import ./tree { Node, Tree }
 
 // Returns how many things it holds.
@@ -69,22 +69,35 @@ fn Tables.define(edit self, node: Node, number: Int) {
   @journal.doubt([:item(node)], edit @answers)
 }
 
-fn Tables.request(edit self, node: Node) {
-  goal = Slot<Lookup> { node, attribute: :value }
-  solve(edit @answers, edit @journal, @tree, goal, look_up, _ => none)
-  expect @answers.value(goal) == Known.number(@tree.item(node))
+fn Tables.request(edit self, node: Node, attribute: Lookup) -> Known {
+  goal = Slot { node, attribute }
+  solve(edit @answers, edit @journal, @tree, goal, look_up, echo_circular)
+  @answers.solved(goal)
 }
 
 test "changing each child back and forth leaves no old tables behind" {
   var tables = Tables { tree: ones(50, _ => Node(0)) }
   children = copy tables.tree.children(Node(0))
-  for child in children { tables.request(child) }
+  for child in children { expect tables.request(child, :value) == :number(1) }
   for child in children {
     for number in [2, 1] {
       tables.define(child, number)
-      tables.request(child)
+      expect tables.request(child, :value) == :number(number)
     }
   }
 
   expect tables.journal.values().count(value => value is :table(_)) == 0
+}
+
+test "after any edits and requests, the only table that's kept is the one in use" (seed: u32) {
+  var rng = random.new(seed)
+  size = 1 + rng.below(12)
+  var tables = Tables { tree: ones(size, number => Node(rng.below(number))) }
+  for turn in 2..30 {
+    // Each number is new, since tables that are equal would still take up memory separately.
+    for _ in 0..rng.below(3) { tables.define(Node(rng.below(size)), turn) }
+    _ = tables.request(Node(rng.below(size)), Lookup.all[rng.below(Lookup.all.size)])
+    in_use = tables.request(Node(0), :names)
+    expect tables.journal.values().all(value => value is :number(_) or value == in_use)
+  }
 }
