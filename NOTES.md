@@ -18,6 +18,7 @@
 12. A program that never asks for an outcome gets the answers that it did before there were any, about as fast.
 13. The package's claims don't stop me from releasing a program whose attributes README.md allows.
 14. The time for an edit and the next request goes by what depends on the edit, even with a large value passed along as README.md advises.
+15. With such a value too, changing items back and forth doesn't make memory grow.
 
 ## Other rules
 - A line whose term both rises and falls with its end may fail, though sweeps by hand would settle it.
@@ -41,7 +42,6 @@
 - A slot that had a value, and is on no cycle before or after, is run again only if something that it read has changed. A value or a problem that comes out equal is no change, and a replaced item always is one. So is the value of an attribute that's marked as large, if its rule or its cycle was run again.
 - A settled cycle is run again only if an input has changed or joined it, and then from its start values, with its whole limit. Its inputs include what was read on values that hadn't settled.
 - Attaching and detaching may also go through the siblings and ancestors.
-- Changing items back and forth doesn't make memory grow.
 - A program that never edits takes at most twice the time and memory that it did before there were edits.
 - A link, a value or a problem that changes and then changes back counts as changed, so a slot that read it may be run once more.
 - A slot that failed is run again after an edit to anything that it read or asked for, even if that comes out equal.

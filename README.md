@@ -60,9 +60,9 @@ fn is_large(attribute: Attribute) -> Bool { attribute is :names | :scope }
 
 var facts = Editor.new(tree, rule, is_large: is_large)  // It was Editor.new(tree, rule).
 ```
-A marked attribute is never compared with what it was before an edit. It counts as changed whenever it's computed again, so its readers are run again too. As ever, it's only computed again if something that it read has changed. Leave the small attributes that read it unmarked, so that a change can stop at those.
+A marked attribute is never compared with what it was before an edit. It counts as changed whenever it's computed again, so its readers are run again too. As ever, it's only computed again if something that it read has changed. Leave the small attributes that read it unmarked, so that a change can stop at those. An old value of a marked attribute is dropped as soon as a request finds that an attribute which it read has changed, so old versions don't pile up.
 
-Without the mark the answers are the same, but each node compares its old value with its new one. With n nodes and a value of size n, one edit can then take time in n², which is half a minute for 40,000.
+Without the mark the answers are the same, but each node compares its old value with its new one. With n nodes and a value of size n, one edit can then take time in n², which is half a minute for 40,000. Each node also keeps the version from when it was last requested, so editing and requesting 1,000 of 10,000 nodes in turn keeps 1,000 tables, or a gigabyte.
 
 ### What to reword in an older rule
 `at.tree` is now a `TreeView`, which has a Tree's calls for reading, and notes them. So `at.tree.item(node)` and the like stay as they are, and only helpers may have to change:
@@ -230,7 +230,7 @@ These use random definitions, whose dependencies change with their values. All b
 - Each request gives a new Evaluator's value, or its failure and chain, and `peek` shows that value or nothing.
 - `peek` still shows each value that depends on no edit.
 - The rule is run only for slots that a new evaluator would run it for. A slot or a cycle that had a value is run again only for a change, and an equal problem isn't one. A marked attribute that's computed again is.
-- Changing an item back and forth doesn't make what the Editor keeps grow.
+- Changing an item back and forth doesn't make what the Editor keeps grow. With a marked table that's passed down a random tree, it keeps only the version that's in use.
 
 Random long cycles test the cost. Those whose values can only grow a few times read at most five times as much as plain sweeps, and a running total settles within a limit of 20 on any shape of tree. So do lines of up to 400 totals that combine several earlier ones, which get the values of plain sweeps. An example counts the runs of a slot that reads a whole cycle. No claim is about limits or time.
 

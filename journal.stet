@@ -1,8 +1,9 @@
 // What each slot's rule has read, so that an edit can find the answers that depend on it.
 //
 // An edit puts those answers in doubt, and takes them out of the Answers. So a request works them
-// out as a new evaluator would, except that it may recall a run and not make it (recall.stet).
-part recall
+// out as a new evaluator would, except that it may recall a run and not make it (recall.stet). A
+// large value isn't kept in doubt once it can't be recalled (forget.stet).
+part forget, recall
 
 import ./agenda { Agenda, Failure, Position }
 import ./answers { Answers }
@@ -26,11 +27,14 @@ const start_stamp = 0
 type Source = fact(Size) | slot(Id, Need, Stamp)
 
 // `batch_end` is the index after the last read that was asked for along with this one. `place` is
-// where it's listed among its source's readers. It isn't listed while it's in doubt.
+// where it's listed among its source's readers. It isn't listed once that has changed.
 type Read { source: Source, batch_end: Size, place: Size? = none }
 
 // One of a slot's reads, by its index.
 type Reader { slot: Id, index: Size }
+
+// The reads of one source. The first `doubted` are in doubt.
+type Readers { all: List<Reader> = [], doubted: Size = 0 }
 
 // A completed run of a slot's rule. Its reads follow those of the run before, up to `end`. It has a
 // `guess` if it was on a cycle. Otherwise it gave the final value, which needn't be kept twice.
@@ -38,18 +42,21 @@ type Run<Value: Owned> { end: Size, guess: (Value, Stamp)? = none }
 
 // `reads` has those of every run that led to the slot's outcome, even one on unsettled values, and
 // `doubts` has the indexes of those in doubt. `stamp` is for its last final value. That's in the
-// Answers, or in `earlier` while it's in doubt.
+// Answers, or in `earlier` while it's in doubt. It `is_stale` if a slot that it read has come out
+// different since, so that it can't be recalled.
 type Entry<Value: Owned> {
   stamp: Stamp,
   earlier: Value? = none,
   runs: List<Run<Value>> = [],
   reads: List<Read> = [],
   doubts: List<Size> = [],
-  readers: List<Reader> = [],
+  readers: Readers = Readers {},
+  is_stale: Bool = false,
 }
 
 // Only an Editor's `is_kept`. Any other stays empty. During a request, `progress` has one for each
-// of the agenda's tasks, at the same position.
+// of the agenda's tasks, at the same position, and `to_forget` has the slots with large values that
+// have gone stale.
 //
 // `problems` has those that a rule has been handed, by the first slot of their chains. So a long
 // chain is compared once after an edit, and not once for each slot that fails with it. Whatever has
@@ -58,9 +65,10 @@ pub type Journal<Attribute: Ranked, Value: Copy + Owned + Equal> {
   pub readonly is_kept: Bool,
   is_large: fn(Attribute) -> Bool,
   entries: Map<Slot<Attribute>, Entry<Value>>,
-  facts: Map<Fact, List<Reader>>,
+  facts: Map<Fact, Readers>,
   problems: Map<Slot<Attribute>, (Problem<Attribute>, Stamp)> = Map(),
   progress: List<Progress> = [],
+  to_forget: List<Id> = [],
   last_stamp: Stamp = start_stamp,
 }
 
@@ -80,17 +88,22 @@ pub fn Journal.doubt(edit self, changed: [Fact], edit answers: Answers<Attribute
 
   var unvisited = List<Reader>()
   for fact in changed {
-    if edit @facts.get(fact) is some(readers) { unvisited.append(readers.take()) }
+    if edit @facts.get(fact) is some(readers) { readers.doubt(edit unvisited) }
   }
 
   while unvisited.pop() is some(reader) {
     outcome = answers.forget(@entries.key_at(reader.slot))
     edit entry = @entry(reader.slot)
-    entry.reads[reader.index].place = none
     entry.doubts.push(reader.index)
-    if outcome is not none { unvisited.append(entry.readers.take()) }
+    if outcome is not none { entry.readers.doubt(edit unvisited) }
     if take outcome is some(:value(value)) { entry.earlier = value }
   }
+}
+
+// Puts them all in doubt, and adds those that weren't to `newly`.
+fn Readers.doubt(edit self, edit newly: List<Reader>) {
+  newly.extend(@all[@doubted..])
+  @doubted = @all.size
 }
 
 // Returns the same failure, but with the chain that rules were handed before if that's equal. Their
@@ -113,7 +126,7 @@ fn Journal.new_stamp(edit self) -> Stamp {
 
 fn Journal.entry(self, id: Id) -> edit Entry<Value> { @entries.value_at(id) }
 
-fn Journal.readers_of(self, source: Source) -> edit List<Reader> {
+fn Journal.readers_of(self, source: Source) -> edit Readers {
   match source {
     :fact(position) => @facts.value_at(position)
     :slot(id, _, _) => @entries.value_at(id).readers
@@ -128,11 +141,37 @@ fn Journal.add_batch(edit self, id: Id, sources: [Source]) {
   }
 }
 
-// Lists a read among its source's readers.
+fn Journal.read_of(self, reader: Reader) -> edit Read { @entry(reader.slot).reads[reader.index] }
+
+// Lists a read among its source's readers, as one that isn't in doubt.
 fn Journal.list(edit self, reader: Reader) {
-  source = copy @entry(reader.slot).reads[reader.index].source
-  @entry(reader.slot).reads[reader.index].place = @readers_of(source).size
-  push_sparingly(edit @readers_of(source), reader)
+  source = copy @read_of(reader).source
+  @read_of(reader).place = @readers_of(source).all.size
+  push_sparingly(edit @readers_of(source).all, reader)
+}
+
+// Takes a read out of its source's readers, if it's listed there.
+fn Journal.unlist(edit self, reader: Reader) {
+  var gap = @read_of(reader).place.take() else return
+  source = copy @read_of(reader).source
+  if gap < @readers_of(source).doubted {
+    @readers_of(source).doubted -= 1
+    gap = @fill_gap(source, gap, @readers_of(source).doubted)
+  }
+
+  last = @fill_gap(source, gap, @readers_of(source).all.size - 1)
+  @readers_of(source).all.truncate(last)
+}
+
+// Moves the reader at `place` into a gap among a source's readers, and returns the new gap.
+fn Journal.fill_gap(edit self, source: Source, gap: Size, place: Size) -> Size {
+  if place != gap {
+    moved = copy @readers_of(source).all[place]
+    @readers_of(source).all[gap] = moved
+    @read_of(moved).place = gap
+  }
+
+  place
 }
 
 // There are several lists for each slot, and most have one item, so they start with no spare room.
@@ -145,13 +184,10 @@ fn push_sparingly<T: Owned>(edit items: List<T>, take item: T) {
 // So those are no longer in doubt.
 fn Journal.keep_reads(edit self, id: Id, count: Size) {
   for index in @entry(id).doubts.take() {
+    @unlist(Reader { slot: id, index })
     if index < count { @list(Reader { slot: id, index }) }
   }
 
-  while @entry(id).reads.size > count and @entry(id).reads.pop() is some(removed) {
-    place = removed.place else continue
-    @readers_of(removed.source).swap_remove(place)
-    moved = copy @readers_of(removed.source).get(place) else continue
-    @entry(moved.slot).reads[moved.index].place = place
-  }
+  for index in reverse count..@entry(id).reads.size { @unlist(Reader { slot: id, index }) }
+  @entry(id).reads.truncate(count)
 }

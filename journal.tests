@@ -7,10 +7,10 @@ import ./tree { Node, Tree }
 
 // Returns how many things it holds.
 fn Journal.size(self) -> Int {
-  var size = @progress.size + @problems.size
-  for _, readers in @facts { size += 1 + readers.size }
+  var size = @progress.size + @to_forget.size + @problems.size
+  for _, readers in @facts { size += 1 + readers.all.size }
   for _, entry in @entries {
-    size += 1 + entry.runs.size + entry.reads.size + entry.doubts.size + entry.readers.size
+    size += 1 + entry.runs.size + entry.reads.size + entry.doubts.size + entry.readers.all.size
   }
 
   size

@@ -38,26 +38,29 @@ pub fn Journal.follow(
     @entry(id).doubts.sort()
     @progress.push(Progress { slot: id })
   }
+
+  if agenda.is_empty() { @forget_stale() }
 }
 
 fn Journal.finish(edit self, progress: Progress, answers: Answers<Attribute, Value>) {
   id = progress.slot
   @keep_reads(id, progress.reached)
+  @entry(id).is_stale = false
 
   slot = copy @entries.key_at(id)
   if @problems.get(slot) is some((handed, _)) and answers.problem(slot) != handed {
     @problems.swap_remove(slot)
   }
 
-  // A failed slot keeps only its reads, which say when to try it again.
-  value = answers.value(slot) else return @entry(id).runs.clear()
+  // A failed slot has no run to recall. It keeps its reads, which say when to try it again.
+  value = answers.value(slot) else {
+    return if @holds_large(id) { @forget(id) } else { @entry(id).runs.clear() }
+  }
+
   is_recalled = not progress.has_run and progress.run_count == @entry(id).runs.size
   @entry(id).runs.truncate(progress.run_count)
   earlier = @entry(id).earlier.take() else return
-  if not is_recalled and (@is_large(slot.attribute) or earlier != value) {
-    stamp = @new_stamp()
-    @entry(id).stamp = stamp
-  }
+  if not is_recalled and (@is_large(slot.attribute) or earlier != value) { @change(id) }
 }
 
 // Returns what the current slot's rule would do, or none if it has to be run to find out. It only
@@ -145,7 +148,7 @@ pub fn Journal.record(
   @keep_reads(id, @entry(id).runs.last()?.end else 0)
   for step in steps {
     match step {
-      :fact(fact) => @add_batch(id, [:fact(@facts.position_or_insert(fact, []))])
+      :fact(fact) => @add_batch(id, [:fact(@facts.position_or_insert(fact, Readers {}))])
       :batch(slots, need) =>
         @add_batch(id, slots.map(slot => @source_of(slot, need, answers, agenda)))
     }

@@ -8,9 +8,8 @@ pub type Known = table(Frozen<Map<Node, Int>>) | number(Int)
 // `echo` has the table too, and is on a cycle.
 pub fn look_up(edit at: Context<Int, Lookup, Known>, attribute: Lookup) -> Known {
   match attribute {
-    :names => at.parent(:names) else {
-      return :table(Frozen.of(Map.of(at.tree.nodes(), node => (node, at.tree.item(node)))))
-    }
+    :names => at.parent(:names)
+      else return :table(Frozen.of(Map.of(at.tree.nodes(), node => (node, at.tree.item(node)))))
     :echo => {
       _ = at.own(:echo)
       at.own(:names)
