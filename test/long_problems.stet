@@ -1,0 +1,101 @@
+// Edits a long ring whose problem is listed once for each child. Each request takes a second or so,
+// or most of a minute if the chain is gone through for each.
+import attributes { Context, Node, Problem, Slot, Tree }
+import attributes/editor { Editor }
+
+const child_count = 200_000
+const root = Node(0)
+
+type Attribute = value | errors | report | reports
+type Value = number(Int) | problems(List<Problem<Attribute>>)
+
+// `value` and `errors` are README.md's. `reports` lists the same problems by way of the children.
+fn rule(edit at: Context<Node?, Attribute, Value>, attribute: Attribute) -> Value {
+  match attribute {
+    :value => at.get(at.item() else return :number(1), :value)
+    :errors => {
+      slots = at.tree.children(at.node).map(node => Slot { node, attribute: Attribute.value })
+      var problems = List<Problem<Attribute>>()
+      for outcome in at.outcomes(slots) {
+        if outcome is :problem(problem) { problems.push(problem) }
+      }
+
+      :problems(problems)
+    }
+    :report => :problems(if at.outcome(at.node, :value) is :problem(found) { [found] } else { [] })
+    :reports => :problems(at.children(:report).flat_map(report => problems_in(report)))
+  }
+}
+
+fn problems_in(value: Value) -> List<Problem<Attribute>> {
+  :problems(problems) = value else panic("it's a list of problems")
+  problems
+}
+
+type Facts = Editor<Node?, Attribute, Value>
+
+fn next_of(number: Int) -> Node { Node(number % child_count + 1) }
+
+fn ring() -> Facts {
+  var tree = Tree<Node?>.new()
+  _ = tree.add(none)
+  for number in 1..=child_count { _ = tree.add_child(root, next_of(number)) }
+  Editor.new(tree, rule)
+}
+
+// Has the ring go through the two nodes after `number` in the other order.
+fn swap_after(edit facts: Facts, number: Int) {
+  facts.replace(Node(number), Node(number + 2))
+  facts.replace(Node(number + 2), Node(number + 1))
+  facts.replace(Node(number + 1), next_of(number + 2))
+}
+
+// Returns the nodes that lead from node 1 back to it.
+fn walk_around(tree: Tree<Node?>) -> List<Node> {
+  var nodes: List<Node> = [Node(1)]
+  while tree.item(nodes[nodes.size - 1]) is some(next) and next != Node(1) { nodes.push(next) }
+  nodes
+}
+
+data WrongAnswer {}
+data TooSlow { took: Duration, at_first: Duration }
+
+// Requests a list that has the ring's problem for every child, and returns how long that took.
+fn check(edit facts: Facts, attribute: Attribute) -> Duration {
+  started = Clock.monotonic()
+  problems = problems_in(facts.get(root, attribute))
+  took = Clock.monotonic() - started
+  :cycle(chain) = problems.last() else fail WrongAnswer {}
+  if problems.size != child_count or chain.value.map(slot => slot.node) != walk_around(facts.tree) {
+    fail WrongAnswer {}
+  }
+
+  took
+}
+
+// The extra second is for a busy machine.
+fn compare(name: Str, took: Duration, at_first: Duration) {
+  Console.print("{name}: {took}, and {at_first} at first")
+  if took > at_first * 5 + 1s { fail TooSlow { took, at_first } }
+}
+
+fn mend_and_undo() {
+  var facts = ring()
+  at_first = check(edit facts, :errors)
+  facts.replace(Node(1), none)
+  if facts.get(Node(1), :value) != :number(1) { fail WrongAnswer {} }
+  facts.replace(Node(1), Node(2))
+  compare("mended and undone", check(edit facts, :errors), at_first)
+}
+
+fn reorder_end() {
+  var facts = ring()
+  at_first = check(edit facts, :reports)
+  swap_after(edit facts, child_count - 2)
+  compare("reordered", check(edit facts, :reports), at_first)
+}
+
+fn main() {
+  mend_and_undo()
+  reorder_end()
+}
