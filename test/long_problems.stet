@@ -1,12 +1,13 @@
 // Edits a long ring whose problem is listed once for each child. Each request takes a second or so,
 // or most of a minute if the chain is gone through for each.
 import attributes { Context, Node, Problem, Slot, Tree }
+import random
 import attributes/editor { Editor }
 
 const child_count = 200_000
 const root = Node(0)
 
-type Attribute = value | errors | report | reports
+type Attribute = value | errors | report | reports | summary
 type Value = number(Int) | problems(List<Problem<Attribute>>)
 
 // `value` and `errors` are README.md's. `reports` lists the same problems by way of the children.
@@ -24,6 +25,7 @@ fn rule(edit at: Context<Node?, Attribute, Value>, attribute: Attribute) -> Valu
     }
     :report => :problems(if at.outcome(at.node, :value) is :problem(found) { [found] } else { [] })
     :reports => :problems(at.children(:report).flat_map(report => problems_in(report)))
+    :summary => :problems(problems_in(at.own(:errors)) + problems_in(at.own(:reports)))
   }
 }
 
@@ -50,6 +52,10 @@ fn swap_after(edit facts: Facts, number: Int) {
   facts.replace(Node(number + 1), next_of(number + 2))
 }
 
+fn restore(edit facts: Facts, number: Int) {
+  for edited in number..=number + 2 { facts.replace(Node(edited), next_of(edited)) }
+}
+
 // Returns the nodes that lead from node 1 back to it.
 fn walk_around(tree: Tree<Node?>) -> List<Node> {
   var nodes: List<Node> = [Node(1)]
@@ -60,16 +66,14 @@ fn walk_around(tree: Tree<Node?>) -> List<Node> {
 data WrongAnswer {}
 data TooSlow { took: Duration, at_first: Duration }
 
-// Requests a list that has the ring's problem for every child, and returns how long that took.
-fn check(edit facts: Facts, attribute: Attribute) -> Duration {
+// Requests the ring's problem for every child, `lists` times over, and returns how long that took.
+fn check(edit facts: Facts, attribute: Attribute, lists: Int = 1) -> Duration {
   started = Clock.monotonic()
   problems = problems_in(facts.get(root, attribute))
   took = Clock.monotonic() - started
   :cycle(chain) = problems.last() else fail WrongAnswer {}
-  if problems.size != child_count or chain.value.map(slot => slot.node) != walk_around(facts.tree) {
-    fail WrongAnswer {}
-  }
-
+  if problems.size != lists * child_count { fail WrongAnswer {} }
+  if chain.value.map(slot => slot.node) != walk_around(facts.tree) { fail WrongAnswer {} }
   took
 }
 
@@ -95,7 +99,35 @@ fn reorder_end() {
   compare("reordered", check(edit facts, :reports), at_first)
 }
 
+// Whatever was edited and requested in between, no request takes much longer than the first.
+fn edit_at_random() {
+  var facts = ring(), rng = random.new(1)
+  at_first = check(edit facts, :summary, lists: 2)
+  for round in 0..12 {
+    // It may be left in another order, or come back to one that it had before.
+    for _ in 0..1 + rng.below(2) {
+      number = [1, child_count / 2, child_count - 2][rng.below(3)]
+      match rng.below(3) {
+        0 => facts.replace(Node(number), none)
+        1 => swap_after(edit facts, number)
+        else => restore(edit facts, number)
+      }
+
+      _ = match rng.below(3) {
+        0 => facts.get(Node(1 + rng.below(2) * number), :report)
+        1 => facts.get(root, :errors)
+        else => facts.get(root, :reports)
+      }
+
+      if facts.tree.item(Node(number)) is none or rng.below(2) == 0 { restore(edit facts, number) }
+    }
+
+    compare("random edits, round {round}", check(edit facts, :summary, lists: 2), at_first)
+  }
+}
+
 fn main() {
   mend_and_undo()
   reorder_end()
+  edit_at_random()
 }
