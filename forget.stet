@@ -19,6 +19,17 @@ fn Journal.change(edit self, id: Id) {
   }
 }
 
+// Whether any reader could be recalled if a slot came out the same. Those that are stale already
+// are unlisted, so that they're only passed over once.
+fn Journal.has_reader_to_recall(edit self, id: Id) -> Bool {
+  while @entry(id).readers.last_in_doubt() is some(reader) {
+    if not @entry(reader.slot).is_stale { return true }
+    @unlist(reader)
+  }
+
+  false
+}
+
 fn Readers.last_in_doubt(self) -> Reader? { @all[..@doubted].last() }
 
 // Ends a request. The slots that it needed are no longer stale.

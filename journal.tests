@@ -5,14 +5,23 @@ import ./tests/pages { pages_per_seed, random_style, rule }
 import ./tests/tables { Known, Lookup, echo_circular, is_table, look_up, ones }
 import ./tree { Node, Tree }
 
-// Returns how many things it holds.
+// Returns how many things it holds. A read counts for its place among the readers too, since a
+// stale one may be unlisted at any time.
 fn Journal.size(self) -> Int {
-  var size = @progress.size + @to_forget.size + @problems.size
-  for _, readers in @facts { size += 1 + readers.all.size }
-  for _, entry in @entries {
-    size += 1 + entry.runs.size + entry.reads.size + entry.doubts.size + entry.readers.all.size
+  var size = @progress.size + @to_forget.size + @problems.size + @facts.size, listed = 0
+  for id in 0..@entries.size {
+    entry = @entry(id)
+    size += 1 + entry.runs.size + entry.reads.size + entry.doubts.size
+    for index, noted in entry.reads {
+      place = noted.place else continue
+      expect @readers_of(noted.source).all[place] == Reader { slot: id, index }
+      listed += 1
+    }
   }
 
+  expect listed
+    == @facts.values().sum(readers => readers.all.size)
+      + @entries.values().sum(entry => entry.readers.all.size)
   size
 }
 

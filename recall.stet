@@ -60,7 +60,11 @@ fn Journal.finish(edit self, progress: Progress, answers: Answers<Attribute, Val
   is_recalled = not progress.has_run and progress.run_count == @entry(id).runs.size
   @entry(id).runs.truncate(progress.run_count)
   earlier = @entry(id).earlier.take() else return
-  if not is_recalled and (@is_large(slot.attribute) or earlier != value) { @change(id) }
+  if is_recalled { return }
+
+  // Comparing may be slow, as when each of many values holds a long chain that differs at its end.
+  is_same = not @is_large(slot.attribute) and @has_reader_to_recall(id) and earlier == value
+  if not is_same { @change(id) }
 }
 
 // Returns what the current slot's rule would do, or none if it has to be run to find out. It only

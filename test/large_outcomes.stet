@@ -94,21 +94,22 @@ fn one_cycle() {
 
 type Problems = List<Problem<Fact>>
 
-// Here `errors` lists the children's problems, and a `value` is an empty list.
+// Here `errors` lists the children's problems, `total` is the same, and a `value` is an empty list.
 fn listing_rule(edit at: Context<Node?, Fact, Problems>, attribute: Fact) -> Problems {
   if attribute == :value { return at.get(at.item() else return [], :value) }
+  if attribute == :total { return at.own(:errors) }
   outcomes = at.outcomes(at.tree.children(at.node).map(node => Slot { node, attribute: :value }))
   outcomes.filter_map(outcome => if outcome is :problem(problem) { problem } else { none })
 }
 
-// The root is run again and gives an equal list, whose chains mustn't be compared one by one.
+// `errors` is run again and gives an equal list, whose chains mustn't be compared one by one.
 fn listed_cycle() {
   tree = children_using(number => Node(number % child_count + 1))
   var facts = Editor.new(tree, listing_rule)
-  check("listed cycle", child_count, () => facts.get(root, :errors).size)
+  check("listed cycle", child_count, () => facts.get(root, :total).size)
   facts.replace(Node(1), Node(2))
   facts.attach(root, 0, facts.add(none))
-  check("listed cycle, found again", child_count, () => facts.get(root, :errors).size)
+  check("listed cycle, found again", child_count, () => facts.get(root, :total).size)
 }
 
 fn deep_chain() {
