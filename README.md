@@ -166,6 +166,7 @@ fn main() {
 ```
 - **The outcomes come in the order asked,** and one failure doesn't keep the later slots from being computed. Match a problem with `:cycle(chain)` or `:unsettled(chain, limit)` to read it.
 - **What the rule gives is a value like any other,** so those that read it don't fail. The slot that failed stays failed, and a request for it fails with the problem that the rule was handed.
+- **A long chain counts as a large value in an Editor,** with no mark. If it has more than 100 slots, an answer that was computed from it may be forgotten while it's in doubt, once a request that didn't need it has found a change in something that it depends on. It's then computed again, and counts as changed.
 - **A rule can't carry on past a cycle that it's on.** Asking for an outcome is a link like any other, and the slots on a cycle fail together. So gather errors in an attribute that the failing ones don't ask for. A circular attribute is handed the values so far of its own cycle, and the problems of slots outside it.
 
 ### Choosing a limit
@@ -230,12 +231,12 @@ These use random definitions, whose dependencies change with their values. All b
 - Each request gives a new Evaluator's value, or its failure and chain, and `peek` shows that value or nothing.
 - `peek` still shows each value that depends on no edit.
 - The rule is run only for slots that a new evaluator would run it for. A slot or a cycle that had a value is run again only for a change, and an equal problem isn't one. A marked attribute that's computed again is.
-- Changing an item back and forth doesn't make what the Editor keeps grow. With a marked table that's passed down a random tree, it keeps only the version that's in use.
+- Changing an item back and forth doesn't make what the Editor keeps grow. With a marked table that's passed down a random tree, it keeps only the version that's in use, and no value outlasts a long chain that it holds.
 
 Random long cycles test the cost. Those whose values can only grow a few times read at most five times as much as plain sweeps, and a running total settles within a limit of 20 on any shape of tree. So do lines of up to 400 totals that combine several earlier ones, which get the values of plain sweeps. An example counts the runs of a slot that reads a whole cycle. No claim is about limits or time.
 
 Examples test that a limit allows exactly that many changes, that a NaN never settles, that the result of a rule that catches `Waiting` is ignored, that `parent`, `next` and the like ask the right nodes, and that `Ranked` follows the order of declaration.
 
-test/large.stet runs deep, wide and circular cases of a million nodes, which take a few seconds each. test/long_lines.stet times cycles through 200,000 siblings, including such a line of totals. test/large_edits.stet edits bushy, deep, wide and circular cases of a million nodes, and times 10,000 edits to each. test/large_outcomes.stet carries on past 100,000 cycles, past one through 200,000 siblings and at the bottom of a million nodes, before and after edits. test/large_values.stet edits trees that pass a table or nested scopes along, and compares each request's time with the first one's.
+test/large.stet runs deep, wide and circular cases of a million nodes, which take a few seconds each. test/long_lines.stet times cycles through 200,000 siblings, including such a line of totals. test/large_edits.stet edits bushy, deep, wide and circular cases of a million nodes, and times 10,000 edits to each. test/large_outcomes.stet carries on past 100,000 cycles, past one through 200,000 siblings and at the bottom of a million nodes, before and after edits. test/large_values.stet edits trees that pass a table or nested scopes along, and compares each request's time with the first one's. test/long_problems.stet does so for a ring of 200,000 whose problems are listed.
 
 test/release.sh releases a program outside the package with ten types of attribute. slow/release_with_claims.sh does so with a claim of the program's own, which proves the package's for each type.

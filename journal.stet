@@ -23,8 +23,8 @@ type Stamp = Size
 const start_stamp = 0
 
 // A fact's position among the facts, or a slot with what was needed of it and the outcome that it
-// had.
-type Source = fact(Size) | slot(Id, Need, Stamp)
+// had, or the first slot of a long chain that was handed over. A read of that is never in doubt.
+type Source = fact(Size) | slot(Id, Need, Stamp) | chain(Id)
 
 // `batch_end` is the index after the last read that was asked for along with this one. `place` is
 // where it's listed among its source's readers. It isn't listed once that has changed.
@@ -43,7 +43,8 @@ type Run<Value: Owned> { end: Size, guess: (Value, Stamp)? = none }
 // `reads` has those of every run that led to the slot's outcome, even one on unsettled values, and
 // `doubts` has the indexes of those in doubt. `stamp` is for its last final value. That's in the
 // Answers, or in `earlier` while it's in doubt. It `is_stale` if a slot that it read has come out
-// different since, so that it can't be recalled.
+// different since, so that it can't be recalled. It `may_hold_chain` if it was handed a long one,
+// or read a value that may hold one.
 type Entry<Value: Owned> {
   stamp: Stamp,
   earlier: Value? = none,
@@ -52,6 +53,14 @@ type Entry<Value: Owned> {
   doubts: List<Size> = [],
   readers: Readers = Readers {},
   is_stale: Bool = false,
+  may_hold_chain: Bool = false,
+}
+
+// A problem that a rule has been handed. It only has `readers` if its chain is long.
+type Handed<Attribute: Ranked> {
+  problem: Problem<Attribute>,
+  stamp: Stamp,
+  readers: Readers = Readers {},
 }
 
 // Only an Editor's `is_kept`. Any other stays empty. During a request, `progress` has one for each
@@ -60,13 +69,15 @@ type Entry<Value: Owned> {
 //
 // `problems` has those that a rule has been handed, by the first slot of their chains. So a long
 // chain is compared once after an edit, and not once for each slot that fails with it. Whatever has
-// a problem depends on that slot, so it's in doubt whenever that one is.
+// a problem depends on that slot, so it's in doubt whenever that one is. A chain of up to
+// `short_chain` slots is about as quick to compare as a rule is to run.
 pub type Journal<Attribute: Ranked, Value: Copy + Owned + Equal> {
   pub readonly is_kept: Bool,
   is_large: fn(Attribute) -> Bool,
   entries: Map<Slot<Attribute>, Entry<Value>>,
   facts: Map<Fact, Readers>,
-  problems: Map<Slot<Attribute>, (Problem<Attribute>, Stamp)> = Map(),
+  problems: Map<Slot<Attribute>, Handed<Attribute>> = Map(),
+  short_chain: Size = 100,
   progress: List<Progress> = [],
   to_forget: List<Id> = [],
   last_stamp: Stamp = start_stamp,
@@ -111,7 +122,7 @@ fn Readers.doubt(edit self, edit newly: List<Reader>) {
 pub fn Journal.reuse_chain(self, failure: Failure<Attribute>) -> Failure<Attribute> {
   claim identical(result, failure)
 
-  (handed, _) = @problems.get(failure.problem.first_slot()) else return failure
+  handed = @problems.get(failure.problem.first_slot())?.problem else return failure
   if handed == failure.problem { Failure { ..failure, problem: handed } } else { failure }
 }
 
@@ -130,6 +141,7 @@ fn Journal.readers_of(self, source: Source) -> edit Readers {
   match source {
     :fact(position) => @facts.value_at(position)
     :slot(id, _, _) => @entries.value_at(id).readers
+    :chain(id) => @problems[@entries.key_at(id)].readers
   }
 }
 

@@ -2,6 +2,7 @@ import random
 import ./solver { solve }
 import ./tests/grammars { Asking, Name, all_cells, colors_circular }
 import ./tests/pages { pages_per_seed, random_style, rule }
+import ./tests/reports { Problems, Reported, echo_settles, random_use, random_uses, report }
 import ./tests/tables { Known, Lookup, echo_circular, is_table, look_up, ones }
 import ./tree { Node, Tree }
 
@@ -22,17 +23,20 @@ fn Journal.size(self) -> Int {
   expect listed
     == @facts.values().sum(readers => readers.all.size)
       + @entries.values().sum(entry => entry.readers.all.size)
+      + @problems.values().sum(handed => handed.readers.all.size)
   size
 }
 
 test "changing an item back and forth doesn't make the journal grow" (seed: u32) {
   set_time_limit(120s)
   asking = each(Asking.all)
+  short_chain = each(0, 100)
   var rng = random.new(seed)
   for _ in 0..pages_per_seed {
     style = random_style(edit rng, asking)
     var tree = style.tree(edit rng), sizes = List<Int>()
     var answers = Answers<Name, Int>.new(), journal = Journal<Name, Int>.new(is_kept: true)
+    journal.short_chain = short_chain
     node = Node(rng.below(tree.size()))
     items = [copy tree.item(node), style.page(edit rng)]
 
@@ -108,5 +112,34 @@ test "after any edits and requests, the only table that's kept is the one in use
     _ = tables.request(Node(rng.below(size)), Lookup.all[rng.below(Lookup.all.size)])
     in_use = tables.request(Node(0), :names)
     expect tables.journal.values().all(value => value is :number(_) or value == in_use)
+  }
+}
+
+test "no value outlasts a long chain that it holds, and forgetting changes no answer" (seed: u32) {
+  set_time_limit(120s)
+  var rng = random.new(seed)
+  size = 1 + rng.below(6)
+  var tree = random_uses(edit rng, size), answers = Answers<Reported, Problems>.new()
+  var journal = Journal<Reported, Problems>.new(is_kept: true)
+  journal.short_chain = rng.below(2)
+  for _ in 0..100 {
+    if rng.below(3) == 0 {
+      node = Node(rng.below(size))
+      tree.replace(node, random_use(edit rng, size))
+      journal.doubt([:item(node)], edit answers)
+    }
+
+    attribute = Reported.all[rng.below(Reported.all.size)]
+    goal = Slot { node: Node(rng.below(size)), attribute }
+    solve(edit answers, edit journal, tree, goal, report, echo_settles)
+
+    var fresh = Answers<Reported, Problems>.new()
+    var no_journal = Journal<Reported, Problems>.new(is_kept: false)
+    solve(edit fresh, edit no_journal, tree, goal, report, echo_settles)
+    expect answers.outcome(goal) == fresh.outcome(goal)
+    for problem in journal.values().flat_map(problems => problems) {
+      if problem.chain_size() <= journal.short_chain { continue }
+      expect journal.problems.get(problem.first_slot())?.problem == problem
+    }
   }
 }

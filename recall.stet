@@ -12,9 +12,11 @@ part of journal
 
 // How far a request has got with a slot. A new evaluator would have completed its first `run_count`
 // runs, and made its first `reached` reads. Its first `checked` doubts needn't be looked at again.
-// `stamp` is for its guess, if it's on a cycle. It `has_run` once a run has been real.
+// `stamp` is for its guess, if it's on a cycle. It `has_run` once a run has been real. It
+// `held_large` if its old value was large.
 type Progress {
   slot: Id,
+  held_large: Bool,
   run_count: Size = 0,
   reached: Size = 0,
   checked: Size = 0,
@@ -36,7 +38,7 @@ pub fn Journal.follow(
   if @progress.size < agenda.size() {
     id = @id_of(agenda.current())
     @entry(id).doubts.sort()
-    @progress.push(Progress { slot: id })
+    @progress.push(Progress { slot: id, held_large: @holds_large(id) })
   }
 
   if agenda.is_empty() { @forget_stale() }
@@ -45,16 +47,17 @@ pub fn Journal.follow(
 fn Journal.finish(edit self, progress: Progress, answers: Answers<Attribute, Value>) {
   id = progress.slot
   @keep_reads(id, progress.reached)
-  @entry(id).is_stale = false
 
   slot = copy @entries.key_at(id)
-  if @problems.get(slot) is some((handed, _)) and answers.problem(slot) != handed {
-    @problems.swap_remove(slot)
+  if @problems.get(slot) is some(handed) and answers.problem(slot) != handed.problem {
+    @drop_problem(slot)
   }
+
+  @entry(id).is_stale = false
 
   // A failed slot has no run to recall. It keeps its reads, which say when to try it again.
   value = answers.value(slot) else {
-    return if @holds_large(id) { @forget(id) } else { @entry(id).runs.clear() }
+    return if progress.held_large { @forget(id) } else { @entry(id).runs.clear() }
   }
 
   is_recalled = not progress.has_run and progress.run_count == @entry(id).runs.size
@@ -87,7 +90,7 @@ pub fn Journal.recall(
       if now != stamp { return none }
       if member is some(position) { guesses_read.push(position) }
     } else if need == :outcome and answers.problem(@entries.key_at(source)) is some(problem) {
-      if @problems.get(problem.first_slot())?.1 != stamp { return none }
+      if @problems.get(problem.first_slot())?.stamp != stamp { return none }
     } else {
       missing.push(@entries.key_at(source))
       missing_need = need
@@ -150,11 +153,15 @@ pub fn Journal.record(
   // This drops the reads of a run that waited too, since the next one repeats them (agenda.stet).
   @entry(id).runs.truncate(progress.run_count)
   @keep_reads(id, @entry(id).runs.last()?.end else 0)
+  if progress.run_count == 0 { @entry(id).may_hold_chain = false }
   for step in steps {
     match step {
       :fact(fact) => @add_batch(id, [:fact(@facts.position_or_insert(fact, Readers {}))])
-      :batch(slots, need) =>
-        @add_batch(id, slots.map(slot => @source_of(slot, need, answers, agenda)))
+      :batch(slots, need) => {
+        sources = slots.map(slot => @source_of(slot, need, answers, agenda))
+        @add_batch(id, sources)
+        for source in sources { @note_chain(id, source, answers) }
+      }
     }
   }
 
@@ -192,8 +199,8 @@ fn Journal.source_of(
 }
 
 fn Journal.stamp_of(edit self, problem: Problem<Attribute>) -> Stamp {
-  if @problems.get(problem.first_slot()) is some((_, stamp)) { return stamp }
+  if @problems.get(problem.first_slot()) is some(handed) { return handed.stamp }
   stamp = @new_stamp()
-  @problems[problem.first_slot()] = (problem, stamp)
+  @problems[problem.first_slot()] = Handed { problem, stamp }
   stamp
 }

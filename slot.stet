@@ -25,6 +25,12 @@ internal fn Problem.first_slot<Attribute: Ranked>(self) -> read Slot<Attribute> 
   }
 }
 
+internal fn Problem.chain_size<Attribute: Ranked>(self) -> Size {
+  match self {
+    :cycle(chain) | :unsettled(chain, _) => chain.value.size
+  }
+}
+
 // What a rule asks of a slot. If that slot fails, a rule that needs its value fails too, and one
 // that needs its outcome is handed the problem.
 pub type Need = value | outcome
