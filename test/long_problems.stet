@@ -7,10 +7,11 @@ import attributes/editor { Editor }
 const child_count = 200_000
 const root = Node(0)
 
-type Attribute = value | errors | report | reports | summary
+type Attribute = value | errors | report | reports | summary | relayed | all_relayed
 type Value = number(Int) | problems(List<Problem<Attribute>>)
 
 // `value` and `errors` are README.md's. `reports` lists the same problems by way of the children.
+// So does `all_relayed`, but there each report has a reader of its own, as in a deeper tree.
 fn rule(edit at: Context<Node?, Attribute, Value>, attribute: Attribute) -> Value {
   match attribute {
     :value => at.get(at.item() else return :number(1), :value)
@@ -25,6 +26,8 @@ fn rule(edit at: Context<Node?, Attribute, Value>, attribute: Attribute) -> Valu
     }
     :report => :problems(if at.outcome(at.node, :value) is :problem(found) { [found] } else { [] })
     :reports => :problems(at.children(:report).flat_map(report => problems_in(report)))
+    :relayed => at.own(:report)
+    :all_relayed => :problems(at.children(:relayed).flat_map(report => problems_in(report)))
     :summary => :problems(problems_in(at.own(:errors)) + problems_in(at.own(:reports)))
   }
 }
@@ -92,11 +95,11 @@ fn mend_and_undo() {
   compare("mended and undone", check(edit facts, :errors), at_first)
 }
 
-fn reorder_end() {
+fn reorder_end(attribute: Attribute) {
   var facts = ring()
-  at_first = check(edit facts, :reports)
+  at_first = check(edit facts, attribute)
   swap_after(edit facts, child_count - 2)
-  compare("reordered", check(edit facts, :reports), at_first)
+  compare("reordered, {attribute}", check(edit facts, attribute), at_first)
 }
 
 // Whatever was edited and requested in between, no request takes much longer than the first.
@@ -128,6 +131,7 @@ fn edit_at_random() {
 
 fn main() {
   mend_and_undo()
-  reorder_end()
+  reorder_end(:reports)
+  reorder_end(:all_relayed)
   edit_at_random()
 }
