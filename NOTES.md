@@ -45,5 +45,6 @@
 - A program that never edits takes at most twice the time and memory that it did before there were edits.
 - A link, a value or a problem that changes and then changes back counts as changed, so a slot that read it may be run once more.
 - An answer in doubt that's marked as large, or was computed from a chain of more than 100 slots, is forgotten once something that it read has come out different or been forgotten, in a request that didn't need it. It then counts as changed. No other answer is forgotten.
+- In a request that replaces such a chain by one of the same length and first slot, once 100 values of one attribute that were computed from a long chain have come out different, the rest count as changed.
 - A slot that failed is run again after an edit to anything that it read or asked for, even if that comes out equal.
 - An Editor never drops a slot that was once needed, so ever new nodes or attributes do make memory grow. It keeps a problem that a rule was handed until its chain's first slot turns out otherwise.

@@ -166,7 +166,7 @@ fn main() {
 ```
 - **The outcomes come in the order asked,** and one failure doesn't keep the later slots from being computed. Match a problem with `:cycle(chain)` or `:unsettled(chain, limit)` to read it.
 - **What the rule gives is a value like any other,** so those that read it don't fail. The slot that failed stays failed, and a request for it fails with the problem that the rule was handed.
-- **A long chain counts as a large value in an Editor,** with no mark. If it has more than 100 slots, an answer that was computed from it may be forgotten while it's in doubt, once a request that didn't need it has found a change in something that it depends on. It's then computed again, and counts as changed.
+- **A long chain counts as a large value in an Editor,** with no mark. If it has more than 100 slots, an answer that was computed from it may be forgotten while it's in doubt, once a request that didn't need it has found a change in something that it depends on. It's then computed again, and counts as changed. And if such a cycle is replaced by one of the same length and first slot, an attribute that has come out different at 100 nodes counts as changed at the rest, for that request.
 - **A rule can't carry on past a cycle that it's on.** Asking for an outcome is a link like any other, and the slots on a cycle fail together. So gather errors in an attribute that the failing ones don't ask for. A circular attribute is handed the values so far of its own cycle, and the problems of slots outside it.
 
 ### Choosing a limit

@@ -80,6 +80,49 @@ test "a problem that comes out the same is no change for the rule that was hande
   expect facts.get(root, :errors) == 3 and facts.get(root, :total) == 12
 }
 
+type Tally = value | report | tally | doubled | total
+
+// A child takes its `value` from the node that's its item. Its `report` lists that problem's chain.
+fn tally(edit at: Context<Int, Tally, List<Int>>, attribute: Tally) -> List<Int> {
+  match attribute {
+    :value => at.get(Node(at.item()), :value)
+    :report => {
+      :problem(:cycle(chain)) = at.outcome(at.node, :value) else return []
+      chain.value.map(slot => Int(slot.node))
+    }
+    :tally => [at.own(:report).size]
+    :doubled => [2 * at.own(:tally)[0]]
+    :total => [at.children(:doubled).sum(doubled => doubled[0])]
+  }
+}
+
+// Returns a ring that was requested, and then had its last two nodes put in the other order.
+fn reordered_ring(size: Int) -> Editor<Int, Tally, List<Int>> {
+  ring = List.filled_by(size, index => (index + 1) % size + 1)
+  var facts = Editor.new(with_children(0, ring), tally)
+  expect facts.get(root, :total) == [2 * size * size]
+  facts.replace(Node(size - 2), size)
+  facts.replace(Node(size), size - 1)
+  facts.replace(Node(size - 1), 1)
+  facts
+}
+
+test "when a cycle is reordered, an attribute that comes out equal is still no change" {
+  size = each(3, 300)
+  var facts = reordered_ring(size)
+  ran = facts.runs_for(root, :total).map(slot => slot.attribute)
+  expect Set.of(ran) == Set.of([:value, :report, :tally])
+  expect facts.get(Node(size), :report).last_items(2) == [size, size - 1]
+}
+
+test "only a long cycle's answers are forgotten by a request that doesn't need them" {
+  size = each(100, 101)
+  var facts = reordered_ring(size)
+  _ = facts.get(Node(1), :report)
+  expect facts.runs_for(root, :total).any(slot => slot.attribute == :doubled) == (size == 101)
+  expect facts.get(root, :total) == [2 * size * size]
+}
+
 type Gauge = measured | undefined | doubled
 
 fn gauge(edit at: Context<Int, Gauge, F64>, attribute: Gauge) -> F64 {

@@ -26,8 +26,10 @@ fn Journal.note_chain(edit self, id: Id, source: Source, answers: Answers<Attrib
   }
 }
 
-// Drops the problem that starts at `first`, now that this slot has turned out otherwise.
-fn Journal.drop_problem(edit self, first: Slot<Attribute>) {
+// Drops the problem that starts at `first`, now that this slot has another one or `none`.
+fn Journal.drop_problem(edit self, first: Slot<Attribute>, now: Problem<Attribute>?) {
+  size = @problems[first].problem.chain_size()
+  if size > @short_chain and now?.chain_size() == size { @has_lookalike = true }
   while @problems[first].readers.all.last() is some(reader) { @make_stale(reader) }
   @problems.swap_remove(first)
 }
@@ -45,21 +47,12 @@ fn Journal.make_stale(edit self, reader: Reader) {
   if not was_stale and @holds_large(reader.slot) { @to_forget.push(reader.slot) }
 }
 
-// Whether any reader could be recalled if a slot came out the same. Those that are stale already
-// are unlisted, so that they're only passed over once.
-fn Journal.has_reader_to_recall(edit self, id: Id) -> Bool {
-  while @entry(id).readers.last_in_doubt() is some(reader) {
-    if not @entry(reader.slot).is_stale { return true }
-    @unlist(reader)
-  }
-
-  false
-}
-
 fn Readers.last_in_doubt(self) -> Reader? { @all[..@doubted].last() }
 
-// Ends a request. The slots that it needed are no longer stale.
-fn Journal.forget_stale(edit self) {
+// Forgets the large values that are still stale, which are those that the request didn't need.
+fn Journal.end_request(edit self) {
+  @has_lookalike = false
+  @differences.clear()
   while @to_forget.pop() is some(id) {
     if @entry(id).is_stale { @forget(id) }
   }

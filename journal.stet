@@ -3,7 +3,7 @@
 // An edit puts those answers in doubt, and takes them out of the Answers. So a request works them
 // out as a new evaluator would, except that it may recall a run and not make it (recall.stet). A
 // large value isn't kept in doubt once it can't be recalled (forget.stet).
-part forget, recall
+part compare, forget, recall
 
 import ./agenda { Agenda, Failure, Position }
 import ./answers { Answers }
@@ -65,7 +65,7 @@ type Handed<Attribute: Ranked> {
 
 // Only an Editor's `is_kept`. Any other stays empty. During a request, `progress` has one for each
 // of the agenda's tasks, at the same position, and `to_forget` has the slots with large values that
-// have gone stale.
+// have gone stale. `has_lookalike` and `differences` are for that request too (compare.stet).
 //
 // `problems` has those that a rule has been handed, by the first slot of their chains. So a long
 // chain is compared once after an edit, and not once for each slot that fails with it. Whatever has
@@ -80,6 +80,8 @@ pub type Journal<Attribute: Ranked, Value: Copy + Owned + Equal> {
   short_chain: Size = 100,
   progress: List<Progress> = [],
   to_forget: List<Id> = [],
+  has_lookalike: Bool = false,
+  differences: Map<Attribute, Int> = Map(),
   last_stamp: Stamp = start_stamp,
 }
 

@@ -41,7 +41,7 @@ pub fn Journal.follow(
     @progress.push(Progress { slot: id, held_large: @holds_large(id) })
   }
 
-  if agenda.is_empty() { @forget_stale() }
+  if agenda.is_empty() { @end_request() }
 }
 
 fn Journal.finish(edit self, progress: Progress, answers: Answers<Attribute, Value>) {
@@ -50,7 +50,7 @@ fn Journal.finish(edit self, progress: Progress, answers: Answers<Attribute, Val
 
   slot = copy @entries.key_at(id)
   if @problems.get(slot) is some(handed) and answers.problem(slot) != handed.problem {
-    @drop_problem(slot)
+    @drop_problem(slot, answers.problem(slot))
   }
 
   @entry(id).is_stale = false
@@ -63,11 +63,7 @@ fn Journal.finish(edit self, progress: Progress, answers: Answers<Attribute, Val
   is_recalled = not progress.has_run and progress.run_count == @entry(id).runs.size
   @entry(id).runs.truncate(progress.run_count)
   earlier = @entry(id).earlier.take() else return
-  if is_recalled { return }
-
-  // Comparing may be slow, as when each of many values holds a long chain that differs at its end.
-  is_same = not @is_large(slot.attribute) and @has_reader_to_recall(id) and earlier == value
-  if not is_same { @change(id) }
+  if not is_recalled and not @counts_as_same(id, earlier, value) { @change(id) }
 }
 
 // Returns what the current slot's rule would do, or none if it has to be run to find out. It only
