@@ -1,7 +1,8 @@
 # Notes
 
 ## Open questions
-- **Is it all right that a rule can't carry on past a cycle that it's on itself?** The ticket doesn't say. Such a slot fails with the rest of its cycle, even if it asked for an outcome. If it gave a value, the slots that asked for it would have no reason left to fail, and with two such slots the answers would depend on which was requested first. That goes for a circular attribute too, when its cycle doesn't settle or another member asks for a failed slot's value.
+- **May forgetting spread through the answers that come from a long cycle?** The ticket lets an answer be forgotten once something that it read has come out different. I took an answer that's been forgotten to count as that too, but only for those computed from a chain of more than 100 slots. Any of them may hold the old chain, and would be slow to compare and keep its memory. It costs a run of a rule whose input would have come out equal.
+- **Which gives way when a long cycle is reordered, the time or "equal is no change"?** Telling two such chains apart takes as long as they are, so thousands of values that hold them can't all be compared. I kept the time, as the rule on 100 values below says. A fingerprint in `Chain` would keep both, but programs that build or index a `Chain` would no longer compile.
 
 ## Rules that must always hold
 1. I get the same answer, or the same failure, whatever was requested before.
@@ -12,7 +13,7 @@
 6. A circular attribute settles or fails at its limit. I never see a value that was still changing.
 7. No tree is too deep, to evaluate or to edit.
 8. A line of totals that a few sweeps settle doesn't fail for being long. Each may combine a few of those before it with a term that only rises with the line's end, or only falls.
-9. After any edits and requests, I get what a new evaluator would give me, and never see a stale value. That covers all that a rule reads of the tree, even that a sibling or a parent isn't there.
+9. After any edits and requests, I get what a new evaluator would give me, and never see a stale value. That covers all that a rule reads of the tree, even that a sibling or a parent isn't there. Values that are equal count as the same, though a map or a set may be in another order, so it's my job to keep an order that matters in a list.
 10. An edit doesn't cost me the answers that don't depend on it.
 11. A problem that my rule is handed is the one that a request for that slot fails with.
 12. A program that never asks for an outcome gets the answers that it did before there were any, about as fast.
@@ -31,6 +32,7 @@
 - An unsettled cycle's chain starts at the slot that went over its limit, and is a shortest cycle through it. That counts every request that was made in computing that slot, even by a rule that's still waiting, but not those of rules that hadn't been run yet, or of slots that had already failed with another problem.
 - If a slot depends on several failed cycles, it reports the first that its rule asks for a value from.
 - A rule that asks for outcomes gets each slot's value or problem, in the order asked, and carries on. A failure doesn't keep the later slots from being computed, unless the rule's own slot fails with it.
+- A rule can't carry on past a cycle that it's on itself. That goes for a circular attribute too, when its cycle doesn't settle or another member asks for a failed slot's value.
 - What such a rule gives is a value like any other. The slot that failed stays failed, with the same problem.
 - Asking for an outcome is a link in a cycle, as asking for a value is. On a circular attribute's own cycle, the outcome is the value so far.
 - A circular attribute that isn't on a cycle is computed once, and its start and limit aren't used.

@@ -40,7 +40,8 @@ pub fn Editor.new(
   Editor { tree, rule, circular, answers: Answers.new(), journal }
 }
 
-// Returns what a new Evaluator would on the tree as it is now, or fails as that would.
+// Returns what a new Evaluator would on the tree as it is now, or fails as that would. Values
+// that are `==` count as the same for this, even a Map or a Set in another order.
 pub fn Editor.get(edit self, node: Node, attribute: Attribute) -> Value fails Problem<Attribute> {
   require @tree.has(node)
   claim identical(@peek(node, attribute), if succeeds { some(result) } else { none })

@@ -41,6 +41,19 @@ test "a value that comes out equal is no change for its readers" {
   expect facts.peek(Node(1_000), :word_offset) == 1_997 and facts.peek(root, :words) == 1_999
 }
 
+test "answers in doubt are kept through requests that find no change in what they read" {
+  var facts = Editor.new(with_children<Text>("", List.filled<Text>(1_000, "a b")), count)
+  _ = request_all(edit facts)
+  facts.replace(Node(500), "c d")
+  expect facts.get(Node(500), :words) == 2
+  facts.replace(Node(1), "e f")
+  expect facts.get(Node(1), :words) == 2
+
+  expect facts.runs_for(Node(1_000), :word_offset).is_empty()
+  expect facts.runs_for(root, :words).is_empty()
+  expect facts.peek(Node(1_000), :word_offset) == 1_998 and facts.peek(root, :words) == 2_000
+}
+
 fn is_words(attribute: Count) -> Bool { attribute == :words }
 
 test "a large value counts as changed whenever it's computed again, and its readers needn't" {

@@ -130,6 +130,34 @@ test "a slot that's no longer asked for isn't computed" {
   expect facts.get(root, :pick) == 25
 }
 
+data Field { name: Text, size: Int }
+type Layout = fields | offset
+type Laid = fields(List<Field>) | offset(Int)
+
+fn lay_out(edit at: Context<Field, Layout, Laid>, attribute: Layout) -> Laid {
+  match attribute {
+    :fields => {
+      children = copy at.tree.children(at.node)
+      :fields(children.map(child => copy at.tree.item(child)))
+    }
+    :offset => {
+      name = copy at.item().name
+      :fields(fields) = at.get(root, :fields) else panic("the root has fields")
+      position = fields.find_where(field => field.name == name) else panic("it's a field")
+      :offset(fields[..position].sum(field => field.size))
+    }
+  }
+}
+
+test "a list in another order is a change" {
+  fields = [Field { name: "a", size: 4 }, Field { name: "b", size: 8 }]
+  var facts = Editor.new(with_children(Field { name: "", size: 0 }, fields), lay_out)
+  expect facts.get(Node(1), :offset) == :offset(0) and facts.get(Node(2), :offset) == :offset(4)
+  facts.detach(Node(2))
+  facts.attach(root, 0, Node(2))
+  expect facts.get(Node(1), :offset) == :offset(8) and facts.get(Node(2), :offset) == :offset(0)
+}
+
 pub type Ring = reach
 
 pub fn reach(edit at: Context<Int, Ring, Int>, _attribute: Ring) -> Int {
