@@ -127,6 +127,16 @@ fn edit_scopes(size: Int) {
   compare("{size} scopes", check(edit facts, leaf, :scope, sum + 7), at_first)
 }
 
+// The leaves that it adds are the root's last children, and are numbered after `count`.
+fn add_or_remove_leaf(edit facts: Facts, count: Int) {
+  if facts.tree.children(root).last() is some(leaf) and Int(leaf) > count {
+    return facts.detach(leaf)
+  }
+
+  leaf = facts.add(definition_of(Node(facts.tree.size()), 1))
+  facts.attach(root, facts.tree.children(root).size, leaf)
+}
+
 // Whatever the tree's shape, the edits and the requests between them, no request takes much longer
 // than computing everything did.
 fn edit_at_random(width: Int, attribute: Attribute) {
@@ -144,6 +154,7 @@ fn edit_at_random(width: Int, attribute: Attribute) {
       _ = facts.get(Node(1 + rng.below(count)), [Attribute.value, :scope][rng.below(2)])
     }
 
+    if rng.below(2) == 0 { add_or_remove_leaf(edit facts, count) }
     var fresh = Evaluator.new(facts.tree, rule)
     expected = number_in(fresh.get(last, attribute))
     slowest = max(slowest, check(edit facts, last, attribute, expected))

@@ -1,6 +1,6 @@
 // Edits a long ring whose problem is listed once for each child. Each request takes a second or so,
 // or most of a minute if the chain is gone through for each.
-import attributes { Context, Node, Problem, Slot, Tree }
+import attributes { Context, Evaluator, Node, Problem, Slot, Tree }
 import random
 import attributes/editor { Editor }
 
@@ -106,6 +106,7 @@ fn reorder_end(attribute: Attribute) {
 fn edit_at_random() {
   var facts = ring(), rng = random.new(1)
   at_first = check(edit facts, :summary, lists: 2)
+  healthy = facts.add(none)
   for round in 0..12 {
     // It may be left in another order, or come back to one that it had before.
     for _ in 0..1 + rng.below(2) {
@@ -125,7 +126,12 @@ fn edit_at_random() {
       if facts.tree.item(Node(number)) is none or rng.below(2) == 0 { restore(edit facts, number) }
     }
 
+    // This has the lists computed again, and adds nothing to them.
+    if round % 4 == 1 { facts.attach(root, 0, healthy) } else { facts.detach(healthy) }
     compare("random edits, round {round}", check(edit facts, :summary, lists: 2), at_first)
+
+    var fresh = Evaluator.new(facts.tree, rule)
+    if facts.get(Node(2), :report) != fresh.get(Node(2), :report) { fail WrongAnswer {} }
   }
 }
 
