@@ -49,7 +49,7 @@ A request gives what a new Evaluator would on the edited tree, or the same failu
 
 **But values that are `==` count as the same, and that ignores the order of a Map or a Set.** So keep an order that matters in a List. If the root gives a Map of its fields' sizes, and each field adds up those before it, then moving the second field to the front leaves both with an offset of 0.
 
-An edit runs no rule. It puts the answers that depend on it in doubt, and `peek` shows none of those until a request needs them. Then a slot is run again only if something that it read has changed, and a value or a problem that comes out `==` is no change. A settled cycle is run again only if an input has changed or joined it, and then from its start values, with its whole limit.
+An edit runs no rule. It puts the answers that depend on it in doubt, and `peek` shows none of those until a request needs them. Then a slot is run again only if something that it read has changed, and a value or a problem that comes out `==` is no change, except for [large values](#large-values) and [long chains](#carrying-on-past-a-failure). A settled cycle is run again only if an input has changed or joined it, and then from its start values, with its whole limit.
 
 - **Time** goes by what depends on the edit. `attach` and `detach` also go through the later siblings, and `attach` through the ancestors. So detach many siblings from last to first, since first to last takes time in n². Checking a cycle whose inputs are in doubt takes its passes again, without your rule.
 - **Memory** goes by how much your rule reads, including in every pass of a cycle. For the rule above it's about 800 bytes for each node, and the first request takes about three times as long as an Evaluator's. An Evaluator notes nothing, so use one if you never edit.

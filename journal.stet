@@ -2,7 +2,8 @@
 //
 // An edit puts those answers in doubt, and takes them out of the Answers. So a request works them
 // out as a new evaluator would, except that it may recall a run and not make it (recall.stet). A
-// large value isn't kept in doubt once it can't be recalled (forget.stet).
+// value that's computed again may be no change (compare.stet), and a large one isn't kept in doubt
+// once it can't be recalled (forget.stet).
 part compare, forget, recall
 
 import ./agenda { Agenda, Failure, Position }
