@@ -109,14 +109,22 @@ fn tally(edit at: Context<Int, Tally, List<Int>>, attribute: Tally) -> List<Int>
   }
 }
 
-// Returns a ring that was requested, and then had its last two nodes put in the other order.
-fn reordered_ring(size: Int) -> Editor<Int, Tally, List<Int>> {
-  ring = List.filled_by(size, index => (index + 1) % size + 1)
-  var facts = Editor.new(with_children(0, ring), tally)
-  expect facts.get(root, :total) == [2 * size * size]
+// Each child's item is the number of the next, and the last one's is that of the first.
+fn ring_of(size: Int) -> Tree<Int> {
+  with_children(0, List.filled_by(size, index => (index + 1) % size + 1))
+}
+
+fn swap_last_two<Attribute: Ranked>(edit facts: Editor<Int, Attribute, List<Int>>, size: Int) {
   facts.replace(Node(size - 2), size)
   facts.replace(Node(size), size - 1)
   facts.replace(Node(size - 1), 1)
+}
+
+// Returns a ring that was requested, and then had its last two nodes put in the other order.
+fn reordered_ring(size: Int) -> Editor<Int, Tally, List<Int>> {
+  var facts = Editor.new(ring_of(size), tally)
+  expect facts.get(root, :total) == [2 * size * size]
+  swap_last_two(edit facts, size)
   facts
 }
 
@@ -134,6 +142,34 @@ test "only a long cycle's answers are forgotten by a request that doesn't need t
   _ = facts.get(Node(1), :report)
   expect facts.runs_for(root, :total).any(slot => slot.attribute == :doubled) == (size == 101)
   expect facts.get(root, :total) == [2 * size * size]
+}
+
+type Ending = value | report | last | total
+
+// As in `tally`, but a `report` reads its own item too, and its reader goes by the chain's order.
+fn ending(edit at: Context<Int, Ending, List<Int>>, attribute: Ending) -> List<Int> {
+  match attribute {
+    :value => at.get(Node(at.item()), :value)
+    :report => {
+      _ = at.item()
+      :problem(:cycle(chain)) = at.outcome(at.node, :value) else return []
+      chain.value.map(slot => Int(slot.node))
+    }
+    :last => at.own(:report).last_items(1)
+    :total => [at.children(:last).sum(last => last[0])]
+  }
+}
+
+test "values are compared again in the request after the one that met a reordered cycle" {
+  var facts = Editor.new(ring_of(300), ending)
+  expect facts.get(root, :total) == [90_000]
+  swap_last_two(edit facts, 300)
+  expect facts.get(root, :total) == [89_700]
+
+  facts.replace(Node(5), 6)
+  ran = facts.runs_for(root, :total).filter(slot => slot.attribute != :value)
+  expect ran.keys() == [Slot { node: Node(5), attribute: Ending.report }]
+  expect facts.peek(root, :total) == [89_700]
 }
 
 type Gauge = measured | undefined | doubled

@@ -82,3 +82,12 @@ test "unfolding a deep structure doesn't overflow the stack" {
     Tree<Int>.unfold(0, (take depth) => (depth, if depth < 100_000 { [depth + 1] } else { [] }))
   expect tree.size() == 100_001 and tree.parent(Node(100_000)) == Node(99_999)
 }
+
+data Unsplittable { number: Int }
+
+test "unfolding fails with the caller's own error" {
+  expect Tree<Int>.unfold(0, (take number) => {
+    if number == 3 { fail Unsplittable { number } }
+    (number, [number + 1].list())
+  }) fails Unsplittable { number: 3 }
+}

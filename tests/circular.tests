@@ -2,7 +2,7 @@
 import attributes { Circular, Context, Evaluator, Node, Problem, Slot, Tree }
 import attributes/editor { Editor }
 
-type Fact = highest | double | count_to(Int) | blink | blink_seen | relayed | relay
+type Fact = highest | double | count_to(Int) | blink | blink_seen | flip | relayed | relay
 
 fn fact(edit at: Context<Int, Fact, Int>, attribute: Fact) -> Int {
   match attribute {
@@ -15,6 +15,7 @@ fn fact(edit at: Context<Int, Fact, Int>, attribute: Fact) -> Int {
     :count_to(end) => min(at.own(attribute) + 1, end)
     :blink => 1 - at.own(:blink_seen)
     :blink_seen => at.own(:blink)
+    :flip => 1 - at.own(:flip)
 
     // The root only asks its way into the ordinary attribute once the circular ones have merged.
     :relayed => if at.parent(:relayed) is some(above) {
@@ -91,6 +92,12 @@ test "every limit allows exactly that many changes, so 0 allows none" {
   var facts = Evaluator.new(facts_of([0]).tree, fact, limited_to(_, limit))
   expect facts.get(root, :count_to(limit)) == limit
   expect facts.get(root, :count_to(limit + 1)) fails :unsettled(_, reported) and reported == limit
+}
+
+test "a limit of 1 prints as one change" {
+  var facts = Evaluator.new(facts_of([0]).tree, fact, limited_to(_, 1))
+  expect facts.get(root, :flip) fails problem
+    and "{problem}" == "not settled after 1 change: flip at node 0 -> flip at node 0"
 }
 
 test "a circular attribute that isn't on a cycle doesn't use its limit" {

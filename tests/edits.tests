@@ -1,5 +1,5 @@
 // What an Editor answers after edits.
-import attributes { Circular, Context, Evaluator, Node, Problem, Tree }
+import attributes { Circular, Context, Evaluator, Node, Problem, Slot, Tree }
 import random
 import sim
 import tasks
@@ -28,14 +28,67 @@ pub fn count(edit at: Context<Text, Count, Int>, attribute: Count) -> Int {
   }
 }
 
+fn story() -> Tree<Text> { with_children<Text>("", ["It was a dark night", "The end"]) }
+
 test "replacing an item hides the values that depend on it, and no others" {
-  var facts = Editor.new(with_children<Text>("", ["It was a dark night", "The end"]), count)
+  var facts = Editor.new(story(), count)
   expect facts.get(Node(2), :word_offset) == 5 and facts.get(root, :words) == 7
 
   facts.replace(Node(1), "It rained")
   expect facts.peek(Node(2), :word_offset) is none and facts.peek(root, :words) is none
   expect facts.peek(Node(2), :words) == 2 and facts.peek(Node(1), :word_offset) == 0
   expect facts.get(Node(2), :word_offset) == 2 and facts.get(root, :words) == 4
+}
+
+test "a copy of an Editor is edited apart from the original, even with answers in doubt" {
+  var original = Editor.new(story(), count)
+  expect original.get(root, :words) == 7
+  original.replace(Node(1), "It rained")
+
+  var copied = copy original
+  copied.replace(Node(2), "a b c")
+  expect copied.get(root, :words) == 5
+  expect original.peek(root, :words) is none and original.peek(Node(2), :words) == 2
+  expect original.get(root, :words) == 4
+}
+
+test "detaching a root hides nothing" {
+  var facts = Editor.new(story(), count)
+  expect facts.get(root, :words) == 7 and facts.get(Node(2), :word_offset) == 5
+  facts.detach(root)
+  expect facts.peek(root, :words) == 7 and facts.peek(Node(2), :word_offset) == 5
+}
+
+type Probe = words | nothing | repeated | later
+
+fn probe(edit at: Context<Text, Probe, Int>, attribute: Probe) -> Int {
+  match attribute {
+    :words => at.item().words().count() + at.children(:words).sum()
+    :nothing => at.get_all([]).size + at.outcomes([]).size
+    :repeated => {
+      slots = [2, 1, 2].map(number => Slot { node: Node(number), attribute: Probe.words })
+      digits = at.get_all(slots)
+      100 * digits[0] + 10 * digits[1] + digits[2]
+    }
+    :later => if at.tree.has(Node(4)) { at.get(Node(4), :words) } else { -1 }
+  }
+}
+
+test "one call may ask for no slots, or for the same one twice" {
+  var fixed = Evaluator.new(story(), probe), facts = Editor.new(story(), probe)
+  expect fixed.get(root, :nothing) == 0 and fixed.get(root, :repeated) == 252
+  expect facts.get(root, :nothing) == 0 and facts.get(root, :repeated) == 252
+  facts.replace(Node(2), "a b c")
+  expect facts.peek(root, :nothing) == 0 and facts.get(root, :repeated) == 353
+}
+
+test "a rule that found a node missing depends on that node, and not on the others that are added" {
+  var facts = Editor.new(story(), probe)
+  expect facts.get(root, :later) == -1
+  expect facts.add("x") == Node(3)
+  expect facts.peek(root, :later) == -1
+  expect facts.add("x y z") == Node(4)
+  expect facts.peek(root, :later) is none and facts.get(root, :later) == 3
 }
 
 fn counts(edit facts: Editor<Text, Count, Int>) -> List<Int> {

@@ -199,3 +199,31 @@ test "on its own cycle, a circular attribute is handed values, and settles or fa
     expect failing.get(root, attribute) fails problem and "{problem}" == bad_cycle
   }
 }
+
+type Link = value | errors
+
+// A child's `value` is 1 more than that of the node which its item names.
+fn link(edit at: Context<Node?, Link, Int>, attribute: Link) -> Int {
+  match attribute {
+    :value => 1 + at.get(at.item() else return 1, :value)
+    :errors => {
+      slots = at.tree.children(at.node).map(node => Slot { node, attribute: Link.value })
+      at.outcomes(slots).count(outcome => outcome is :problem(_))
+    }
+  }
+}
+
+fn is_value(attribute: Link) -> Bool { attribute == :value }
+
+test "an attribute that's marked as large can fail after one edit, and recover after the next" {
+  tree = with_children<Node?>(none, [Node(2), none, Node(1)])
+  var facts = Editor.new(tree, link, is_large: is_value)
+  expect facts.get(Node(3), :value) == 3 and facts.get(root, :errors) == 0
+
+  facts.replace(Node(2), Node(1))
+  expect facts.get(root, :errors) == 3
+  expect facts.get(Node(3), :value) fails problem and "{problem}" == circle_of_a
+
+  facts.replace(Node(2), none)
+  expect facts.get(root, :errors) == 0 and facts.get(Node(3), :value) == 3
+}
