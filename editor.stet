@@ -11,7 +11,7 @@ pub module
 import ./agenda { all_ordinary }
 import ./answers { Answers, follow_after_edit }
 import ./attributes { Circular, Context, Node, Problem, Ranked, Slot, Tree, Waiting }
-import ./journal { Journal, none_large }
+import ./journal { Journal, none_marked }
 import ./solver { solve }
 import ./tree_view { Fact, facts_of_link }
 
@@ -34,9 +34,9 @@ pub fn Editor.new(
   take tree: Tree<Item>,
   take rule: fn(edit Context<Item, Attribute, Value>, Attribute) -> Value fails Waiting,
   take circular: fn(Attribute) -> Circular<Value>? = all_ordinary,
-  take is_large: fn(Attribute) -> Bool = none_large,
+  take is_large: fn(Attribute) -> Bool = none_marked,
 ) -> Editor<Item, Attribute, Value> {
-  journal = Journal<Attribute, Value>.new(is_kept: true, is_large: is_large)
+  journal = Journal<Attribute, Value>.new(is_kept: true, is_marked: is_large)
   Editor { tree, rule, circular, answers: Answers.new(), journal }
 }
 

@@ -1,10 +1,13 @@
 // What each slot's rule has read, so that an edit can find the answers that depend on it.
 //
 // An edit puts those answers in doubt, and takes them out of the Answers. So a request works them
-// out as a new evaluator would, except that it may recall a run and not make it (recall.stet). A
-// value that's computed again may be no change (compare.stet), and a large one isn't kept in doubt
-// once it can't be recalled (forget.stet).
-part compare, forget, recall
+// out as a new evaluator would, except that it may recall a run and not make it.
+//
+// - recall.stet records a run, and tells what it would do if it were made again.
+// - progress.stet follows a request, and decides whether each slot that it finishes has changed.
+// - forget.stet lets go of large values that can no longer be recalled.
+// - chains.stet keeps the problems that rules were handed, and has all that's done for long chains.
+part chains, forget, progress, recall
 
 import ./agenda { Agenda, Failure, Position }
 import ./answers { Answers }
@@ -24,7 +27,7 @@ type Stamp = Size
 const start_stamp = 0
 
 // A fact's position among the facts, or a slot with what was needed of it and the outcome that it
-// had, or the first slot of a long chain that was handed over. A read of that is never in doubt.
+// had, or a long chain that was handed over (chains.stet).
 type Source = fact(Size) | slot(Id, Need, Stamp) | chain(Id)
 
 // `batch_end` is the index after the last read that was asked for along with this one. `place` is
@@ -44,8 +47,7 @@ type Run<Value: Owned> { end: Size, guess: (Value, Stamp)? = none }
 // `reads` has those of every run that led to the slot's outcome, even one on unsettled values, and
 // `doubts` has the indexes of those in doubt. `stamp` is for its last final value. That's in the
 // Answers, or in `earlier` while it's in doubt. It `is_stale` if a slot that it read has come out
-// different since, so that it can't be recalled. It `may_hold_chain` if it was handed a long one,
-// or read a value that may hold one.
+// different since, so that it can't be recalled. `may_hold_chain` is set by chains.stet.
 type Entry<Value: Owned> {
   stamp: Stamp,
   earlier: Value? = none,
@@ -57,42 +59,25 @@ type Entry<Value: Owned> {
   may_hold_chain: Bool = false,
 }
 
-// A problem that a rule has been handed. It only has `readers` if its chain is long.
-type Handed<Attribute: Ranked> {
-  problem: Problem<Attribute>,
-  stamp: Stamp,
-  readers: Readers = Readers {},
-}
-
-// Only an Editor's `is_kept`. Any other stays empty. During a request, `progress` has one for each
-// of the agenda's tasks, at the same position, and `to_forget` has the slots with large values that
-// have gone stale. `has_lookalike` and `differences` are for that request too (compare.stet).
-//
-// `problems` has those that a rule has been handed, by the first slot of their chains. So a long
-// chain is compared once after an edit, and not once for each slot that fails with it. Whatever has
-// a problem depends on that slot, so it's in doubt whenever that one is. A chain of up to
-// `short_chain` slots is about as quick to compare as a rule is to run.
+// Only an Editor's `is_kept`. Any other stays empty. `is_marked` is the user's `is_large`. All but
+// `request` lasts from one request to the next.
 pub type Journal<Attribute: Ranked, Value: Copy + Owned + Equal> {
   pub readonly is_kept: Bool,
-  is_large: fn(Attribute) -> Bool,
+  is_marked: fn(Attribute) -> Bool,
   entries: Map<Slot<Attribute>, Entry<Value>>,
   facts: Map<Fact, Readers>,
-  problems: Map<Slot<Attribute>, Handed<Attribute>> = Map(),
-  short_chain: Size = 100,
-  progress: List<Progress> = [],
-  to_forget: List<Id> = [],
-  has_lookalike: Bool = false,
-  differences: Map<Attribute, Int> = Map(),
+  chains: Chains<Attribute> = Chains {},
   last_stamp: Stamp = start_stamp,
+  request: Request<Attribute> = Request {},
 }
 
-pub fn none_large<Attribute>(_attribute: Attribute) -> Bool { false }
+pub fn none_marked<Attribute>(_attribute: Attribute) -> Bool { false }
 
 pub fn Journal.new(
   is_kept: Bool,
-  take is_large: fn(Attribute) -> Bool = none_large,
+  take is_marked: fn(Attribute) -> Bool = none_marked,
 ) -> Journal<Attribute, Value> {
-  Journal { is_kept, is_large, entries: Map(), facts: Map() }
+  Journal { is_kept, is_marked, entries: Map(), facts: Map() }
 }
 
 // Takes each outcome that depends on the `changed` facts out of `answers`. It never goes through a
@@ -120,15 +105,6 @@ fn Readers.doubt(edit self, edit newly: List<Reader>) {
   @doubted = @all.size
 }
 
-// Returns the same failure, but with the chain that rules were handed before if that's equal. Their
-// values may hold it many times over, and a chain is only quick to compare with itself.
-pub fn Journal.reuse_chain(self, failure: Failure<Attribute>) -> Failure<Attribute> {
-  claim identical(result, failure)
-
-  handed = @problems.get(failure.problem.first_slot())?.problem else return failure
-  if handed == failure.problem { Failure { ..failure, problem: handed } } else { failure }
-}
-
 fn Journal.id_of(edit self, slot: Slot<Attribute>) -> Id {
   @entries.position(slot) else @entries.position_or_insert(slot, Entry { stamp: @new_stamp() })
 }
@@ -144,7 +120,7 @@ fn Journal.readers_of(self, source: Source) -> edit Readers {
   match source {
     :fact(position) => @facts.value_at(position)
     :slot(id, _, _) => @entries.value_at(id).readers
-    :chain(id) => @problems[@entries.key_at(id)].readers
+    :chain(id) => @chains.readers_of(@entries.key_at(id))
   }
 }
 

@@ -9,7 +9,8 @@ import ./tree { Node, Tree }
 // Returns how many things it holds. A read counts for its place among the readers too, since a
 // stale one may be unlisted at any time.
 fn Journal.size(self) -> Int {
-  var size = @progress.size + @to_forget.size + @problems.size + @facts.size, listed = 0
+  var size = @request.progress.size + @request.to_forget.size + @chains.handed.size + @facts.size
+  var listed = 0
   for id in 0..@entries.size {
     entry = @entry(id)
     size += 1 + entry.runs.size + entry.reads.size + entry.doubts.size
@@ -23,20 +24,20 @@ fn Journal.size(self) -> Int {
   expect listed
     == @facts.values().sum(readers => readers.all.size)
       + @entries.values().sum(entry => entry.readers.all.size)
-      + @problems.values().sum(handed => handed.readers.all.size)
+      + @chains.handed.values().sum(handed => handed.readers.all.size)
   size
 }
 
 test "changing an item back and forth doesn't make the journal grow" (seed: u32) {
   set_time_limit(120s)
   asking = each(Asking.all)
-  short_chain = each(0, 100)
+  longest_short = each(0, 100)
   var rng = random.new(seed)
   for _ in 0..pages_per_seed {
     style = random_style(edit rng, asking)
     var tree = style.tree(edit rng), sizes = List<Int>()
     var answers = Answers<Name, Int>.new(), journal = Journal<Name, Int>.new(is_kept: true)
-    journal.short_chain = short_chain
+    journal.chains.longest_short_in_tests = longest_short
     node = Node(rng.below(tree.size()))
     items = [copy tree.item(node), style.page(edit rng)]
 
@@ -74,7 +75,7 @@ fn Journal.values(self) -> List<Value> {
 type Tables {
   tree: Tree<Int>,
   answers: Answers<Lookup, Known> = Answers.new(),
-  journal: Journal<Lookup, Known> = Journal.new(is_kept: true, is_large: is_table),
+  journal: Journal<Lookup, Known> = Journal.new(is_kept: true, is_marked: is_table),
 }
 
 fn Tables.define(edit self, node: Node, number: Int) {
@@ -121,7 +122,7 @@ test "no value outlasts a long chain that it holds, and forgetting changes no an
   size = 1 + rng.below(6)
   var tree = random_uses(edit rng, size), answers = Answers<Reported, Problems>.new()
   var journal = Journal<Reported, Problems>.new(is_kept: true)
-  journal.short_chain = rng.below(2)
+  journal.chains.longest_short_in_tests = rng.below(2)
   for _ in 0..100 {
     if rng.below(3) == 0 {
       node = Node(rng.below(size))
@@ -138,8 +139,8 @@ test "no value outlasts a long chain that it holds, and forgetting changes no an
     solve(edit fresh, edit no_journal, tree, goal, report, echo_settles)
     expect answers.outcome(goal) == fresh.outcome(goal)
     for problem in journal.values().flat_map(problems => problems) {
-      if problem.chain_size() <= journal.short_chain { continue }
-      expect journal.problems.get(problem.first_slot())?.problem == problem
+      if not journal.chains.is_long(problem) { continue }
+      expect journal.chains.handed.get(problem.first_slot())?.problem == problem
     }
   }
 }

@@ -10,62 +10,6 @@
 // failure it meets first, depend on where the request enters the cycle and on its guesses so far.
 part of journal
 
-// How far a request has got with a slot. A new evaluator would have completed its first `run_count`
-// runs, and made its first `reached` reads. Its first `checked` doubts needn't be looked at again.
-// `stamp` is for its guess, if it's on a cycle. It `has_run` once a run has been real. It
-// `held_large` if its old value was large.
-type Progress {
-  slot: Id,
-  held_large: Bool,
-  run_count: Size = 0,
-  reached: Size = 0,
-  checked: Size = 0,
-  stamp: Stamp = start_stamp,
-  has_run: Bool = false,
-}
-
-// Catches up with the tasks that the agenda's last step began or finished.
-pub fn Journal.follow(
-  edit self,
-  answers: Answers<Attribute, Value>,
-  agenda: Agenda<Attribute, Value>,
-) {
-  if not @is_kept { return }
-  while @progress.size > agenda.size() and @progress.pop() is some(finished) {
-    @finish(finished, answers)
-  }
-
-  if @progress.size < agenda.size() {
-    id = @id_of(agenda.current())
-    @entry(id).doubts.sort()
-    @progress.push(Progress { slot: id, held_large: @holds_large(id) })
-  }
-
-  if agenda.is_empty() { @end_request() }
-}
-
-fn Journal.finish(edit self, progress: Progress, answers: Answers<Attribute, Value>) {
-  id = progress.slot
-  @keep_reads(id, progress.reached)
-
-  slot = copy @entries.key_at(id)
-  if @problems.get(slot) is some(handed) and answers.problem(slot) != handed.problem {
-    @drop_problem(slot, answers.problem(slot))
-  }
-
-  @entry(id).is_stale = false
-
-  // A failed slot has no run to recall. It keeps its reads, which say when to try it again.
-  value = answers.value(slot) else {
-    return if progress.held_large { @forget(id) } else { @entry(id).runs.clear() }
-  }
-
-  is_recalled = not progress.has_run and progress.run_count == @entry(id).runs.size
-  @entry(id).runs.truncate(progress.run_count)
-  earlier = @entry(id).earlier.take() else return
-  if not is_recalled and not @counts_as_same(id, earlier, value) { @change(id) }
-}
-
 // Returns what the current slot's rule would do, or none if it has to be run to find out. It only
 // looks at the reads that are in doubt, so a slot with a million children is quick to check.
 pub fn Journal.recall(
@@ -73,7 +17,7 @@ pub fn Journal.recall(
   answers: Answers<Attribute, Value>,
   agenda: Agenda<Attribute, Value>,
 ) -> Attempt<Attribute, Value>? {
-  var progress = copy @progress[agenda.head()]
+  var progress = copy @request.progress[agenda.head()]
   entry = @entry(progress.slot)
   run = try entry.runs.get(progress.run_count)
 
@@ -86,7 +30,7 @@ pub fn Journal.recall(
       if now != stamp { return none }
       if member is some(position) { guesses_read.push(position) }
     } else if need == :outcome and answers.problem(@entries.key_at(source)) is some(problem) {
-      if @problems.get(problem.first_slot())?.stamp != stamp { return none }
+      if @chains.stamp_of(problem) != stamp { return none }
     } else {
       missing.push(@entries.key_at(source))
       missing_need = need
@@ -101,7 +45,7 @@ pub fn Journal.recall(
 
   progress.reached = end
   if not missing.is_empty() {
-    @progress[agenda.head()] = progress
+    @request.progress[agenda.head()] = progress
     return :asked(missing, missing_need, guesses_read)
   }
 
@@ -112,7 +56,7 @@ pub fn Journal.recall(
     @entry(progress.slot).earlier.take() else panic("a slot that gave a final value keeps it")
   }
 
-  @progress[agenda.head()] = Progress {
+  @request.progress[agenda.head()] = Progress {
     ..progress,
     run_count: progress.run_count + 1,
     checked: next,
@@ -132,7 +76,7 @@ fn Journal.look_up(
   slot = @entries.key_at(id)
   if answers.value(slot) is not none { return (@entry(id).stamp, none) }
   position = try agenda.guess(slot)?.0
-  (@progress[position].stamp, position)
+  (@request.progress[position].stamp, position)
 }
 
 // Adds a real run of the current slot's rule, in place of those that weren't recalled.
@@ -143,13 +87,13 @@ pub fn Journal.record(
   answers: Answers<Attribute, Value>,
   agenda: Agenda<Attribute, Value>,
 ) {
-  var progress = copy @progress[agenda.head()]
+  var progress = copy @request.progress[agenda.head()]
   id = progress.slot
 
   // This drops the reads of a run that waited too, since the next one repeats them (agenda.stet).
   @entry(id).runs.truncate(progress.run_count)
   @keep_reads(id, @entry(id).runs.last()?.end else 0)
-  if progress.run_count == 0 { @entry(id).may_hold_chain = false }
+  if progress.run_count == 0 { @clear_chain_note(id) }
   for step in steps {
     match step {
       :fact(fact) => @add_batch(id, [:fact(@facts.position_or_insert(fact, Readers {}))])
@@ -175,7 +119,7 @@ pub fn Journal.record(
     progress.run_count += 1
   }
 
-  @progress[agenda.head()] = progress
+  @request.progress[agenda.head()] = progress
 }
 
 fn Journal.source_of(
@@ -187,16 +131,9 @@ fn Journal.source_of(
 ) -> Source {
   id = @id_of(slot)
   if need == :outcome and answers.problem(slot) is some(problem) {
-    return :slot(id, need, @stamp_of(problem))
+    return :slot(id, need, @hand_over(problem))
   }
 
   // If it has no value yet, the run waits for it, and so its stamp is never compared.
   :slot(id, need, @look_up(id, answers, agenda)?.0 else start_stamp)
-}
-
-fn Journal.stamp_of(edit self, problem: Problem<Attribute>) -> Stamp {
-  if @problems.get(problem.first_slot()) is some(handed) { return handed.stamp }
-  stamp = @new_stamp()
-  @problems[problem.first_slot()] = Handed { problem, stamp }
-  stamp
 }
