@@ -1,6 +1,7 @@
 // Runs each shape of tree and of cycle with a million nodes. Anything that recursed would overflow
 // the stack, and anything quadratic wouldn't finish.
 import attributes { Circular, Context, Evaluator, Node, Tree }
+import ./helpers/checks { check_equal, time_of }
 
 const node_count = 1_000_000
 
@@ -76,25 +77,26 @@ fn build(shape: Shape) -> Tree<Int> {
   tree
 }
 
-data WrongAnswer { expected: Text, found: Text }
-
-// Requests the attribute at the root, and then at every other node.
-fn check(shape: Shape, attribute: Fact, expected: Str) {
-  var facts = Evaluator.new(build(shape), rule, circular)
-  started = Clock.monotonic()
-  found = "{facts.get(Node(0), attribute)}" catch problem {
+fn describe(edit facts: Evaluator<Int, Fact, Int>, node: Node, attribute: Fact) -> Text {
+  "{facts.get(node, attribute)}" catch problem {
     match problem {
       :cycle(chain) => "a cycle of {chain.value.size}"
       :unsettled(chain, _) => "an unsettled cycle of {chain.value.size}"
     }
   }
+}
 
-  for node in facts.tree.nodes() {
-    _ = facts.get(node, attribute) catch _ { continue }
-  }
+// Requests the attribute at the root, and then at every other node.
+fn check(shape: Shape, attribute: Fact, expected: Text) {
+  var facts = Evaluator.new(build(shape), rule, circular)
+  took = time_of(() => {
+    check_equal(describe(edit facts, Node(0), attribute), expected)
+    for node in facts.tree.nodes() {
+      _ = facts.get(node, attribute) catch _ { continue }
+    }
+  })
 
-  Console.print("{shape} {attribute}: {found} in {Clock.monotonic() - started}")
-  if found != expected { fail WrongAnswer { expected, found } }
+  Console.print("{shape} {attribute}: {expected} in {took}")
 }
 
 fn main() {

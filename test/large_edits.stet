@@ -2,6 +2,8 @@
 // time went by the tree's size would take minutes.
 import attributes { Circular, Context, Evaluator, Node, Tree }
 import attributes/editor { Editor }
+import ./helpers/checks { check_equal, check_time, time_of }
+import ./helpers/every_edit { check_every_edit }
 
 const million = 1_000_000
 const edit_count = 10_000
@@ -36,21 +38,17 @@ fn build(size: Int, width: Int, first_word: Int) -> Facts {
   Editor.new(tree, rule, circular)
 }
 
-data WrongAnswer { expected: Int, found: Int }
-data TooSlow { took: Duration }
-
 fn check(edit facts: Facts, node: Node, attribute: Count, expected: Int) {
-  found = facts.get(node, attribute)
-  if found != expected { fail WrongAnswer { expected, found } }
+  check_equal(facts.get(node, attribute), expected)
 }
 
 // Makes many edits and requests, each of which affects only a few nodes.
 fn repeat_quickly<E>(name: Str, step: fn(Int) fails E) {
-  started = Clock.monotonic()
-  for done in 0..edit_count { step(done) }
-  took = Clock.monotonic() - started
-  Console.print("{name}: {edit_count} edits in {took}")
-  if took > time_allowed { fail TooSlow { took } }
+  took = time_of(() => {
+    for done in 0..edit_count { step(done) }
+  })
+
+  check_time("{name}, {edit_count} edits", took, time_allowed)
 }
 
 fn edit_leaves() {
@@ -111,6 +109,7 @@ fn edit_cycle() {
 }
 
 fn main() {
+  check_every_edit<Text, Count, Int>(rule, "a", :words)
   edit_leaves()
   edit_chain()
   edit_siblings()

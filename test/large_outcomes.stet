@@ -1,7 +1,9 @@
 // Carries on past many failures, past a long cycle and at the bottom of a deep tree, in an
 // Evaluator and through an Editor's edits. Each takes a second or so, or minutes if it's quadratic.
-import attributes { Context, Evaluator, Node, Outcome, Problem, Slot, Tree }
+import attributes { Context, Evaluator, Node, Outcome, Slot, Tree }
 import attributes/editor { Editor }
+import ./helpers/checks { check_equal, check_time, time_of }
+import ./helpers/every_edit { check_every_edit }
 
 const child_count = 200_000
 const chain_size = 1_000_000
@@ -39,16 +41,8 @@ fn children_using(used: fn(Int) -> Node?) -> Tree<Node?> {
   tree
 }
 
-data WrongAnswer { expected: Int, found: Int }
-data TooSlow { took: Duration }
-
 fn check<E>(name: Str, expected: Int, request: fn() -> Int fails E) {
-  started = Clock.monotonic()
-  found = request()
-  took = Clock.monotonic() - started
-  Console.print("{name}: {found} in {took}")
-  if found != expected { fail WrongAnswer { expected, found } }
-  if took > time_allowed { fail TooSlow { took } }
+  check_time(name, time_of(() => check_equal(request(), expected)), time_allowed)
 }
 
 // Requests `errors` and `total`, and returns an Editor that has too.
@@ -92,26 +86,6 @@ fn one_cycle() {
   check("one cycle, mended", child_count, () => facts.get(root, :total))
 }
 
-type Problems = List<Problem<Fact>>
-
-// Here `errors` lists the children's problems, `total` is the same, and a `value` is an empty list.
-fn listing_rule(edit at: Context<Node?, Fact, Problems>, attribute: Fact) -> Problems {
-  if attribute == :value { return at.get(at.item() else return [], :value) }
-  if attribute == :total { return at.own(:errors) }
-  outcomes = at.outcomes(at.tree.children(at.node).map(node => Slot { node, attribute: :value }))
-  outcomes.filter_map(outcome => if outcome is :problem(problem) { problem } else { none })
-}
-
-// `errors` is run again and gives an equal list, whose chains mustn't be compared one by one.
-fn listed_cycle() {
-  tree = children_using(number => Node(number % child_count + 1))
-  var facts = Editor.new(tree, listing_rule)
-  check("listed cycle", child_count, () => facts.get(root, :total).size)
-  facts.replace(Node(1), Node(2))
-  facts.attach(root, 0, facts.add(none))
-  check("listed cycle, found again", child_count, () => facts.get(root, :total).size)
-}
-
 fn deep_chain() {
   var tree = Tree<Node?>.new()
   var leaf = tree.add(none)
@@ -125,8 +99,8 @@ fn deep_chain() {
 }
 
 fn main() {
+  check_every_edit<Node?, Fact, Int>(rule, none, :total)
   many_cycles()
   one_cycle()
-  listed_cycle()
   deep_chain()
 }

@@ -3,6 +3,8 @@
 import attributes { Context, Evaluator, Node, Slot, Tree }
 import random
 import attributes/editor { Editor }
+import ./helpers/checks { check_against_first, check_equal, time_of }
+import ./helpers/every_edit { check_every_edit }
 
 const root = Node(0)
 
@@ -74,33 +76,22 @@ fn define(edit facts: Facts, node: Node, number: Int) {
   facts.replace(node, definition_of(node, number))
 }
 
-data WrongAnswer { expected: Int, found: Int }
-data TooSlow { took: Duration, at_first: Duration }
-
 // Returns how long the request took.
 fn check(edit facts: Facts, node: Node, attribute: Attribute, expected: Int) -> Duration {
-  started = Clock.monotonic()
-  found = number_in(facts.get(node, attribute))
-  if found != expected { fail WrongAnswer { expected, found } }
-  Clock.monotonic() - started
-}
-
-// The extra second is for a busy machine.
-fn compare(name: Str, took: Duration, at_first: Duration) {
-  Console.print("{name}: {took}, and {at_first} at first")
-  if took > at_first * 5 + 1s { fail TooSlow { took, at_first } }
+  time_of(() => check_equal(number_in(facts.get(node, attribute)), expected))
 }
 
 fn edit_table(count: Int) {
   var facts = build(count, count, _ => 1)
   at_first = check(edit facts, root, :total, count)
   define(edit facts, Node(count), 2)
-  compare("table of {count}", check(edit facts, root, :total, count + 1), at_first)
+  check_against_first("table of {count}", check(edit facts, root, :total, count + 1), at_first)
 
   define(edit facts, Node(count), 3)
   _ = check(edit facts, Node(1), :value, 1)
   define(edit facts, Node(count), 2)
-  compare("table of {count}, undone", check(edit facts, root, :total, count + 1), at_first)
+  took = check(edit facts, root, :total, count + 1)
+  check_against_first("table of {count}, undone", took, at_first)
 }
 
 // journal.tests checks that this leaves no old tables behind.
@@ -124,7 +115,7 @@ fn edit_scopes(size: Int) {
   var facts = build(size - 1, 1, node => node)
   at_first = check(edit facts, leaf, :scope, sum)
   define(edit facts, root, 7)
-  compare("{size} scopes", check(edit facts, leaf, :scope, sum + 7), at_first)
+  check_against_first("{size} scopes", check(edit facts, leaf, :scope, sum + 7), at_first)
 }
 
 // The leaves that it adds are the root's last children, and are numbered after `count`.
@@ -144,9 +135,7 @@ fn edit_at_random(width: Int, attribute: Attribute) {
   last = Node(count)
   var rng = random.new(u32(width)), slowest = 0s
   var facts = build(count, width, _ => 1)
-  started = Clock.monotonic()
-  _ = facts.get(last, attribute)
-  at_first = Clock.monotonic() - started
+  at_first = time_of(() => { _ = facts.get(last, attribute) })
   for _ in 0..10 {
     for _ in 0..1 + rng.below(3) {
       edited = [root, Node(1), Node(rng.below(count)), last][rng.below(4)]
@@ -160,10 +149,12 @@ fn edit_at_random(width: Int, attribute: Attribute) {
     slowest = max(slowest, check(edit facts, last, attribute, expected))
   }
 
-  compare("random edits, {attribute}, width {width}", slowest, at_first)
+  check_against_first("random edits, {attribute}, width {width}", slowest, at_first)
 }
 
 fn main() {
+  check_every_edit(rule, definition_of(root, 1), Attribute.total)
+
   // The small ones are first so that a failure doesn't take an hour.
   edit_table(20_000)
   edit_scopes(20_000)

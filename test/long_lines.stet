@@ -1,5 +1,6 @@
 // Times cycles through 200,000 siblings. Each takes about a second, or minutes if it's quadratic.
 import attributes { Circular, Context, Evaluator, Node, Slot, Tree }
+import ./helpers/checks { check_equal, check_time, time_of }
 
 const child_count = 200_000
 const last_count = 50_000
@@ -44,9 +45,6 @@ fn circular(attribute: Fact) -> Circular<Int>? {
   Circular { start: 0, limit: if attribute == :count { last_count } else { 20 } }
 }
 
-data WrongAnswer { expected: Int, found: Int }
-data TooSlow { took: Duration }
-
 // Makes each request in turn, of one evaluator.
 fn check(requests: [(Node, Fact, Int)]) {
   var tree = Tree<Int>.new()
@@ -55,12 +53,8 @@ fn check(requests: [(Node, Fact, Int)]) {
 
   var facts = Evaluator.new(tree, rule, circular)
   for (node, attribute, expected) in requests {
-    started = Clock.monotonic()
-    found = facts.get(node, attribute)
-    took = Clock.monotonic() - started
-    Console.print("{attribute}: {found} in {took}")
-    if found != expected { fail WrongAnswer { expected, found } }
-    if took > time_allowed { fail TooSlow { took } }
+    took = time_of(() => check_equal(facts.get(node, attribute), expected))
+    check_time("{attribute}", took, time_allowed)
   }
 }
 

@@ -3,11 +3,14 @@
 import attributes { Context, Evaluator, Node, Problem, Slot, Tree }
 import random
 import attributes/editor { Editor }
+import ./helpers/checks { check_against_first, check_equal, check_that, check_time, time_of }
+import ./helpers/every_edit { check_every_edit }
 
 const child_count = 200_000
+const time_allowed = 10s
 const root = Node(0)
 
-type Attribute = value | errors | report | reports | summary | relayed | all_relayed
+type Attribute = value | errors | errors_again | report | reports | summary | relayed | all_relayed
 type Value = number(Int) | problems(List<Problem<Attribute>>)
 
 // `value` and `errors` are README.md's. `reports` lists the same problems by way of the children.
@@ -24,6 +27,7 @@ fn rule(edit at: Context<Node?, Attribute, Value>, attribute: Attribute) -> Valu
 
       :problems(problems)
     }
+    :errors_again => at.own(:errors)
     :report => :problems(if at.outcome(at.node, :value) is :problem(found) { [found] } else { [] })
     :reports => :problems(at.children(:report).flat_map(report => problems_in(report)))
     :relayed => at.own(:report)
@@ -66,40 +70,42 @@ fn walk_around(tree: Tree<Node?>) -> List<Node> {
   nodes
 }
 
-data WrongAnswer {}
-data TooSlow { took: Duration, at_first: Duration }
-
 // Requests the ring's problem for every child, `lists` times over, and returns how long that took.
 fn check(edit facts: Facts, attribute: Attribute, lists: Int = 1) -> Duration {
-  started = Clock.monotonic()
-  problems = problems_in(facts.get(root, attribute))
-  took = Clock.monotonic() - started
-  :cycle(chain) = problems.last() else fail WrongAnswer {}
-  if problems.size != lists * child_count { fail WrongAnswer {} }
-  if chain.value.map(slot => slot.node) != walk_around(facts.tree) { fail WrongAnswer {} }
+  var problems = List<Problem<Attribute>>()
+  took = time_of(() => { problems = problems_in(facts.get(root, attribute)) })
+  check_equal(problems.size, lists * child_count)
+
+  is_of_ring = problems.last() is some(:cycle(chain))
+    and chain.value.map(slot => slot.node) == walk_around(facts.tree)
+
+  check_that(is_of_ring, "the chain goes around the ring")
   took
 }
 
-// The extra second is for a busy machine.
-fn compare(name: Str, took: Duration, at_first: Duration) {
-  Console.print("{name}: {took}, and {at_first} at first")
-  if took > at_first * 5 + 1s { fail TooSlow { took, at_first } }
+// `errors` is run again and gives an equal list, whose chains mustn't be compared one by one.
+fn find_again() {
+  var facts = ring()
+  check_time("listed", check(edit facts, :errors_again), time_allowed)
+  facts.replace(Node(1), Node(2))
+  facts.attach(root, 0, facts.add(none))
+  check_time("listed, found again", check(edit facts, :errors_again), time_allowed)
 }
 
 fn mend_and_undo() {
   var facts = ring()
   at_first = check(edit facts, :errors)
   facts.replace(Node(1), none)
-  if facts.get(Node(1), :value) != :number(1) { fail WrongAnswer {} }
+  check_that(facts.get(Node(1), :value) == :number(1), "the ring is mended")
   facts.replace(Node(1), Node(2))
-  compare("mended and undone", check(edit facts, :errors), at_first)
+  check_against_first("mended and undone", check(edit facts, :errors), at_first)
 }
 
 fn reorder_end(attribute: Attribute) {
   var facts = ring()
   at_first = check(edit facts, attribute)
   swap_after(edit facts, child_count - 2)
-  compare("reordered, {attribute}", check(edit facts, attribute), at_first)
+  check_against_first("reordered, {attribute}", check(edit facts, attribute), at_first)
 }
 
 // Whatever was edited and requested in between, no request takes much longer than the first.
@@ -128,14 +134,18 @@ fn edit_at_random() {
 
     // This has the lists computed again, and adds nothing to them.
     if round % 4 == 1 { facts.attach(root, 0, healthy) } else { facts.detach(healthy) }
-    compare("random edits, round {round}", check(edit facts, :summary, lists: 2), at_first)
+    took = check(edit facts, :summary, lists: 2)
+    check_against_first("random edits, round {round}", took, at_first)
 
     var fresh = Evaluator.new(facts.tree, rule)
-    if facts.get(Node(2), :report) != fresh.get(Node(2), :report) { fail WrongAnswer {} }
+    expected = fresh.get(Node(2), :report)
+    check_that(facts.get(Node(2), :report) == expected, "it's an Evaluator's report")
   }
 }
 
 fn main() {
+  check_every_edit<Node?, Attribute, Value>(rule, none, :summary)
+  find_again()
   mend_and_undo()
   reorder_end(:reports)
   reorder_end(:all_relayed)
