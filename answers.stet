@@ -11,11 +11,11 @@ import ./slot { Problem, Slot }
 // How a slot turned out: its value, or the problem that a request for it fails with.
 pub type Outcome<Attribute: Ranked, Value: Owned> = value(Value) | problem(Problem<Attribute>)
 
-// `runs` are those since the last edit, and `kept` has the outcomes that it left alone.
+// `runs` are those since the last edit, and `survivors` has the outcomes that it left alone.
 pub type Answers<Attribute: Ranked, Value: Owned> {
   outcomes: Map<Slot<Attribute>, Outcome<Attribute, Value>>,
   pub readonly runs: ProofOnly<List<Run<Attribute, Value>>> = proof_only([]),
-  kept: ProofOnly<SpecMap<Slot<Attribute>, Outcome<Attribute, Value>>> = proof_only(SpecMap()),
+  survivors: ProofOnly<SpecMap<Slot<Attribute>, Outcome<Attribute, Value>>> = proof_only(SpecMap()),
 }
 
 pub fn Answers.new() -> Answers<Attribute, Value> { Answers { outcomes: Map() } }
@@ -68,7 +68,7 @@ pub fn Answers.forget(edit self, slot: Slot<Attribute>) -> Outcome<Attribute, Va
 // Begins the history again after an edit, from the outcomes that are left.
 pub fn Answers.start_over(edit self) {
   @runs = proof_only([])
-  @kept = proof_only(@snapshot())
+  @survivors = proof_only(@snapshot())
 }
 
 // Adds the runs of a request that has ended.

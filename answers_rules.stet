@@ -1,7 +1,7 @@
 // What stays true of the Answers, given the history of runs. None of this runs.
 part of answers
 
-// Whether `runs` account for these outcomes, apart from those that were kept through an edit.
+// Whether `runs` account for these outcomes, apart from those that survived an edit.
 pub spec fn Answers.follow_from(
   self,
   runs: [Run<Attribute, Value>],
@@ -25,26 +25,27 @@ pub spec fn Answers.has_problem(self, slot: Slot<Attribute>) -> Bool {
   @outcome(slot) is some(:problem(_))
 }
 
-// Whether nothing was kept through an edit, so that the runs account for every outcome.
-pub spec fn Answers.are_all_new(self) -> Bool { @kept.is_empty() }
+// Whether nothing survived an edit, so that the runs account for every outcome.
+pub spec fn Answers.are_all_new(self) -> Bool { @survivors.is_empty() }
 
 spec fn Answers.is_ordinary_and_new(
   self,
   slot: Slot<Attribute>,
   circular: fn(Attribute) -> Circular<Value>?,
 ) -> Bool {
-  not is_circular(slot, circular) and not @kept.has(slot)
+  not is_circular(slot, circular) and not @survivors.has(slot)
 }
 
-// Whether a problem's chain is exact, or else the problem is one that was kept through an edit.
+// Whether a problem's chain is exact, or else the problem is one that survived an edit.
 pub spec fn Answers.explain(
   self,
   problem: Problem<Attribute>,
   runs: [Run<Attribute, Value>],
   circular: fn(Attribute) -> Circular<Value>?,
 ) -> Bool {
-  is_exact(problem, runs, circular)
-    or any slot: Slot<Attribute> { @kept.get(slot) is some(:problem(kept)) and kept == problem }
+  is_exact(problem, runs, circular) or any slot: Slot<Attribute> {
+    @survivors.get(slot) is some(:problem(earlier)) and earlier == problem
+  }
 }
 
 // Whether each ordinary slot's value is one that its rule gave.
@@ -156,7 +157,7 @@ pub proof fn follow_after_run<Attribute: Ranked, Value: Owned>(
   circular: fn(Attribute) -> Circular<Value>?,
 ) {
   require before.follow_from(runs, circular) and before.outcome(run.slot) is none
-  require identical(after.kept, before.kept)
+  require identical(after.survivors, before.survivors)
   require after.keeps(before) and after.has_no_new_problem(before, none)
   require is_circular(run.slot, circular) or identical(after.value(run.slot), run.value)
   require identical(run.known, before.snapshot())
@@ -193,7 +194,7 @@ pub proof fn follow_after_failure<Attribute: Ranked, Value: Owned>(
   circular: fn(Attribute) -> Circular<Value>?,
 ) {
   require before.follow_from(runs, circular) and before.explain(problem, runs, circular)
-  require identical(after.kept, before.kept)
+  require identical(after.survivors, before.survivors)
   require after.keeps(before) and after.has_no_new_problem(before, problem)
   require every slot: Slot<Attribute> {
     if before.outcome(slot) is none and after.outcome(slot) is not none {
@@ -221,11 +222,11 @@ pub proof fn follow_after_failure<Attribute: Ranked, Value: Owned>(
   }
 }
 
-// An edit leaves only kept outcomes, and no runs.
+// An edit leaves only survivors, and no runs.
 pub proof fn follow_after_edit<Attribute: Ranked, Value: Owned>(
   after: Answers<Attribute, Value>,
   circular: fn(Attribute) -> Circular<Value>?,
 ) {
-  require after.runs.is_empty() and identical(after.kept, after.snapshot())
+  require after.runs.is_empty() and identical(after.survivors, after.snapshot())
   claim after.follow_from(after.runs, circular)
 }

@@ -9,10 +9,9 @@ import ./agenda { all_ordinary }
 import ./answers { Answers }
 import ./context
 import ./history { is_exact }
-import ./journal { Journal }
 import ./ranked
 import ./slot
-import ./solver { solve }
+import ./solver { solve_plainly }
 import ./tree
 import ./tree_view
 
@@ -83,8 +82,7 @@ pub fn Evaluator.get(edit self, node: Node, attribute: Attribute) -> Value
   claim if (old self).peek(node, attribute) is not none { succeeds and identical(self, old self) }
 
   goal = Slot<Attribute> { node, attribute }
-  var no_journal = Journal<Attribute, Value>.new(is_kept: false)
-  solve(edit @answers, edit no_journal, @tree, goal, @rule, @circular)
+  solve_plainly(edit @answers, @tree, goal, @rule, @circular)
   @answers.solved(goal)
 }
 

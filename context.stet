@@ -67,8 +67,9 @@ internal fn attempt<Item, Attribute: Ranked, Value: Copy + Owned + Equal>(
   rule: fn(edit Context<Item, Attribute, Value>, Attribute) -> Value fails Waiting,
   is_noting: Bool,
 ) -> (Attempt<Attribute, Value>, List<Step<Attribute>>) {
-  // A rule is never run for a slot that already has a value or a problem.
-  proved require answers.outcome(agenda.current()) is none
+  // A rule is never run for a slot that already has a value or a problem, since no slot on the
+  // agenda does.
+  proved require agenda.is_apart_from(answers)
 
   slot = agenda.current()
   view = TreeView.new(tree, is_noting)

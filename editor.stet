@@ -36,8 +36,7 @@ pub fn Editor.new(
   take circular: fn(Attribute) -> Circular<Value>? = all_ordinary,
   take is_large: fn(Attribute) -> Bool = none_marked,
 ) -> Editor<Item, Attribute, Value> {
-  journal = Journal<Attribute, Value>.new(is_kept: true, is_marked: is_large)
-  Editor { tree, rule, circular, answers: Answers.new(), journal }
+  Editor { tree, rule, circular, answers: Answers.new(), journal: Journal.new(is_large) }
 }
 
 // Returns what a new Evaluator would on the tree as it is now, or fails as that would. Values

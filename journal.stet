@@ -42,7 +42,7 @@ type Readers { all: List<Reader> = [], doubted: Size = 0 }
 
 // A completed run of a slot's rule. Its reads follow those of the run before, up to `end`. It has a
 // `guess` if it was on a cycle. Otherwise it gave the final value, which needn't be kept twice.
-type Run<Value: Owned> { end: Size, guess: (Value, Stamp)? = none }
+type RecordedRun<Value: Owned> { end: Size, guess: (Value, Stamp)? = none }
 
 // `reads` has those of every run that led to the slot's outcome, even one on unsettled values, and
 // `doubts` has the indexes of those in doubt. `stamp` is for its last final value. That's in the
@@ -51,7 +51,7 @@ type Run<Value: Owned> { end: Size, guess: (Value, Stamp)? = none }
 type Entry<Value: Owned> {
   stamp: Stamp,
   earlier: Value? = none,
-  runs: List<Run<Value>> = [],
+  runs: List<RecordedRun<Value>> = [],
   reads: List<Read> = [],
   doubts: List<Size> = [],
   readers: Readers = Readers {},
@@ -59,10 +59,8 @@ type Entry<Value: Owned> {
   may_hold_chain: Bool = false,
 }
 
-// Only an Editor's `is_kept`. Any other stays empty. `is_marked` is the user's `is_large`. All but
-// `request` lasts from one request to the next.
+// `is_marked` is the user's `is_large`. All but `request` lasts from one request to the next.
 pub type Journal<Attribute: Ranked, Value: Copy + Owned + Equal> {
-  pub readonly is_kept: Bool,
   is_marked: fn(Attribute) -> Bool,
   entries: Map<Slot<Attribute>, Entry<Value>>,
   facts: Map<Fact, Readers>,
@@ -73,11 +71,8 @@ pub type Journal<Attribute: Ranked, Value: Copy + Owned + Equal> {
 
 pub fn none_marked<Attribute>(_attribute: Attribute) -> Bool { false }
 
-pub fn Journal.new(
-  is_kept: Bool,
-  take is_marked: fn(Attribute) -> Bool = none_marked,
-) -> Journal<Attribute, Value> {
-  Journal { is_kept, is_marked, entries: Map(), facts: Map() }
+pub fn Journal.new(take is_marked: fn(Attribute) -> Bool) -> Journal<Attribute, Value> {
+  Journal { is_marked, entries: Map(), facts: Map() }
 }
 
 // Takes each outcome that depends on the `changed` facts out of `answers`. It never goes through a

@@ -1,5 +1,5 @@
 import random
-import ./solver { solve }
+import ./solver { solve, solve_plainly }
 import ./tests/grammars { Asking, Name, all_cells, colors_circular }
 import ./tests/pages { pages_per_seed, random_style, rule }
 import ./tests/reports { Problems, Reported, echo_settles, random_use, random_uses, report }
@@ -36,7 +36,7 @@ test "changing an item back and forth doesn't make the journal grow" (seed: u32)
   for _ in 0..pages_per_seed {
     style = random_style(edit rng, asking)
     var tree = style.tree(edit rng), sizes = List<Int>()
-    var answers = Answers<Name, Int>.new(), journal = Journal<Name, Int>.new(is_kept: true)
+    var answers = Answers<Name, Int>.new(), journal = Journal<Name, Int>.new(none_marked)
     journal.chains.longest_short_in_tests = longest_short
     node = Node(rng.below(tree.size()))
     items = [copy tree.item(node), style.page(edit rng)]
@@ -75,7 +75,7 @@ fn Journal.values(self) -> List<Value> {
 type Tables {
   tree: Tree<Int>,
   answers: Answers<Lookup, Known> = Answers.new(),
-  journal: Journal<Lookup, Known> = Journal.new(is_kept: true, is_marked: is_table),
+  journal: Journal<Lookup, Known> = Journal.new(is_table),
 }
 
 fn Tables.define(edit self, node: Node, number: Int) {
@@ -121,7 +121,7 @@ test "no value outlasts a long chain that it holds, and forgetting changes no an
   var rng = random.new(seed)
   size = 1 + rng.below(6)
   var tree = random_uses(edit rng, size), answers = Answers<Reported, Problems>.new()
-  var journal = Journal<Reported, Problems>.new(is_kept: true)
+  var journal = Journal<Reported, Problems>.new(none_marked)
   journal.chains.longest_short_in_tests = rng.below(2)
   for _ in 0..100 {
     if rng.below(3) == 0 {
@@ -135,8 +135,7 @@ test "no value outlasts a long chain that it holds, and forgetting changes no an
     solve(edit answers, edit journal, tree, goal, report, echo_settles)
 
     var fresh = Answers<Reported, Problems>.new()
-    var no_journal = Journal<Reported, Problems>.new(is_kept: false)
-    solve(edit fresh, edit no_journal, tree, goal, report, echo_settles)
+    solve_plainly(edit fresh, tree, goal, report, echo_settles)
     expect answers.outcome(goal) == fresh.outcome(goal)
     for problem in journal.values().flat_map(problems => problems) {
       if not journal.chains.is_long(problem) { continue }

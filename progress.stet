@@ -29,7 +29,6 @@ pub fn Journal.follow(
   answers: Answers<Attribute, Value>,
   agenda: Agenda<Attribute, Value>,
 ) {
-  if not @is_kept { return }
   while @request.progress.size > agenda.size() and @request.progress.pop() is some(finished) {
     @finish(finished, answers)
   }

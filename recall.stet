@@ -109,7 +109,7 @@ pub fn Journal.record(
   progress.checked = 0
   progress.has_run = true
   if attempted is :gave(value, _) {
-    var run = Run<Value> { end: progress.reached }
+    var run = RecordedRun<Value> { end: progress.reached }
     if agenda.guess(agenda.current()) is not none {
       progress.stamp = @new_stamp()
       run.guess = (value, progress.stamp)

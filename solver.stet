@@ -1,10 +1,10 @@
 // Works out one request. It never recurses, so a chain of slots can be of any length.
 import ./agenda { Agenda, Circular, Failure, all_are_stuck }
 import ./answers { Answers, follow_after_failure, follow_after_run }
-import ./context { Attempt, Context, Waiting, attempt }
+import ./context { Context, Waiting }
 import ./history { has_asked, is_circular }
-import ./journal { Journal }
 import ./ranked { Ranked }
+import ./runner { PlainRunner, Runner }
 import ./slot { Slot }
 import ./tree { Tree }
 
@@ -14,7 +14,7 @@ import ./tree { Tree }
 // package's claims again for its own types (test/release.sh).
 internal fn solve<Item, Attribute: Ranked, Value: Copy + Owned + Equal>(
   edit answers: Answers<Attribute, Value>,
-  edit journal: Journal<Attribute, Value>,
+  edit runner: any Runner<Attribute, Value>,
   tree: Tree<Item>,
   goal: Slot<Attribute>,
   rule: fn(edit Context<Item, Attribute, Value>, Attribute) -> Value fails Waiting,
@@ -33,12 +33,12 @@ internal fn solve<Item, Attribute: Ranked, Value: Copy + Owned + Equal>(
     // This is why the goal has an outcome once the agenda is empty.
     invariant agenda.has(goal) or answers.outcome(goal) is not none
 
-    journal.follow(answers, agenda)
-    advance(edit agenda, edit answers, edit journal, tree, rule, circular) catch failure {
+    runner.observe(answers, agenda)
+    advance(edit agenda, edit answers, edit runner, tree, rule, circular) catch failure {
       spec before = answers
       prove agenda.has(goal) or answers.outcome(goal) is not none
       spec stuck = agenda
-      agenda.abandon(journal.reuse_chain(failure), edit answers)
+      agenda.abandon(runner.share_chain(failure), edit answers)
       prove stuck.is_stuck(agenda.size(), before)
       prove every slot: Slot<Attribute> {
         stuck.has_from(agenda.size(), slot) == (stuck.has(slot) and not agenda.has(slot))
@@ -64,8 +64,22 @@ internal fn solve<Item, Attribute: Ranked, Value: Copy + Owned + Equal>(
     }
   }
 
-  journal.follow(answers, agenda)
+  runner.observe(answers, agenda)
   answers.remember(agenda.runs)
+}
+
+// Solves as an Evaluator does, with no journal.
+internal fn solve_plainly<Item, Attribute: Ranked, Value: Copy + Owned + Equal>(
+  edit answers: Answers<Attribute, Value>,
+  tree: Tree<Item>,
+  goal: Slot<Attribute>,
+  rule: fn(edit Context<Item, Attribute, Value>, Attribute) -> Value fails Waiting,
+  circular: fn(Attribute) -> Circular<Value>?,
+) {
+  proved require answers.follow_from(answers.runs, circular)
+
+  var runner = PlainRunner {}
+  solve(edit answers, edit runner, tree, goal, rule, circular)
 }
 
 // What's true between the steps of a request.
@@ -84,7 +98,7 @@ spec fn are_in_step<Attribute: Ranked, Value: Copy + Owned + Equal>(
 fn advance<Item, Attribute: Ranked, Value: Copy + Owned + Equal>(
   edit agenda: Agenda<Attribute, Value>,
   edit answers: Answers<Attribute, Value>,
-  edit journal: Journal<Attribute, Value>,
+  edit runner: any Runner<Attribute, Value>,
   tree: Tree<Item>,
   rule: fn(edit Context<Item, Attribute, Value>, Attribute) -> Value fails Waiting,
   circular: fn(Attribute) -> Circular<Value>?,
@@ -113,7 +127,7 @@ fn advance<Item, Attribute: Ranked, Value: Copy + Owned + Equal>(
     return
   }
 
-  attempted = attempt_current(edit journal, tree, answers, agenda, rule)
+  attempted = runner.run(tree, answers, agenda, rule)
   spec run = attempted.as_run(agenda.current(), answers, agenda)
   spec runs = answers.runs + agenda.runs
   agenda.note(proof_only(run))
@@ -131,20 +145,4 @@ fn advance<Item, Attribute: Ranked, Value: Copy + Owned + Equal>(
   }
 
   proof follow_after_run(old answers, answers, runs, run, circular)
-}
-
-// Runs the rule for the current slot, unless the journal can tell what it would do.
-fn attempt_current<Item, Attribute: Ranked, Value: Copy + Owned + Equal>(
-  edit journal: Journal<Attribute, Value>,
-  tree: Tree<Item>,
-  answers: Answers<Attribute, Value>,
-  agenda: Agenda<Attribute, Value>,
-  rule: fn(edit Context<Item, Attribute, Value>, Attribute) -> Value fails Waiting,
-) -> Attempt<Attribute, Value> {
-  proved require answers.outcome(agenda.current()) is none
-
-  if journal.is_kept and journal.recall(answers, agenda) is some(recalled) { return recalled }
-  (attempted, steps) = attempt(tree, answers, agenda, rule, is_noting: journal.is_kept)
-  if journal.is_kept { journal.record(steps, attempted, answers, agenda) }
-  attempted
 }

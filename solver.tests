@@ -8,18 +8,6 @@ import ./tests/lines { Line, Stage, feedback, highest_value, random_line }
 import ./tests/schedules { Part, Schedule, random_schedule }
 import ./tree { Node }
 
-// Solves as an Evaluator does.
-fn solve_plainly<Item, Attribute: Ranked>(
-  edit answers: Answers<Attribute, Int>,
-  tree: Tree<Item>,
-  goal: Slot<Attribute>,
-  rule: fn(edit Context<Item, Attribute, Int>, Attribute) -> Int fails Waiting,
-  circular: fn(Attribute) -> Circular<Int>?,
-) {
-  var no_journal = Journal<Attribute, Int>.new(is_kept: false)
-  solve(edit answers, edit no_journal, tree, goal, rule, circular)
-}
-
 // What the rule did for each cell, over all of its runs. `needed` has the links of `asked` that
 // were for a value, and `handed` has each problem that it was given for a cell.
 data Trace {
