@@ -74,17 +74,14 @@ internal fn attempt<Item, Attribute: Ranked, Value: Copy + Owned + Equal>(
   slot = agenda.current()
   view = TreeView.new(tree, is_noting)
   var context = Context<Item, Attribute, Value> { tree: view, node: slot.node, answers, agenda }
-  value = rule(edit context, slot.attribute) catch _ {
-    if context.missing.is_empty() { panic("a rule may fail with Waiting only by asking") }
-    return (:asked(context.missing, context.need, context.guesses_read), context.steps)
-  }
-
+  value = some(rule(edit context, slot.attribute)) catch _ { none }
   if not context.missing.is_empty() {
     return (:asked(context.missing, context.need, context.guesses_read), context.steps)
   }
 
+  given = value else panic("a rule may fail with Waiting only by asking")
   context.note_facts()
-  (:gave(value, context.guesses_read), context.steps)
+  (:gave(given, context.guesses_read), context.steps)
 }
 
 // Returns the item at this node.
@@ -131,8 +128,7 @@ pub fn Context.get(edit self, node: Node, attribute: Attribute) -> read Value fa
   claim if succeeds { @may_give(Slot { node, attribute }, result) } else { not @missing.is_empty() }
   claim if not (old @missing).is_empty() { fails and identical(self, old self) }
 
-  @stop_if_waiting()
-  if @tree.is_noting { @note_batch([Slot { node, attribute }], :value) }
+  @begin_asking([Slot { node, attribute }], :value)
   value = @look_up(Slot { node, attribute }) else fail Waiting {}
   value
 }
@@ -149,19 +145,7 @@ pub fn Context.get_all(edit self, slots: [Slot<Attribute>]) -> List<Value> fails
 
   claim if not (old @missing).is_empty() { fails and identical(self, old self) }
 
-  @stop_if_waiting()
-  if @tree.is_noting { @note_batch(slots, :value) }
-  var values = List<Value>()
-  for done, slot in slots {
-    invariant if @missing.is_empty() {
-      values.size == done and every index in 0..done { @may_give(slots[index], values[index]) }
-    }
-
-    if @look_up(slot) is some(value) { values.push(value) }
-  }
-
-  @stop_if_waiting()
-  values
+  @ask_all<Value>(slots, :value, (edit context, slot) => context.look_up(slot))
 }
 
 // Asks how an attribute of any node turned out. If it has failed, this returns its problem, and the
@@ -176,8 +160,7 @@ pub fn Context.outcome(edit self, node: Node, attribute: Attribute) -> Outcome<A
   // It never waits for a slot that has failed.
   claim if (old @missing).is_empty() and @answers.has_problem(Slot { node, attribute }) { succeeds }
 
-  @stop_if_waiting()
-  if @tree.is_noting { @note_batch([Slot { node, attribute }], :outcome) }
+  @begin_asking([Slot { node, attribute }], :outcome)
   @look_up_outcome(Slot { node, attribute }) else fail Waiting {}
 }
 
@@ -198,31 +181,39 @@ pub fn Context.outcomes(edit self, slots: [Slot<Attribute>]) -> List<Outcome<Att
     succeeds
   }
 
-  @stop_if_waiting()
-  if @tree.is_noting { @note_batch(slots, :outcome) }
-  var outcomes = List<Outcome<Attribute, Value>>()
-  for done, slot in slots {
-    invariant if @missing.is_empty() {
-      outcomes.size == done and every index in 0..done { @may_hand(slots[index], outcomes[index]) }
-    } else {
-      any asked in slots { @answers.outcome(asked) is none }
-    }
+  @ask_all(slots, :outcome, (edit context, slot) => context.look_up_outcome(slot))
+}
 
-    if @look_up_outcome(slot) is some(outcome) { outcomes.push(outcome) }
+// Returns what `look_up` finds for each slot, or else waits for all that it didn't find.
+fn Context.ask_all<Item, Attribute: Ranked, Value: Copy + Owned + Equal, Found: Owned>(
+  edit self,
+  slots: [Slot<Attribute>],
+  need: Need,
+  look_up: fn(edit Context<Item, Attribute, Value>, Slot<Attribute>) -> Found?,
+) -> List<Found> fails Waiting {
+  @begin_asking(slots, need)
+  var all = List<Found>()
+  for slot in slots {
+    if look_up(edit self, slot) is some(found) { all.push(found) }
   }
 
   @stop_if_waiting()
-  outcomes
+  all
+}
+
+// Every request for slots starts here. It's inline so that a lone slot isn't copied twice.
+inline fn Context.begin_asking(edit self, slots: [Slot<Attribute>], need: Need) fails Waiting {
+  @stop_if_waiting()
+  @need = need
+  if @tree.is_noting {
+    @note_facts()
+    @steps.push(:batch(slots, need))
+  }
 }
 
 // If a rule catches Waiting and asks for more, it's asking on a guess, so that isn't computed.
 fn Context.stop_if_waiting(self) fails Waiting {
   if not @missing.is_empty() { fail Waiting {} }
-}
-
-fn Context.note_batch(edit self, take slots: List<Slot<Attribute>>, need: Need) {
-  @note_facts()
-  @steps.push(:batch(slots, need))
 }
 
 fn Context.note_facts(edit self) {
@@ -243,9 +234,7 @@ fn Context.look_up(edit self, take slot: Slot<Attribute>) -> read Value? {
 
 fn Context.look_up_outcome(edit self, take slot: Slot<Attribute>) -> Outcome<Attribute, Value>? {
   if @answers.outcome(slot) is some(outcome) { return outcome }
-  if @look_up(slot) is some(guess) { return :value(guess) }
-  @need = :outcome
-  none
+  :value(try @look_up(slot))
 }
 
 // Whether the only requests that have been noted since `earlier` are for `slots`.

@@ -1,4 +1,8 @@
 // Works out one request. It never recurses, so a chain of slots can be of any length.
+//
+// `solve` takes one step after another until the agenda is empty. A step either puts a slot that's
+// wanted on the agenda, or runs the current slot's rule, which gives a value or asks for more
+// (`advance`). If a step meets a problem, the slots that can't carry on fail with it (`give_up`).
 import ./agenda { Agenda, Circular, Failure, all_are_stuck }
 import ./answers { Answers, follow_after_failure, follow_after_run }
 import ./context { Context, Waiting }
@@ -35,32 +39,7 @@ internal fn solve<Item, Attribute: Ranked, Value: Copy + Owned + Equal>(
 
     runner.observe(answers, agenda)
     advance(edit agenda, edit answers, edit runner, tree, rule, circular) catch failure {
-      spec before = answers
-      prove agenda.has(goal) or answers.outcome(goal) is not none
-      spec stuck = agenda
-      agenda.abandon(runner.share_chain(failure), edit answers)
-      prove stuck.is_stuck(agenda.size(), before)
-      prove every slot: Slot<Attribute> {
-        stuck.has_from(agenda.size(), slot) == (stuck.has(slot) and not agenda.has(slot))
-      }
-
-      prove every slot: Slot<Attribute> {
-        if stuck.has_from(agenda.size(), slot) and not is_circular(slot, circular) {
-          any wanted: Slot<Attribute> {
-            has_asked(answers.runs + agenda.runs, slot, wanted) and answers.has_problem(wanted)
-          }
-        }
-      } by {
-        all_are_stuck(stuck, agenda.size(), before, slot, circular)
-      }
-
-      proof follow_after_failure(
-        before,
-        answers,
-        answers.runs + agenda.runs,
-        failure.problem,
-        circular,
-      )
+      give_up(edit agenda, edit answers, runner.share_chain(failure), circular)
     }
   }
 
@@ -145,4 +124,43 @@ fn advance<Item, Attribute: Ranked, Value: Copy + Owned + Equal>(
   }
 
   proof follow_after_run(old answers, answers, runs, run, circular)
+}
+
+// Gives a failure's problem to each slot that can't carry on past it.
+fn give_up<Attribute: Ranked, Value: Copy + Owned + Equal>(
+  edit agenda: Agenda<Attribute, Value>,
+  edit answers: Answers<Attribute, Value>,
+  failure: Failure<Attribute>,
+  circular: fn(Attribute) -> Circular<Value>?,
+) {
+  proved require are_in_step(agenda, answers, circular)
+  proved require answers.explain(failure.problem, answers.runs + agenda.runs, circular)
+  proved require agenda.is_stuck(failure.position, answers)
+  claim are_in_step(agenda, answers, circular)
+  claim answers.keeps(old answers) and agenda.accounts_for(old agenda, answers)
+  claim every goal: Slot<Attribute> {
+    if (old agenda).works_toward(goal) { agenda.works_toward(goal) }
+  }
+
+  agenda.abandon(failure, edit answers)
+
+  // The rest shows that each ordinary slot that has failed had asked for one that has.
+  spec stuck = old agenda
+  spec runs = answers.runs + agenda.runs
+  prove stuck.is_stuck(agenda.size(), old answers)
+  prove every slot: Slot<Attribute> {
+    stuck.has_from(agenda.size(), slot) == (stuck.has(slot) and not agenda.has(slot))
+  }
+
+  prove every slot: Slot<Attribute> {
+    if stuck.has_from(agenda.size(), slot) and not is_circular(slot, circular) {
+      any wanted: Slot<Attribute> {
+        has_asked(runs, slot, wanted) and answers.has_problem(wanted)
+      }
+    }
+  } by {
+    all_are_stuck(stuck, agenda.size(), old answers, slot, circular)
+  }
+
+  proof follow_after_failure(old answers, answers, runs, failure.problem, circular)
 }
