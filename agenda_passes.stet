@@ -90,8 +90,9 @@ fn Agenda.take_turn(edit self, take value: Value, guesses_read: [Position])
 }
 
 // Changes a guess, and sees that the members that have read it are run again. They go first, so
-// that one change is followed to its end before the next. If many set out side by side along a
-// running total, each would change every member after it, and use up their limits.
+// that one change is followed to its end before the next. Sweeps would keep a line within its limit
+// in either order. But the order decides which solution a cycle reaches if it has several, and how
+// often each member changes on the way. So any other would change some users' values and failures.
 fn Agenda.revise(edit self, position: Position, take value: Value) fails Failure<Attribute> {
   proved require @is_well_formed() and @is_in_top(position)
   claim @is_well_formed() and @has_shape_of(old self)

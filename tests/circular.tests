@@ -217,3 +217,23 @@ test "a slot that only a start value asked for passes on its failure" {
   expect pick_from(0) == "undeclared cycle: bad at node 0 -> bad at node 0"
   expect pick_from(1) == "1"
 }
+
+type Race = signal | left | right
+
+// Once `signal` reaches 2, whichever side is run first becomes 1, and keeps the other at 0.
+fn race(edit at: Context<Int, Race, Int>, attribute: Race) -> Int {
+  match attribute {
+    :signal => min(at.own(:left) + at.own(:right) + at.own(:signal) + 1, 2)
+    :left => at.own(:signal) / 2 * (1 - at.own(:right))
+    :right => at.own(:signal) / 2 * (1 - at.own(:left))
+  }
+}
+
+fn racing(_attribute: Race) -> Circular<Int>? { Circular { start: 0, limit: 5 } }
+
+// Either solution is right, but a user's answer mustn't change. See `Agenda.revise`.
+test "a cycle with two solutions settles on the one that it always has" {
+  var facts = Evaluator.new(facts_of([0]).tree, race, racing)
+  _ = facts.get(root, each(Race.all))
+  expect (facts.get(root, :left), facts.get(root, :right)) == (0, 1)
+}
