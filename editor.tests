@@ -1,13 +1,16 @@
 // Which runs an Editor makes.
 import random
-import ./tests/edits { Count, count, from_zero, reach, with_children }
-import ./tests/grammars { Asking, Cell, Name, all_cells, colors_circular }
-import ./tests/outcomes { check, five_constants }
-import ./tests/pages {
+import ./tests/helpers/constants { check, five_constants }
+import ./tests/helpers/grammars { Asking, Cell, Name, all_cells, colors_circular }
+import ./tests/helpers/levels { Level, Levels, levels_from_zero, levels_rule }
+import ./tests/helpers/pages {
   Action, Marking, Page, evaluate, is_among, pages_per_seed, random_style, rule,
 }
-import ./tests/schedules { Part, Schedule, random_schedule }
-import ./tests/traces { Trace }
+import ./tests/helpers/rings { from_zero, reach }
+import ./tests/helpers/schedules { Part, Schedule, random_schedule }
+import ./tests/helpers/traces { Trace }
+import ./tests/helpers/trees { with_children }
+import ./tests/helpers/words { Count, count }
 
 const root = Node(0)
 
@@ -249,26 +252,13 @@ test "a line that took sweeps to settle is recalled whole, wherever a request en
   }
 }
 
-type Check = level | round | errors | allowed
-
-// `errors` reads too many guesses to be run after each change in them, and then waits for
-// `allowed`.
-fn check_levels(edit at: Context<Int, Check, Int>, attribute: Check) -> Int {
-  match attribute {
-    :level => at.previous(:level) else at.get(root, :round)
-    :round => min(at.own(:errors) + (at.last_child(:level) else 0) + 1, 3)
-    :errors => at.children(:level).count(level => level > 3) * at.own(:allowed)
-    :allowed => min(at.item(), 1)
-  }
-}
-
-fn levels_from_zero(_attribute: Check) -> Circular<Int>? { Circular { start: 0, limit: 20 } }
-
 test "a member that reads a whole cycle, and then an input in doubt, is recalled in its old turns" {
-  var facts = Editor.new(with_children(1, List.filled(30, 0)), check_levels, levels_from_zero)
+  tree = with_children(1, List.filled(30, 0))
+  levels = Levels { asks_errors_first: true, has_input: true }
+  var facts = Editor.new(tree, levels_rule(_, _, levels), levels_from_zero)
   expect facts.get(root, :round) == 3
   facts.replace(root, 2)
-  ran = facts.runs_for(root, each<Check>(:round, :errors))
+  ran = facts.runs_for(root, each<Level>(:round, :errors))
   expect ran.map(slot => slot.attribute) == [:allowed] and facts.get(root, :round) == 3
 }
 

@@ -1,9 +1,9 @@
 import random
 import ./solver { solve, solve_plainly }
-import ./tests/grammars { Asking, Name, all_cells, colors_circular }
-import ./tests/pages { pages_per_seed, random_style, rule }
-import ./tests/reports { Problems, Reported, echo_settles, random_use, random_uses, report }
-import ./tests/tables { Known, Lookup, echo_circular, is_table, look_up, ones }
+import ./tests/helpers/grammars { Asking, Name, all_cells, colors_circular }
+import ./tests/helpers/pages { pages_per_seed, random_style, rule }
+import ./tests/helpers/reports { Problems, Reported, echo_settles, random_use, random_uses, report }
+import ./tests/helpers/tables { Known, Lookup, echo_circular, is_table, look_up, ones }
 import ./tree { Node, Tree }
 
 // Returns how many things it holds. A read counts for its place among the readers too, since a

@@ -1,11 +1,12 @@
 import random
 import ./slot { Problem }
-import ./tests/grammars {
+import ./tests/helpers/grammars {
   Asking, Cell, Density, Grammar, Name, Operation, ask_for, colors_circular, formula,
   grammars_per_seed, number_of, random_grammar, shuffled_cells,
 }
-import ./tests/lines { Line, Stage, feedback, highest_value, random_line }
-import ./tests/schedules { Part, Schedule, random_schedule }
+import ./tests/helpers/levels { Level, Levels, levels_from_zero, levels_rule }
+import ./tests/helpers/lines { Line, Stage, feedback, highest_value, random_line }
+import ./tests/helpers/schedules { Part, Schedule, random_schedule }
 import ./tree { Node }
 
 // What the rule did for each cell, over all of its runs. `needed` has the links of `asked` that
@@ -242,32 +243,21 @@ test "a long cycle costs about what sweeping along it does" (seed: u32, numberin
   expect_cost_of_sweeps(random_line(edit rng), places)
 }
 
-type Check = level | round | errors
-
-// `round` climbs to 3, and each child passes it on. `errors` reads them all, and never changes.
-fn check_levels(edit at: Context<Int, Check, Int>, attribute: Check) -> Int {
-  match attribute {
-    :level => at.previous(:level) else at.get(Node(0), :round)
-    :round => min((at.last_child(:level) else 0) + 1 + at.own(:errors), 3)
-    :errors => at.children(:level).count(level => level > 3)
-  }
-}
-
 test "a slot that reads a whole cycle, and stays the same, isn't run again for each change in it" {
   var tree = Tree<Int>.new()
   root = tree.add(0)
   for _ in 0..each(100, 1_000) { _ = tree.add_child(root, 0) }
 
-  var answers = Answers<Check, Int>.new(), runs = 0
+  var answers = Answers<Level, Int>.new(), runs = 0
   solve_plainly(
     edit answers,
     tree,
-    Slot { node: root, attribute: each<Check>(:round, :errors) },
+    Slot { node: root, attribute: each<Level>(:round, :errors) },
     (edit at, attribute) => {
       if attribute == :errors { runs += 1 }
-      check_levels(edit at, attribute)
+      levels_rule(edit at, attribute, Levels {})
     },
-    _ => Circular { start: 0, limit: 20 },
+    levels_from_zero,
   )
 
   expect answers.value(Slot { node: root, attribute: :round }) == 3

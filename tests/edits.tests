@@ -1,34 +1,17 @@
 // What an Editor answers after edits.
-import attributes { Circular, Context, Evaluator, Node, Problem, Slot, Tree }
+import attributes { Context, Evaluator, Node, Problem, Slot }
 import random
 import sim
 import tasks
 import attributes/editor { Editor }
-import ./grammars { Asking, Name, all_cells, colors_circular }
-import ./pages { Marking, is_among, pages_per_seed, random_style, rule }
+import ./helpers/constants { check }
+import ./helpers/grammars { Asking, Name, all_cells, colors_circular }
+import ./helpers/pages { Marking, is_among, pages_per_seed, random_style, rule }
+import ./helpers/rings { from_zero, reach }
+import ./helpers/trees { with_children }
+import ./helpers/words { Count, count, story }
 
 const root = Node(0)
-
-pub fn with_children<Item: Copy + Owned>(top: Item, children: [Item]) -> Tree<Item> {
-  var tree = Tree<Item>.new()
-  _ = tree.add(top)
-  for item in children { _ = tree.add_child(root, item) }
-  tree
-}
-
-pub type Count = words | word_offset
-
-pub fn count(edit at: Context<Text, Count, Int>, attribute: Count) -> Int {
-  match attribute {
-    :words => at.item().words().count() + at.children(:words).sum()
-    :word_offset => {
-      before = at.previous(:word_offset) else return at.parent(:word_offset) else 0
-      before + (at.previous(:words) else 0)
-    }
-  }
-}
-
-fn story() -> Tree<Text> { with_children<Text>("", ["It was a dark night", "The end"]) }
 
 test "replacing an item hides the values that depend on it, and no others" {
   var facts = Editor.new(story(), count)
@@ -135,22 +118,8 @@ test "a rule that asks one child doesn't depend on the others, or on an item tha
   expect facts.peek(root, :first) == 1 and facts.get(root, :last) == 2
 }
 
-type Constant = value
-
-// An item is "a = 1" or "a = b + 1".
-fn constant(edit at: Context<Text, Constant, Int>, _attribute: Constant) -> Int {
-  parts = at.item().words().list()
-  number = parts[parts.size - 1].to_int() else panic("a definition ends with a number")
-  [_, _, used, _, _] = parts else return number
-  for child in at.tree.children(root) {
-    if at.tree.item(child).words().first() == used { return number + at.get(child, :value) }
-  }
-
-  number
-}
-
 test "a rule depends on the items that it searched, and an edit can make a cycle or mend one" {
-  var facts = Editor.new(with_children<Text>("", ["a = b + 1", "b = 2"]), constant)
+  var facts = Editor.new(with_children<Text>("", ["a = b + 1", "b = 2"]), check)
   expect facts.get(Node(1), :value) == 3
   facts.replace(Node(2), "b = a + 1")
   expect facts.get(Node(1), :value) fails problem
@@ -210,14 +179,6 @@ test "a list in another order is a change" {
   facts.attach(root, 0, Node(2))
   expect facts.get(Node(1), :offset) == :offset(8) and facts.get(Node(2), :offset) == :offset(0)
 }
-
-pub type Ring = reach
-
-pub fn reach(edit at: Context<Int, Ring, Int>, _attribute: Ring) -> Int {
-  max(at.item(), at.previous(:reach) else at.get(Node(3), :reach))
-}
-
-pub fn from_zero(_attribute: Ring) -> Circular<Int>? { Circular { start: 0, limit: 3 } }
 
 test "a cycle begins again from its start values, with its whole limit" {
   var facts = Editor.new(with_children(0, [1, 9, 2]), reach, from_zero)

@@ -6,7 +6,7 @@
 // starts.
 import attributes { Circular, Evaluator, Tree }
 import random { Rng }
-import ./grammars {
+import ./helpers/grammars {
   Cell, Density, Formula, Grammar, Name, Operation, Step, all_cells, formula, grammars_per_seed,
   random_grammar, rule, shuffled_cells, value_count,
 }

@@ -1,7 +1,7 @@
 // Checks the rules in NOTES.md on random grammars.
 import attributes { Circular, Evaluator }
 import random
-import ./grammars {
+import ./helpers/grammars {
   Asking, Cell, Density, Formula, Grammar, Name, Operation, Step, all_cells, colors_circular,
   formula, grammars_per_seed, number_of, random_grammar, rule, shuffled_cells, value_count,
 }
