@@ -15,13 +15,14 @@ import ./journal { Journal, none_marked }
 import ./solver { solve }
 import ./tree_view { Fact, facts_of_link }
 
-// `answers` has only those that hold on the tree as it is now.
+// `answers` has only those that hold on the tree as it is now. `journal` is internal so that
+// journal.tests can look inside it.
 pub type Editor<Item, Attribute: Ranked, Value: Copy + Owned + Equal> {
   pub readonly tree: Tree<Item>,
   rule: fn(edit Context<Item, Attribute, Value>, Attribute) -> Value fails Waiting,
   circular: fn(Attribute) -> Circular<Value>?,
   answers: Answers<Attribute, Value>,
-  journal: Journal<Attribute, Value>,
+  internal journal: Journal<Attribute, Value>,
 }
   // Between two edits, an ordinary attribute is completed at most once at each node, and has the
   // value from that run.

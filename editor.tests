@@ -8,7 +8,7 @@ import ./tests/helpers/pages {
 }
 import ./tests/helpers/rings { from_zero, reach }
 import ./tests/helpers/schedules { Part, Schedule, random_schedule }
-import ./tests/helpers/traces { Trace }
+import ./tests/helpers/traces { PageTrace }
 import ./tests/helpers/trees { with_children }
 import ./tests/helpers/words { Count, count }
 
@@ -265,7 +265,7 @@ test "a member that reads a whole cycle, and then an input in doubt, is recalled
 type Facts = Editor<Page, Name, Int>
 
 // Requests a cell, and adds what its runs did to `trace`.
-fn request(edit facts: Facts, goal: Cell, edit trace: Trace) {
+fn request(edit facts: Facts, goal: Cell, edit trace: PageTrace) {
   solve(edit facts.answers, edit facts.journal, facts.tree, goal, (edit at, attribute) => {
     cell = Cell { node: at.node, attribute }
     trace.start(cell)
@@ -278,8 +278,8 @@ fn request(edit facts: Facts, goal: Cell, edit trace: Trace) {
 }
 
 // Returns what's run for `goals` with nothing to recall.
-fn trace_afresh(facts: Facts, goals: [Cell]) -> Trace {
-  var fresh = Editor.new(facts.tree, facts.rule, facts.circular), trace = Trace {}
+fn trace_afresh(facts: Facts, goals: [Cell]) -> PageTrace {
+  var fresh = Editor.new(facts.tree, facts.rule, facts.circular), trace = PageTrace {}
   for goal in goals { request(edit fresh, goal, edit trace) }
   trace
 }
@@ -303,7 +303,7 @@ test "a request only runs what a new evaluator would, and completes an ordinary 
     for _ in 0..10 {
       var completed = List<Cell>()
       for goal in some_cells(facts, edit rng).first_items(4) {
-        var trace = Trace {}
+        var trace = PageTrace {}
         request(edit facts, goal, edit trace)
         expect trace_afresh(facts, [goal]).ran().has_all(trace.ran())
         for cell, times in trace.completions { completed.grow_by(times, cell) }
@@ -330,7 +330,7 @@ test "an edit hides only what depends on it, and a slot or a cycle is run again 
     var facts = Editor.new(tree, rule, colors_circular(_, 1, 2 + rng.below(8)), is_among(_, large))
     for _ in 0..10 {
       cells = all_cells(facts.tree.size())
-      var ignored = Trace {}
+      var ignored = PageTrace {}
       for goal in cells { request(edit facts, goal, edit ignored) }
 
       before = trace_afresh(facts, cells)
@@ -338,12 +338,12 @@ test "an edit hides only what depends on it, and a slot or a cycle is run again 
       change.apply(edit facts)
       edited = before.edited_by(change, facts.tree)
       for cell in cells {
-        is_in_doubt = before.reached_from(cell).has_any(edited)
+        is_in_doubt = before.with_inputs(cell).has_any(edited)
         expect is_in_doubt or facts.peek(cell.node, cell.attribute) == before.value(cell)
       }
 
       after = trace_afresh(facts, all_cells(facts.tree.size()))
-      var trace = Trace {}
+      var trace = PageTrace {}
       for goal in some_cells(facts, edit rng) { request(edit facts, goal, edit trace) }
       for cell in trace.ran() {
         if before.value(cell) is none { continue }

@@ -6,12 +6,13 @@ import ./tests/helpers/grammars {
 }
 import ./tests/helpers/levels { Level, Levels, levels_from_zero, levels_rule }
 import ./tests/helpers/lines { Line, Stage, feedback, highest_value, random_line }
+import ./tests/helpers/links { reached_from }
 import ./tests/helpers/schedules { Part, Schedule, random_schedule }
 import ./tree { Node }
 
 // What the rule did for each cell, over all of its runs. `needed` has the links of `asked` that
 // were for a value, and `handed` has each problem that it was given for a cell.
-data Trace {
+data GrammarTrace {
   limit: Size,
   asked: Set<(Cell, Cell)> = Set(),
   needed: Set<(Cell, Cell)> = Set(),
@@ -20,7 +21,12 @@ data Trace {
 }
 
 // An Evaluator's rule can't keep a count, so this drives the solver with a closure that does.
-fn solve_traced(edit answers: Answers<Name, Int>, grammar: Grammar, goal: Cell, edit trace: Trace) {
+fn solve_traced(
+  edit answers: Answers<Name, Int>,
+  grammar: Grammar,
+  goal: Cell,
+  edit trace: GrammarTrace,
+) {
   limit = trace.limit
   solve_plainly(
     edit answers,
@@ -52,7 +58,7 @@ fn solve_traced(edit answers: Answers<Name, Int>, grammar: Grammar, goal: Cell, 
   )
 }
 
-fn is_real_cycle(chain: [Cell], trace: Trace) -> Bool {
+fn is_real_cycle(chain: [Cell], trace: GrammarTrace) -> Bool {
   links = List.filled_by(chain.size, i => (chain[i], chain[(i + 1) % chain.size]))
   chain.size > 0 and Set.of(chain).size == chain.size and links.all(link => trace.asked.has(link))
 }
@@ -64,7 +70,7 @@ test "an ordinary attribute is completed at most once, and every chain was reall
   var rng = random.new(seed)
   for _ in 0..grammars_per_seed {
     grammar = random_grammar(edit rng, Operation.all, asking: asking)
-    var answers = Answers<Name, Int>.new(), trace = Trace { limit: rng.below(5) }
+    var answers = Answers<Name, Int>.new(), trace = GrammarTrace { limit: rng.below(5) }
     for cell in shuffled_cells(grammar, edit rng) {
       solve_traced(edit answers, grammar, cell, edit trace)
       match try answers.outcome(cell) {
@@ -85,16 +91,8 @@ test "an ordinary attribute is completed at most once, and every chain was reall
   }
 }
 
-// Returns the cells that `cell` leads to by one link or more.
-fn reached_from(cell: Cell, trace: Trace) -> Set<Cell> {
-  var reached = Set<Cell>(), unvisited: List<Cell> = [cell]
-  while unvisited.pop() is some(next) {
-    for (asker, wanted) in trace.asked {
-      if asker == next and reached.add(wanted) { unvisited.push(wanted) }
-    }
-  }
-
-  reached
+fn GrammarTrace.asked_by(self, cell: Cell) -> List<Cell> {
+  @asked.filter_map(((asker, wanted)) => if asker == cell { wanted } else { none })
 }
 
 test "a handed problem is that slot's own, and only fails a rule that shares its cycle" (
@@ -105,7 +103,7 @@ test "a handed problem is that slot's own, and only fails a rule that shares its
   var rng = random.new(seed)
   for _ in 0..grammars_per_seed {
     grammar = random_grammar(edit rng, Operation.all, density, :mixed)
-    var answers = Answers<Name, Int>.new(), trace = Trace { limit: rng.below(5) }
+    var answers = Answers<Name, Int>.new(), trace = GrammarTrace { limit: rng.below(5) }
     for cell in shuffled_cells(grammar, edit rng) {
       solve_traced(edit answers, grammar, cell, edit trace)
       outcome = try answers.outcome(cell)
@@ -113,7 +111,8 @@ test "a handed problem is that slot's own, and only fails a rule that shares its
       expect trace.asked.any(((asker, wanted)) => {
         asker == cell
           and answers.outcome(wanted) == outcome
-          and (trace.needed.has((cell, wanted)) or reached_from(wanted, trace).has(cell))
+          and (trace.needed.has((cell, wanted))
+            or reached_from(wanted, next => trace.asked_by(next)).has(cell))
       })
     }
 
@@ -157,7 +156,7 @@ test "a run that waited is repeated by the next, which is given the same values"
 }
 
 // Returns the fewest links that lead from `cell` back to it, by following every link at once.
-fn shortest_cycle_size(cell: Cell, trace: Trace) -> Int? {
+fn shortest_cycle_size(cell: Cell, trace: GrammarTrace) -> Int? {
   var reached = Set.of([cell])
   for size in 1..=trace.asked.size {
     reached = Set.of(trace.asked.filter_map(((asker, wanted)) => {
@@ -176,7 +175,7 @@ fn expect_shortest_chains(seed: u32, asking: Asking) {
     grammar = random_grammar(edit rng, Operation.all, :tangled, asking)
     limit = rng.below(4)
     for cell in shuffled_cells(grammar, edit rng) {
-      var answers = Answers<Name, Int>.new(), trace = Trace { limit }
+      var answers = Answers<Name, Int>.new(), trace = GrammarTrace { limit }
       solve_traced(edit answers, grammar, cell, edit trace)
       if answers.outcome(cell) is some(:problem(:unsettled(chain, _))) and chain.value[0] == cell {
         expect is_real_cycle(chain.value, trace)

@@ -1,12 +1,13 @@
 // What an Editor answers after edits.
-import attributes { Context, Evaluator, Node, Problem, Slot }
+import attributes { Context, Evaluator, Node, Slot }
 import random
 import sim
 import tasks
 import attributes/editor { Editor }
 import ./helpers/constants { check }
-import ./helpers/grammars { Asking, Name, all_cells, colors_circular }
+import ./helpers/grammars { Asking, all_cells, colors_circular }
 import ./helpers/pages { Marking, is_among, pages_per_seed, random_style, rule }
+import ./helpers/requests { outcome_of }
 import ./helpers/rings { from_zero, reach }
 import ./helpers/trees { with_children }
 import ./helpers/words { Count, count, story }
@@ -188,12 +189,6 @@ test "a cycle begins again from its start values, with its whole limit" {
       expect [1, 2, 3].all(number => facts.get(Node(number), :reach) == highest)
     }
   }
-}
-
-type Outcome = value(Int) | problem(Problem<Name>)
-
-fn outcome_of(request: fn() -> Int fails Problem<Name>) -> Outcome {
-  :value(request() catch problem { return :problem(problem) })
 }
 
 test "after any edits and requests, an Editor gives and shows what a new Evaluator would" (

@@ -10,21 +10,13 @@ import ./helpers/grammars {
   Cell, Density, Formula, Grammar, Name, Operation, Step, all_cells, formula, grammars_per_seed,
   random_grammar, rule, shuffled_cells, value_count,
 }
+import ./helpers/links { reached_from }
 
 type Formulas = Map<Cell, Formula>
 
-// Returns the cells that `cell` leads to by one link or more.
-fn reached_from(formulas: Formulas, cell: Cell) -> Set<Cell> {
-  var reached = Set<Cell>(), unvisited: List<Cell> = [cell]
-  while unvisited.pop() is some(next) {
-    for step in formulas[next].steps {
-      for other in step.cells {
-        if reached.add(other) { unvisited.push(other) }
-      }
-    }
-  }
-
-  reached
+// Returns the cells that `cell` could need, going by every step of each formula.
+fn inputs_of(formulas: Formulas, cell: Cell) -> Set<Cell> {
+  reached_from(cell, next => formulas[next].steps.flat_map(step => step.cells))
 }
 
 // Returns a random grammar whose answers don't depend on the order in which a knot is iterated.
@@ -38,13 +30,13 @@ fn well_defined_formulas(edit rng: Rng) -> Formulas {
   // Most cycles through an ordinary attribute are cut, so that it often lies between two knots.
   for cell in cells {
     if cell.attribute != :plain or rng.below(8) == 0 { continue }
-    safe = cells.filter(other => other != cell and not reached_from(formulas, other).has(cell))
+    safe = cells.filter(other => other != cell and not inputs_of(formulas, other).has(cell))
     for edit step in formulas[cell].steps { step.cells.retain(other => safe.has(other)) }
   }
 
   direction: Operation = if rng.below(2) == 0 { :highest } else { :lowest }
   for cell in cells {
-    if not reached_from(formulas, cell).has(cell) { continue }
+    if not inputs_of(formulas, cell).has(cell) { continue }
     for edit step in formulas[cell].steps {
       step.needs = 0
       step.operation = if rng.below(2) == 0 { :highest } else { :lowest }
@@ -83,7 +75,7 @@ data Model { formulas: Formulas, starts: Starts, knots: Map<Cell, List<Cell>> }
 
 fn Model.new(formulas: Formulas, starts: Starts) -> Model {
   cells = formulas.keys()
-  reached = Map.of(cells, cell => (cell, reached_from(formulas, cell)))
+  reached = Map.of(cells, cell => (cell, inputs_of(formulas, cell)))
   knots = Map.of(cells, cell => {
     (cell, cells.filter(other => reached[cell].has(other) and reached[other].has(cell)))
   })

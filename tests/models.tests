@@ -5,12 +5,13 @@ import ./helpers/grammars {
   Asking, Cell, Density, Formula, Grammar, Name, Operation, Step, all_cells, colors_circular,
   formula, grammars_per_seed, number_of, random_grammar, rule, shuffled_cells, value_count,
 }
+import ./helpers/requests { outcome_of }
 
 type Facts = Evaluator<List<Formula>, Name, Int>
 type Outcome = attributes.Outcome<Name, Int>
 
 fn request(edit facts: Facts, cell: Cell) -> Outcome {
-  :value(facts.get(cell.node, cell.attribute) catch problem { return :problem(problem) })
+  outcome_of(() => facts.get(cell.node, cell.attribute))
 }
 
 test "no answer or failure depends on the order of requests" (seed: u32, density: Density) {

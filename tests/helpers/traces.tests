@@ -1,32 +1,33 @@
 // What a page's rule has read and asked for, worked out from the plain tree and not by the package.
 import attributes { Node, Outcome, Slot, Tree }
 import ./grammars { Cell, Name }
+import ./links { reached_from }
 import ./pages { Action, Change, Page, Way, listed, numbers }
 
 // `seen` has what each of a cell's actions learned from the tree, over all of its runs. `outcomes`
 // has those of the cells that were requested.
-pub data Trace {
+pub data PageTrace {
   asked: Map<Cell, Set<Cell>> = Map(),
   seen: List<(Cell, Action, List<Int>)> = [],
   completions: Map<Cell, Int> = Map(),
   outcomes: Map<Cell, Outcome<Name, Int>> = Map(),
 }
 
-pub fn Trace.start(edit self, cell: Cell) { _ = @asked.get_or_insert(cell, Set()) }
+pub fn PageTrace.start(edit self, cell: Cell) { _ = @asked.get_or_insert(cell, Set()) }
 
-pub fn Trace.note(edit self, cell: Cell, action: Action, tree: Tree<Page>) {
+pub fn PageTrace.note(edit self, cell: Cell, action: Action, tree: Tree<Page>) {
   @asked[cell].extend(cells_of(action, tree, cell.node))
   @seen.push((cell, action, sight_of(action, tree, cell.node)))
 }
 
-pub fn Trace.value(self, cell: Cell) -> Int? {
+pub fn PageTrace.value(self, cell: Cell) -> Int? {
   if @outcomes.get(cell) is some(:value(value)) { value } else { none }
 }
 
-pub fn Trace.ran(self) -> Set<Cell> { Set.of(@asked.keys()) }
+pub fn PageTrace.ran(self) -> Set<Cell> { Set.of(@asked.keys()) }
 
 // Returns the cells that read something that `change` has changed. Every page reads its own item.
-pub fn Trace.edited_by(self, change: Change, tree: Tree<Page>) -> Set<Cell> {
+pub fn PageTrace.edited_by(self, change: Change, tree: Tree<Page>) -> Set<Cell> {
   replaced: Node? = if change is :replace(node, _) { node } else { none }
   var edited = Set.of(@asked.keys().filter(cell => cell.node == replaced))
   for (cell, action, sight) in @seen {
@@ -38,20 +39,15 @@ pub fn Trace.edited_by(self, change: Change, tree: Tree<Page>) -> Set<Cell> {
 }
 
 // Returns `cell` and all that it leads to.
-pub fn Trace.reached_from(self, cell: Cell) -> Set<Cell> {
-  var reached = Set.of([cell]), unvisited: List<Cell> = [cell]
-  while unvisited.pop() is some(next) {
-    for other in @asked[next] {
-      if reached.add(other) { unvisited.push(other) }
-    }
-  }
-
-  reached
+pub fn PageTrace.with_inputs(self, cell: Cell) -> Set<Cell> {
+  var cells = reached_from(cell, next => @asked[next].keys())
+  cells.add(cell)
+  cells
 }
 
 // Returns `cell` and those that share a cycle with it.
-pub fn Trace.knot_of(self, cell: Cell) -> Set<Cell> {
-  @reached_from(cell).filter(other => @reached_from(other).has(cell))
+pub fn PageTrace.knot_of(self, cell: Cell) -> Set<Cell> {
+  @with_inputs(cell).filter(other => @with_inputs(other).has(cell))
 }
 
 fn cells_of(action: Action, tree: Tree<Page>, node: Node) -> List<Cell> {
