@@ -22,11 +22,11 @@ These are the ones that neither SPEC.md nor README.md gives.
 - A slot that reads a whole cycle isn't run again after each change in it.
 - An unsettled cycle's chain starts at the slot that went over its limit, and is a shortest cycle through it. That counts every request that was made in computing that slot, even by a rule that's still waiting, but not those of rules that hadn't been run yet, or of slots that had already failed with another problem.
 - If a slot depends on several failed cycles, it reports the first that its rule asks for a value from.
-- When a cycle of circular attributes doesn't settle, or one of its slots asks for a failed slot's value, they all fail, even those that only asked for outcomes. The rest of what they asked for may then be left uncomputed.
+- When a cycle of circular attributes doesn't settle, or one of its slots asks for a failed slot's value, they all fail, even those that only asked for outcomes.
 
 ### Edits
 - A slot that failed is run again after an edit to anything that it read or asked for, even if that comes out equal. One that joins or leaves a cycle may be run again too.
 - A link, a value or a problem that changes and then changes back counts as changed, so a slot that read it may be run once more.
 - A settled cycle's inputs include what was read on values that hadn't settled. A marked attribute on a cycle counts as changed if that cycle was run again.
 - The only answers that are forgotten are those in doubt that are marked as large, or were computed from a chain of more than 100 slots. Forgetting spreads through them, since one that's forgotten counts as changed for those that read it.
-- An Editor never drops a slot that was once needed, so ever new nodes or attributes do make memory grow. It keeps a problem that a rule was handed until its chain's first slot turns out otherwise.
+- An Editor keeps a problem that a rule was handed until its chain's first slot turns out otherwise.
