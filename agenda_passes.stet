@@ -242,6 +242,7 @@ fn Agenda.plan_sweep(edit self, last: Pass) -> List<Position>? {
   }
 
   for cut in sweep.cuts {
+    // Marking a cut changes no link, and no group.
     invariant @is_well_formed() and @has_shape_of(old self)
 
     @guess_at(members[cut]).is_cut = true
