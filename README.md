@@ -274,7 +274,7 @@ These are proved for trees and an Editor:
 
 The proofs have these limits:
 - They don't show that a request ends, or that it doesn't panic. None is about limits, time or memory.
-- The code is generic, and is proved for the types of item, attribute and value that this package itself uses, and not for yours. Your release doesn't prove it again, unless a claim of your own rests on it, as one on a function that calls `get` does.
+- The code is generic, and is proved for the types of item, attribute and value that this package itself uses, and not for yours. Your release doesn't prove it again, unless a claim of your own rests on it, as one on a function that calls `get` does. That proof may not be found for every type. It fails if your type of attribute has just one case that holds nothing, so add a second.
 - They go by a log of the rule's runs (history.stet), which only proofs can read. That the log has every run, with what your rule really asked for and gave, is only tested.
 - A proof can't see into your rule. It's proved that `Context.get`, `get_all`, `outcome` and `outcomes` ask only for the slots that they're given, and assumed that a rule has no other way to reach a slot. The proof about order also assumes that a rule does the same whenever it's handed the same values (`are_of_one_rule` in answers_order.stet).
 
